@@ -1,0 +1,18 @@
+// The ways in which a call can be refused.
+
+pub type InvalidInput =
+  | unknown_node(Int)
+  | negative_consumption(Int)
+  | negative_price(Int)
+  | negative_fee(Int)
+
+pub InvalidInput is Shown {
+  fn text(self) -> Text {
+    match self {
+      :unknown_node(node) => "the network has no node {node}"
+      :negative_consumption(amount) => "a road's consumption can't be negative, but is {amount}"
+      :negative_price(price) => "a price can't be negative, but is {price}"
+      :negative_fee(fee) => "a fee can't be negative, but is {fee}"
+    }
+  }
+}

@@ -1,0 +1,66 @@
+// The roads and stations that trips are planned on.
+import ./errors { InvalidInput }
+
+// A quantity of fuel, charge or money, in whatever whole units the caller chooses.
+pub type Amount = Int where it >= 0
+
+// A road that can be driven one way only.
+pub data Road { from: Size, to: Size, consumption: Amount }
+
+// The price is for one unit, and the fee is paid at each stop, however much is bought.
+pub data Station { price: Amount, fee: Amount }
+
+// Nodes are numbered from 0, and each list has an item for every node.
+pub type Network { outgoing: List<List<Road>>, stations: List<Station?> }
+
+// Makes a network of the nodes 0..node_count, with no roads or stations.
+pub fn Network.new(node_count: Size) -> Network {
+  Network {
+    outgoing: List.filled(node_count, List<Road>()),
+    stations: List<Station?>.filled(node_count, none),
+  }
+}
+
+pub fn Network.node_count(self) -> Size { @stations.size }
+
+// Adds a road that can be driven in both directions, for the same consumption.
+pub fn Network.add_road(edit self, from: Int, to: Int, consumption: Int) fails InvalidInput {
+  @add_one_way_road(from, to, consumption)
+  @add_one_way_road(to, from, consumption)
+}
+
+pub fn Network.add_one_way_road(edit self, from: Int, to: Int, consumption: Int)
+    fails InvalidInput {
+  road = Road {
+    from: @known_node(from),
+    to: @known_node(to),
+    consumption: Amount.of(consumption) else fail :negative_consumption(consumption),
+  }
+
+  @outgoing[road.from].push(road)
+}
+
+// Lists a price at a node, in place of any that it had.
+pub fn Network.set_station(edit self, node: Int, price: Int, fee: Int = 0) fails InvalidInput {
+  at = @known_node(node)
+  @stations[at] = Station {
+    price: Amount.of(price) else fail :negative_price(price),
+    fee: Amount.of(fee) else fail :negative_fee(fee),
+  }
+}
+
+// Returns none if no price is listed there, or if there's no such node.
+pub fn Network.station(self, node: Int) -> Station? {
+  if 0 <= node < @stations.size { @stations[node] } else { none }
+}
+
+pub fn Network.roads_from(self, node: Size) -> [Road] {
+  require node < @node_count()
+
+  @outgoing[node]
+}
+
+internal fn Network.known_node(self, node: Int) -> Size fails InvalidInput {
+  if not 0 <= node < @node_count() { fail :unknown_node(node) }
+  node
+}

@@ -1,0 +1,30 @@
+test "a road goes both ways unless it's one way" {
+  var network = Network(3)
+  network.add_road(0, 1, 5)
+  network.add_one_way_road(1, 2, 7)
+  expect network.roads_from(0) == [Road { from: 0, to: 1, consumption: 5 }]
+  expect network.roads_from(1).map(road => (road.to, road.consumption)) == [(0, 5), (2, 7)]
+  expect network.roads_from(2).is_empty()
+}
+
+test "a node has the station that was last set there" {
+  var network = Network(2)
+  network.set_station(1, price: 3, fee: 4)
+  expect network.station(1) == Station { price: 3, fee: 4 }
+  network.set_station(1, price: 5)
+  expect network.station(1) == Station { price: 5, fee: 0 }
+  expect network.station(each(-1, 0, 2)) is none
+}
+
+test "a road or a station that's refused changes nothing" {
+  var network = Network(2)
+  expect network.add_road(-1, 1, 5) fails :unknown_node(-1)
+  expect network.add_road(0, 2, 5) fails :unknown_node(2)
+  expect network.add_road(0, 1, -5) fails :negative_consumption(-5)
+  expect network.set_station(2, price: 1) fails :unknown_node(2)
+  expect network.set_station(0, price: -1) fails :negative_price(-1)
+  expect network.set_station(0, price: 1, fee: -2) fails :negative_fee(-2)
+  expect network == Network(2)
+}
+
+expect "{InvalidInput.unknown_node(7)}" == "the network has no node 7"
