@@ -5,6 +5,9 @@ pub type InvalidInput =
   | negative_consumption(Int)
   | negative_price(Int)
   | negative_fee(Int)
+  | negative_reserve(Int)
+  | starts_below_reserve
+  | starts_above_tank
 
 pub InvalidInput is Shown {
   fn text(self) -> Text {
@@ -13,6 +16,9 @@ pub InvalidInput is Shown {
       :negative_consumption(amount) => "a road's consumption can't be negative, but is {amount}"
       :negative_price(price) => "a price can't be negative, but is {price}"
       :negative_fee(fee) => "a fee can't be negative, but is {fee}"
+      :negative_reserve(reserve) => "the reserve can't be negative, but is {reserve}"
+      :starts_below_reserve => "the starting level is below the reserve"
+      :starts_above_tank => "the starting level is more than the tank holds"
     }
   }
 }

@@ -1,0 +1,77 @@
+// Each road is (from, to, consumption) and goes both ways. Each station is (node, price, fee).
+fn network_of(roads: [(Int, Int, Int)], stations: [(Int, Int, Int)]) -> Network {
+  var network = Network(6)
+  for (from, to, consumption) in roads { network.add_road(from, to, consumption) }
+  for (node, price, fee) in stations { network.set_station(node, price, fee) }
+  network
+}
+
+fn planned(network: Network, trip: Trip) -> Plan {
+  plan_trip(network, trip) else panic("there should be a plan")
+}
+
+// Each purchase, as (node, amount).
+fn amounts(plan: Plan) -> List<(Int, Int)> {
+  plan.purchases().map(purchase => (Int(purchase.node), Int(purchase.amount)))
+}
+
+const line: List<(Int, Int, Int)> = [(0, 1, 4), (1, 2, 4), (2, 3, 4)]
+const along_line = Trip { origin: 0, destination: 3, tank: 10, start_level: 0 }
+
+test "it fills up before dearer fuel, and buys just enough before cheaper" {
+  rising = planned(network_of(line, [(0, 1, 0), (2, 5, 0)]), along_line)
+  expect amounts(rising) == [(0, 10), (2, 2)] and rising.total == 20
+
+  falling = planned(network_of(line, [(0, 5, 0), (1, 1, 0)]), along_line)
+  expect amounts(falling) == [(0, 4), (1, 8)] and falling.total == 28
+}
+
+test "the reserve is never used, even to finish" {
+  network = network_of(line, [(0, 1, 0), (2, 5, 0)])
+  plan = planned(network, Trip { ..along_line, reserve: 2, start_level: 3 })
+  expect plan.purchases() == [
+    Purchase { node: 0, arrival_level: 3, amount: 7, price: 1, fee: 0 },
+    Purchase { node: 2, arrival_level: 2, amount: 4, price: 5, fee: 0 },
+  ]
+}
+
+test "it goes down a dead end for cheap fuel, unless the fee spoils that" {
+  roads = line + [(1, 4, 1)]
+  trip = Trip { ..along_line, start_level: 5 }
+  detour = planned(network_of(roads, [(1, 9, 0), (4, 2, 44)]), trip)
+  expect detour.route() == [0, 1, 4, 1, 2, 3] and detour.total == 62
+
+  direct = planned(network_of(roads, [(1, 9, 0), (4, 2, 46)]), trip)
+  expect direct.route() == [0, 1, 2, 3] and direct.total == 63
+}
+
+test "with enough in the tank, it takes the shortest road and buys nothing" {
+  network = network_of(line + [(0, 3, 13), (1, 2, 3)], [(0, 0, 0)])
+  plan = planned(network, Trip { ..along_line, tank: 50, start_level: 20 })
+  expect plan.total == 0
+    and plan.steps == [
+      :drive(Road { from: 0, to: 1, consumption: 4 }),
+      :drive(Road { from: 1, to: 2, consumption: 3 }),
+      :drive(Road { from: 2, to: 3, consumption: 4 }),
+    ]
+}
+
+test "it makes no stop that saves nothing" {
+  plan =
+    planned(network_of(line, [(0, 2, 0), (1, 2, 0), (2, 2, 0)]), Trip { ..along_line, tank: 12 })
+  expect amounts(plan) == [(0, 12)]
+}
+
+test "a trip to its own origin has no steps" {
+  plan = planned(Network(1), Trip { origin: 0, destination: 0, tank: 0, start_level: 0 })
+  expect plan.steps.is_empty() and plan.route() == [0] and plan.total == 0
+}
+
+test "a trip that makes no sense is refused" {
+  network = network_of(line, [])
+  expect plan_trip(network, Trip { ..along_line, origin: -1 }) fails :unknown_node(-1)
+  expect plan_trip(network, Trip { ..along_line, destination: 6 }) fails :unknown_node(6)
+  expect plan_trip(network, Trip { ..along_line, reserve: -1 }) fails :negative_reserve(-1)
+  expect plan_trip(network, Trip { ..along_line, reserve: 1 }) fails :starts_below_reserve
+  expect plan_trip(network, Trip { ..along_line, start_level: 11 }) fails :starts_above_tank
+}

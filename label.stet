@@ -1,0 +1,67 @@
+// A label is one way of reaching a node, in which the last purchase is still undecided.
+//
+// How much to buy at a stop depends on what comes after it. So a label stands for every level that
+// the vehicle could have here, by buying more or less at its last stop, and the amount is only
+// fixed at the next one. This is why the work doesn't grow with the size of the tank.
+import ./network { Amount, Road, Station }
+import ./trip { Trip }
+
+pub data Label {
+  node: Size,
+  stops: Size,
+  // The vehicle has `level` here if it buys no more than it must, and has then paid `cost`.
+  level: Amount,
+  cost: Amount,
+  // It can have up to `top_level`, by filling up at its last stop, for `price` a unit.
+  top_level: Amount,
+  price: Amount,
+}
+
+pub fn Label.at_origin(trip: Trip) -> Label {
+  level = trip.start_level
+  Label { node: trip.origin, stops: 0, level, cost: 0, top_level: level, price: 0 }
+}
+
+// What it costs to be here with at least this level, which isn't above the top one.
+pub fn Label.cost_at(self, level: Amount) -> i128 {
+  i128(@cost) + i128(@price) * max(level - @level, 0)
+}
+
+// Returns none if even a full tank at the last stop isn't enough, or no Int can hold the cost.
+pub fn Label.after_driving(self, road: Road, reserve: Amount) -> Label? {
+  if @top_level - road.consumption < reserve { return none }
+  Label {
+    ..self,
+    node: road.to,
+    level: max(@level - road.consumption, reserve),
+    cost: try Amount.of(@cost_at(reserve + road.consumption)),
+    top_level: @top_level - road.consumption,
+  }
+}
+
+// Returns none if no Int can hold the cost.
+pub fn Label.after_stopping(self, station: Station, tank: Amount) -> Label? {
+  // It pays to fill up at the last stop if that was cheaper, and otherwise to buy just enough.
+  level = if @price < station.price { @top_level } else { @level }
+  Label {
+    node: @node,
+    stops: @stops + 1,
+    level,
+    cost: try Amount.of(@cost_at(level) + station.fee),
+    top_level: tank,
+    price: station.price,
+  }
+}
+
+// Whether this label is at least as good as another of the same node, at each of the other's
+// levels. Of two that cost the same, the one with fewer stops is better.
+pub fn Label.dominates(self, other: Label) -> Bool {
+  // The other's cost is a straight line, and this one's only bends upward, so the ends decide.
+  @top_level >= other.top_level
+    and @is_as_good_at(other, other.level)
+    and @is_as_good_at(other, other.top_level)
+}
+
+fn Label.is_as_good_at(self, other: Label, level: Amount) -> Bool {
+  (@cost_at(level), @stops) <= (other.cost_at(level), other.stops)
+}

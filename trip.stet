@@ -1,0 +1,43 @@
+// What a caller asks for, and the plan that it gets back.
+import ./errors { InvalidInput }
+import ./network { Amount, Network, Road }
+
+pub data Trip {
+  origin: Int,
+  destination: Int,
+  // The most that the tank holds, including the reserve.
+  tank: Int,
+  start_level: Int,
+  // The level may reach this, but never drops below it, even at the destination.
+  reserve: Int = 0,
+}
+
+// One stop. The price and the fee are the station's.
+pub data Purchase { node: Size, arrival_level: Amount, amount: Amount, price: Amount, fee: Amount }
+
+pub type Step = drive(Road) | buy(Purchase)
+
+// The total is what all of the purchases cost, with their fees.
+pub data Plan { origin: Size, steps: List<Step>, total: Amount }
+
+// The nodes that the plan passes, in order, from its origin to its destination.
+pub fn Plan.route(self) -> List<Size> {
+  var nodes: List<Size> = [@origin]
+  for step in @steps {
+    if step is :drive(road) { nodes.push(road.to) }
+  }
+
+  nodes
+}
+
+pub fn Plan.purchases(self) -> List<Purchase> {
+  @steps.filter_map(step => if step is :buy(purchase) { purchase } else { none })
+}
+
+internal fn Trip.check(self, network: Network) fails InvalidInput {
+  _ = network.known_node(@origin)
+  _ = network.known_node(@destination)
+  if @reserve < 0 { fail :negative_reserve(@reserve) }
+  if @start_level < @reserve { fail :starts_below_reserve }
+  if @start_level > @tank { fail :starts_above_tank }
+}
