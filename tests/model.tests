@@ -1,0 +1,88 @@
+// A slow planner, written from the spec's words. It tries every amount at every station, and uses
+// nothing of the package but its plain records.
+import fillup { Plan, Trip }
+
+pub data Edge { from: Int, to: Int, consumption: Int }
+pub data Listing { price: Int, fee: Int }
+pub data World { node_count: Size, edges: List<Edge>, listings: Map<Int, Listing> }
+
+pub data Score { total: Int, stops: Int }
+Score is Ordered
+
+data State { node: Int, level: Int, stops: Int }
+
+// The least total of any plan, and the fewest stops that give it.
+pub fn best_score(world: World, trip: Trip) -> Score? {
+  var scores = List<Score>(), paid = Map<State, Int>()
+  paid[State { node: trip.origin, level: trip.start_level, stops: 0 }] = 0
+  var pending = paid.keys()
+  while not pending.is_empty() {
+    state = pending.remove(0)
+    so_far = paid[state]
+    if state.node == trip.destination { scores.push(Score { total: so_far, stops: state.stops }) }
+    for (next, cost) in moves(world, trip, state) {
+      // A way that's no cheaper and has no fewer stops can't lead to a better plan.
+      total = so_far + cost
+      if is_matched(paid, next, total) { continue }
+      paid[next] = total
+      pending.push(next)
+    }
+  }
+
+  scores.min()
+}
+
+fn is_matched(paid: Map<State, Int>, state: State, total: Int) -> Bool {
+  for stops in 0..=state.stops {
+    if paid.get(State { ..state, stops }) is some(known) and known <= total { return true }
+  }
+
+  false
+}
+
+// Each state that one road or one purchase leads to, with what it costs.
+fn moves(world: World, trip: Trip, state: State) -> List<(State, Int)> {
+  var found = List<(State, Int)>()
+  for edge in world.edges {
+    level = state.level - edge.consumption
+    if edge.from == state.node and level >= trip.reserve {
+      found.push((State { ..state, node: edge.to, level }, 0))
+    }
+  }
+
+  if world.listings.get(state.node) is some(listing) {
+    for level in state.level + 1..=trip.tank {
+      cost = listing.fee + listing.price * (level - state.level)
+      found.push((State { ..state, level, stops: state.stops + 1 }, cost))
+    }
+  }
+
+  found
+}
+
+// Follows a plan step by step, and returns the first rule that it breaks.
+pub fn broken_rule(world: World, trip: Trip, plan: Plan) -> Text? {
+  var node = trip.origin, level = trip.start_level, total = 0
+  for step in plan.steps {
+    match step {
+      :drive(road) => {
+        edge = Edge { from: node, to: road.to, consumption: road.consumption }
+        if road.from != node or not world.edges.has(edge) { return "no such road" }
+        (node, level) = (edge.to, level - edge.consumption)
+      }
+      :buy(purchase) => {
+        listing = world.listings.get(node) else return "bought where no price is listed"
+        if listing != Listing { price: purchase.price, fee: purchase.fee } { return "wrong price" }
+        if purchase.node != node or purchase.arrival_level != level { return "wrong arrival" }
+        level += purchase.amount
+        total += listing.price * purchase.amount + listing.fee
+      }
+    }
+
+    if not trip.reserve <= level <= trip.tank { return "the level is out of range" }
+  }
+
+  if plan.origin != trip.origin or node != trip.destination { return "wrong ends" }
+  if plan.total != total { return "wrong total" }
+  none
+}

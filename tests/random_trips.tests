@@ -1,0 +1,84 @@
+// Compares the package with the slow model, on random networks.
+import fillup { Network, Plan, Trip }
+import random
+import ./model { Edge, Listing, Score, World }
+
+// Most roads join nearby nodes, so that trips are long. With few prices, many plans tie.
+fn random_world(edit rng: random.Rng) -> World {
+  node_count = 1 + rng.below(12)
+  var edges = List<Edge>(), listings = Map<Int, Listing>()
+  (prices, fees) = (1 + rng.below(9), 1 + rng.below(3) * 4)
+  lowest_price = rng.below(3)
+  for from in 0..node_count {
+    for to in [from + 1, from + 1 + rng.below(2), rng.below(from + 1)] {
+      if to >= node_count or rng.below(12) == 0 { continue }
+      consumption = rng.below(8)
+      edges.push(Edge { from, to, consumption })
+      if to > from and rng.below(2) == 0 { edges.push(Edge { from: to, to: from, consumption }) }
+    }
+
+    if rng.below(4) > 0 {
+      listings[from] = Listing { price: lowest_price + rng.below(prices), fee: rng.below(fees) }
+    }
+  }
+
+  World { node_count, edges, listings }
+}
+
+fn random_trip(edit rng: random.Rng, world: World) -> Trip {
+  (reserve, usable) = (rng.below(3), rng.below(13))
+  is_end_to_end = rng.below(4) > 0
+  Trip {
+    origin: if is_end_to_end { 0 } else { rng.below(world.node_count) },
+    destination: if is_end_to_end { world.node_count - 1 } else { rng.below(world.node_count) },
+    tank: reserve + usable,
+    start_level: reserve + rng.below(usable + 1),
+    reserve,
+  }
+}
+
+fn network_of(world: World) -> Network {
+  var network = Network(world.node_count)
+  for edge in world.edges {
+    network.add_one_way_road(edge.from, edge.to, edge.consumption)
+  }
+
+  for node, listing in world.listings { network.set_station(node, listing.price, listing.fee) }
+  network
+}
+
+// Whether each stop fills the tank, or buys just enough to reach the next stop or the end.
+fn fills_up_or_buys_just_enough(plan: Plan, trip: Trip) -> Bool {
+  var level = trip.start_level, may_have_spare = true
+  for step in plan.steps {
+    match step {
+      :drive(road) => level -= road.consumption
+      :buy(purchase) => {
+        if purchase.amount == 0 or (level > trip.reserve and not may_have_spare) { return false }
+        level += purchase.amount
+        may_have_spare = level == trip.tank
+      }
+    }
+  }
+
+  may_have_spare or level == trip.reserve
+}
+
+fn compare_with_model(seed: Int) {
+  var rng = random.new(u64.wrap(seed))
+  world = random_world(edit rng)
+  trip = random_trip(edit rng, world)
+  best = model.best_score(world, trip)
+  match fillup.plan_trip(network_of(world), trip) {
+    some(plan) => {
+      expect model.broken_rule(world, trip, plan) is none
+      expect best == Score { total: plan.total, stops: plan.purchases().size }
+      expect fills_up_or_buys_just_enough(plan, trip)
+    }
+    none => expect best is none
+  }
+}
+
+test "it agrees with the model on a fixed set of trips" { compare_with_model(each(0..3000)) }
+
+test "it agrees with the model on any trip" (seed: Int) { compare_with_model(seed) }
