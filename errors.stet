@@ -6,6 +6,7 @@ pub type InvalidInput =
   | negative_price(Int)
   | negative_fee(Int)
   | negative_reserve(Int)
+  | negative_stop_limit(Int)
   | starts_below_reserve
   | starts_above_tank
 
@@ -17,6 +18,7 @@ pub InvalidInput is Shown {
       :negative_price(price) => "a price can't be negative, but is {price}"
       :negative_fee(fee) => "a fee can't be negative, but is {fee}"
       :negative_reserve(reserve) => "the reserve can't be negative, but is {reserve}"
+      :negative_stop_limit(limit) => "the stop limit can't be negative, but is {limit}"
       :starts_below_reserve => "the starting level is below the reserve"
       :starts_above_tank => "the starting level is more than the tank holds"
     }

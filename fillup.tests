@@ -62,6 +62,15 @@ test "it makes no stop that saves nothing" {
   expect amounts(plan) == [(0, 12)]
 }
 
+test "a tighter stop limit costs more, and a purchase at the origin counts" {
+  network = network_of(line, [(0, 5, 0), (1, 3, 0), (2, 1, 0)])
+  trip = Trip { ..along_line, tank: 12 }
+  expect amounts(planned(network, Trip { ..trip, max_stops: 3 })) == [(0, 4), (1, 4), (2, 4)]
+  expect planned(network, Trip { ..trip, max_stops: 2 }).total == 44
+  expect amounts(planned(network, Trip { ..trip, max_stops: 1 })) == [(0, 12)]
+  expect plan_trip(network, Trip { ..trip, max_stops: 0 }) is none
+}
+
 test "a trip to its own origin has no steps" {
   plan = planned(Network(1), Trip { origin: 0, destination: 0, tank: 0, start_level: 0 })
   expect plan.steps.is_empty() and plan.route() == [0] and plan.total == 0
@@ -74,4 +83,5 @@ test "a trip that makes no sense is refused" {
   expect plan_trip(network, Trip { ..along_line, reserve: -1 }) fails :negative_reserve(-1)
   expect plan_trip(network, Trip { ..along_line, reserve: 1 }) fails :starts_below_reserve
   expect plan_trip(network, Trip { ..along_line, start_level: 11 }) fails :starts_above_tank
+  expect plan_trip(network, Trip { ..along_line, max_stops: -1 }) fails :negative_stop_limit(-1)
 }

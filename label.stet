@@ -28,19 +28,21 @@ pub fn Label.cost_at(self, level: Amount) -> i128 {
 }
 
 // Returns none if even a full tank at the last stop isn't enough, or no Int can hold the cost.
-pub fn Label.after_driving(self, road: Road, reserve: Amount) -> Label? {
-  if @top_level - road.consumption < reserve { return none }
+pub fn Label.after_driving(self, road: Road, trip: Trip) -> Label? {
+  if @top_level - road.consumption < trip.reserve { return none }
   Label {
     ..self,
     node: road.to,
-    level: max(@level - road.consumption, reserve),
-    cost: try Amount.of(@cost_at(reserve + road.consumption)),
+    level: max(@level - road.consumption, trip.reserve),
+    cost: try Amount.of(@cost_at(trip.reserve + road.consumption)),
     top_level: @top_level - road.consumption,
   }
 }
 
-// Returns none if no Int can hold the cost.
-pub fn Label.after_stopping(self, station: Station, tank: Amount) -> Label? {
+// Returns none if the stops are used up, or no Int can hold the cost.
+pub fn Label.after_stopping(self, station: Station, trip: Trip) -> Label? {
+  if not trip.allows_stops(@stops + 1) { return none }
+
   // It pays to fill up at the last stop if that was cheaper, and otherwise to buy just enough.
   level = if @price < station.price { @top_level } else { @level }
   Label {
@@ -48,14 +50,17 @@ pub fn Label.after_stopping(self, station: Station, tank: Amount) -> Label? {
     stops: @stops + 1,
     level,
     cost: try Amount.of(@cost_at(level) + station.fee),
-    top_level: tank,
+    top_level: trip.tank,
     price: station.price,
   }
 }
 
 // Whether this label is at least as good as another of the same node, at each of the other's
 // levels. Of two that cost the same, the one with fewer stops is better.
-pub fn Label.dominates(self, other: Label) -> Bool {
+pub fn Label.dominates(self, other: Label, trip: Trip) -> Bool {
+  // Under a limit, a stop that's been saved may be worth any price later.
+  if trip.max_stops is not none and @stops > other.stops { return false }
+
   // The other's cost is a straight line, and this one's only bends upward, so the ends decide.
   @top_level >= other.top_level
     and @is_as_good_at(other, other.level)

@@ -7,9 +7,16 @@ import ./trip { Plan, Trip }
 
 // Returns none if there's no plan whose total an Int can hold.
 pub fn best_plan(network: Network, trip: Trip) -> Plan? {
+  // A limit multiplies the labels, since each count of stops needs its own. So first see whether
+  // the best plan of all keeps to it anyway.
+  unlimited = try search(network, Trip { ..trip, max_stops: none })
+  if trip.allows_stops(unlimited.purchases().size) { unlimited } else { search(network, trip) }
+}
+
+fn search(network: Network, trip: Trip) -> Plan? {
   var frontier = Frontier(network.node_count()), trail = List<Link>()
-  frontier.offer(Link { label: Label.at_origin(trip), previous: none })
-  while frontier.settle_next() is some(link) {
+  frontier.offer(Link { label: Label.at_origin(trip), previous: none }, trip)
+  while frontier.settle_next(trip) is some(link) {
     if link.label.node == trip.destination {
       return Plan {
         origin: trip.origin,
@@ -33,13 +40,13 @@ fn offer_next_steps(
   position: Size,
 ) {
   for road in network.roads_from(label.node) {
-    if label.after_driving(road, trip.reserve) is some(next) {
-      frontier.offer(Link { label: next, previous: position })
+    if label.after_driving(road, trip) is some(next) {
+      frontier.offer(Link { label: next, previous: position }, trip)
     }
   }
 
   station = network.station(label.node) else return
-  if label.after_stopping(station, trip.tank) is some(next) {
-    frontier.offer(Link { label: next, previous: position })
+  if label.after_stopping(station, trip) is some(next) {
+    frontier.offer(Link { label: next, previous: position }, trip)
   }
 }

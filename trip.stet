@@ -10,6 +10,8 @@ pub data Trip {
   start_level: Int,
   // The level may reach this, but never drops below it, even at the destination.
   reserve: Int = 0,
+  // The most purchases that the plan may have, counting one at the origin. With none, any number.
+  max_stops: Int? = none,
 }
 
 // One stop. The price and the fee are the station's.
@@ -40,4 +42,9 @@ internal fn Trip.check(self, network: Network) fails InvalidInput {
   if @reserve < 0 { fail :negative_reserve(@reserve) }
   if @start_level < @reserve { fail :starts_below_reserve }
   if @start_level > @tank { fail :starts_above_tank }
+  if @max_stops is some(limit) and limit < 0 { fail :negative_stop_limit(limit) }
+}
+
+internal fn Trip.allows_stops(self, count: Size) -> Bool {
+  if @max_stops is some(limit) { count <= limit } else { true }
 }

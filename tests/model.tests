@@ -50,7 +50,7 @@ fn moves(world: World, trip: Trip, state: State) -> List<(State, Int)> {
     }
   }
 
-  if world.listings.get(state.node) is some(listing) {
+  if world.listings.get(state.node) is some(listing) and state.stops != trip.max_stops {
     for level in state.level + 1..=trip.tank {
       cost = listing.fee + listing.price * (level - state.level)
       found.push((State { ..state, level, stops: state.stops + 1 }, cost))
@@ -62,7 +62,7 @@ fn moves(world: World, trip: Trip, state: State) -> List<(State, Int)> {
 
 // Follows a plan step by step, and returns the first rule that it breaks.
 pub fn broken_rule(world: World, trip: Trip, plan: Plan) -> Text? {
-  var node = trip.origin, level = trip.start_level, total = 0
+  var node = trip.origin, level = trip.start_level, total = 0, stops = 0
   for step in plan.steps {
     match step {
       :drive(road) => {
@@ -76,6 +76,7 @@ pub fn broken_rule(world: World, trip: Trip, plan: Plan) -> Text? {
         if purchase.node != node or purchase.arrival_level != level { return "wrong arrival" }
         level += purchase.amount
         total += listing.price * purchase.amount + listing.fee
+        stops += 1
       }
     }
 
@@ -83,6 +84,7 @@ pub fn broken_rule(world: World, trip: Trip, plan: Plan) -> Text? {
   }
 
   if plan.origin != trip.origin or node != trip.destination { return "wrong ends" }
+  if trip.max_stops is some(limit) and stops > limit { return "too many stops" }
   if plan.total != total { return "wrong total" }
   none
 }

@@ -34,6 +34,7 @@ fn random_trip(edit rng: random.Rng, world: World) -> Trip {
     tank: reserve + usable,
     start_level: reserve + rng.below(usable + 1),
     reserve,
+    max_stops: if rng.below(3) == 0 { none } else { rng.below(5) },
   }
 }
 
