@@ -24,3 +24,10 @@ pub InvalidInput is Shown {
     }
   }
 }
+
+// The trip can be made, but even its cheapest plan costs more than an Int can hold.
+pub data TotalTooLarge {}
+
+pub TotalTooLarge is Shown {
+  fn text(self) -> Text { "the cheapest plan costs more than an Int can hold" }
+}

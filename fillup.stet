@@ -5,7 +5,7 @@ pub module
 
 import ./errors
 import ./network as networks
-import ./search
+import ./planner
 import ./trip as trips
 
 pub type Amount = networks.Amount
@@ -17,9 +17,21 @@ pub type Plan = trips.Plan
 pub type Step = trips.Step
 pub type Purchase = trips.Purchase
 pub type InvalidInput = errors.InvalidInput
+pub type TotalTooLarge = errors.TotalTooLarge
+
+pub type Outcome =
+  | planned(Plan)
+  // The smallest tank that makes the trip possible, if nothing else about the trip changes.
+  | needs_tank(Amount)
+  // No tank is enough. No road leads there, or the vehicle can't get to a stop that it needs.
+  | impossible
 
 // Finds the cheapest plan for a trip, and of those that cost the same, one with the fewest stops.
-pub fn plan_trip(network: Network, trip: Trip) -> Plan? fails InvalidInput {
+pub fn plan_trip(network: Network, trip: Trip) -> Outcome fails InvalidInput | TotalTooLarge {
   trip.check(network)
-  search.best_plan(network, trip)
+  if planner.is_possible(network, trip) {
+    return :planned(planner.cheapest_plan(network, trip) else fail TotalTooLarge {})
+  }
+
+  if planner.smallest_tank(network, trip) is some(tank) { :needs_tank(tank) } else { :impossible }
 }

@@ -7,7 +7,8 @@ fn network_of(roads: [(Int, Int, Int)], stations: [(Int, Int, Int)]) -> Network 
 }
 
 fn planned(network: Network, trip: Trip) -> Plan {
-  plan_trip(network, trip) else panic("there should be a plan")
+  :planned(plan) = plan_trip(network, trip) else panic("there should be a plan")
+  plan
 }
 
 // Each purchase, as (node, amount).
@@ -68,12 +69,43 @@ test "a tighter stop limit costs more, and a purchase at the origin counts" {
   expect amounts(planned(network, Trip { ..trip, max_stops: 3 })) == [(0, 4), (1, 4), (2, 4)]
   expect planned(network, Trip { ..trip, max_stops: 2 }).total == 44
   expect amounts(planned(network, Trip { ..trip, max_stops: 1 })) == [(0, 12)]
-  expect plan_trip(network, Trip { ..trip, max_stops: 0 }) is none
+  expect plan_trip(network, Trip { ..trip, max_stops: 0 }) == :impossible
 }
 
 test "a trip to its own origin has no steps" {
   plan = planned(Network(1), Trip { origin: 0, destination: 0, tank: 0, start_level: 0 })
   expect plan.steps.is_empty() and plan.route() == [0] and plan.total == 0
+}
+
+test "the smallest tank allows for the reserve and the stop limit" {
+  network = network_of(line, [(0, 5, 0), (1, 3, 0), (2, 1, 0)])
+  trip = Trip { ..along_line, tank: 3, start_level: 1, reserve: 1 }
+  expect plan_trip(network, trip) == :needs_tank(5)
+  expect plan_trip(network, Trip { ..trip, max_stops: 2 }) == :needs_tank(9)
+  expect plan_trip(network, Trip { ..trip, max_stops: 1 }) == :needs_tank(13)
+}
+
+test "no tank is enough without a road, or a station in reach" {
+  expect plan_trip(network_of(line, [(0, 1, 0)]), Trip { ..along_line, destination: 5 })
+    == :impossible
+  expect plan_trip(network_of(line, [(1, 1, 0)]), Trip { ..along_line, start_level: 3 })
+    == :impossible
+}
+
+const most = Int.max_value()
+
+test "amounts and totals can be as large as an Int" {
+  network = network_of([(0, 3, most)], [(0, 1, 0)])
+  expect plan_trip(network, along_line) == :needs_tank(most)
+  expect planned(network, Trip { ..along_line, tank: most, max_stops: most }).total == most
+  expect plan_trip(network, Trip { ..along_line, start_level: 1, reserve: 1 }) == :impossible
+}
+
+test "a total that's too large is refused, but only if there's no cheaper plan" {
+  trip = Trip { ..along_line, tank: most }
+  expect plan_trip(network_of([(0, 3, most)], [(0, 1, 1)]), trip) fails TotalTooLarge {}
+  expect plan_trip(network_of(line, [(0, most, most)]), trip) fails TotalTooLarge {}
+  expect planned(network_of(line, [(0, 2, 0), (1, most, most)]), trip).total == 24
 }
 
 test "a trip that makes no sense is refused" {

@@ -71,12 +71,21 @@ fn compare_with_model(seed: Int) {
   trip = random_trip(edit rng, world)
   best = model.best_score(world, trip)
   match fillup.plan_trip(network_of(world), trip) {
-    some(plan) => {
+    :planned(plan) => {
       expect model.broken_rule(world, trip, plan) is none
       expect best == Score { total: plan.total, stops: plan.purchases().size }
       expect fills_up_or_buys_just_enough(plan, trip)
     }
-    none => expect best is none
+    :needs_tank(tank) => {
+      expect best is none and tank > trip.tank
+      expect model.best_score(world, Trip { ..trip, tank }) is not none
+      expect model.best_score(world, Trip { ..trip, tank: tank - 1 }) is none
+    }
+    :impossible => {
+      // This tank holds enough to drive every road without another stop.
+      tank = trip.tank + world.edges.sum(edge => edge.consumption)
+      expect best is none and model.best_score(world, Trip { ..trip, tank }) is none
+    }
   }
 }
 
