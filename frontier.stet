@@ -1,35 +1,49 @@
 // The labels that the search has yet to follow, and those that it has followed, which are settled.
 import ./label { Label }
+import ./network { Amount }
+import ./query { Query }
 import ./trail { Link }
-import ./trip { Trip }
 
-pub type Frontier { queue: Heap<Link>, settled: List<List<Label>> }
+// No plan that needs this link's label costs less than the estimate.
+data Entry { estimate: Amount, link: Link }
+
+pub type Frontier { queue: Heap<Entry>, settled: List<List<Label>> }
 
 pub fn Frontier.new(node_count: Size) -> Frontier {
   Frontier { queue: Heap(), settled: List.filled(node_count, List<Label>()) }
 }
 
-// Queues a link, unless its label has nothing to add to the settled ones.
-pub fn Frontier.offer(edit self, link: Link, trip: Trip) {
-  if not @is_dominated(link.label, trip) { @queue.push(link, comes_first) }
+// Queues a link, unless no best plan can need its label.
+pub fn Frontier.offer(edit self, link: Link, query: Query) {
+  estimate = @estimate(link.label, query) else return
+  @queue.push(Entry { estimate, link }, comes_first)
 }
 
 // Settles the most promising label, and returns its link.
-pub fn Frontier.settle_next(edit self, trip: Trip) -> Link? {
-  while @queue.pop(comes_first) is some(link) {
-    if @is_dominated(link.label, trip) { continue }
-    @settled[link.label.node].push(link.label)
-    return link
+pub fn Frontier.settle_next(edit self, query: Query) -> Link? {
+  while @queue.pop(comes_first) is some(entry) {
+    label = entry.link.label
+    estimate = @estimate(label, query) else continue
+
+    // Labels that were settled while this one waited may have taken over its cheapest levels. It
+    // then waits again, since the next few often take over the rest.
+    if estimate > entry.estimate {
+      @queue.push(Entry { ..entry, estimate }, comes_first)
+      continue
+    }
+
+    @settled[label.node].push(label)
+    return entry.link
   }
 
   none
 }
 
-fn Frontier.is_dominated(self, label: Label, trip: Trip) -> Bool {
-  @settled[label.node].any(other => other.dominates(label, trip))
+fn Frontier.estimate(self, label: Label, query: Query) -> Amount? {
+  level = try label.first_useful_level(@settled[label.node], query.trip)
+  Amount.of(label.cost_at(level))
 }
 
-fn comes_first(a: Link, b: Link) -> Bool {
-  (a.label.cost, a.label.stops, -a.label.top_level)
-    < (b.label.cost, b.label.stops, -b.label.top_level)
-}
+fn comes_first(a: Entry, b: Entry) -> Bool { a.rank() < b.rank() }
+
+fn Entry.rank(self) -> (Int, Int, Int) { (@estimate, @link.label.stops, -@link.label.top_level) }

@@ -55,18 +55,27 @@ pub fn Label.after_stopping(self, station: Station, trip: Trip) -> Label? {
   }
 }
 
-// Whether this label is at least as good as another of the same node, at each of the other's
-// levels. Of two that cost the same, the one with fewer stops is better.
-pub fn Label.dominates(self, other: Label, trip: Trip) -> Bool {
-  // Under a limit, a stop that's been saved may be worth any price later.
-  if trip.max_stops is not none and @stops > other.stops { return false }
+// Returns a level below which this label is no better than the others of its node, or none if it's
+// no better at any level. Each of them may cover a different stretch.
+pub fn Label.first_useful_level(self, others: [Label], trip: Trip) -> Amount? {
+  var level = @level
+  for other in others {
+    top = min(other.top_level, @top_level)
 
-  // The other's cost is a straight line, and this one's only bends upward, so the ends decide.
-  @top_level >= other.top_level
-    and @is_as_good_at(other, other.level)
-    and @is_as_good_at(other, other.top_level)
+    // This cost is a straight line, and the other's only bends upward, so the two ends decide.
+    if level <= top and other.is_as_good(self, level, trip) and other.is_as_good(self, top, trip) {
+      if top == @top_level { return none }
+      level = top + 1
+    }
+  }
+
+  level
 }
 
-fn Label.is_as_good_at(self, other: Label, level: Amount) -> Bool {
-  (@cost_at(level), @stops) <= (other.cost_at(level), other.stops)
+// Of two labels that cost the same at a level, the one with fewer stops is better.
+fn Label.is_as_good(self, other: Label, level: Amount, trip: Trip) -> Bool {
+  if @stops <= other.stops { return @cost_at(level) <= other.cost_at(level) }
+
+  // Under a limit, a stop that's been saved may be worth any price later.
+  trip.max_stops is none and @cost_at(level) < other.cost_at(level)
 }

@@ -9,8 +9,8 @@ import ./trip { Plan }
 pub fn best_plan(query: Query) -> Plan? {
   trip = query.trip
   var frontier = Frontier(query.network.node_count()), trail = List<Link>()
-  frontier.offer(Link { label: Label.at_origin(trip), previous: none }, trip)
-  while frontier.settle_next(trip) is some(link) {
+  frontier.offer(Link { label: Label.at_origin(trip), previous: none }, query)
+  while frontier.settle_next(query) is some(link) {
     if link.label.node == trip.destination {
       steps = steps_to(link, trail, query.network)
       return Plan { origin: trip.origin, steps, total: link.label.cost }
@@ -26,12 +26,12 @@ pub fn best_plan(query: Query) -> Plan? {
 fn offer_next_steps(edit frontier: Frontier, query: Query, label: Label, position: Size) {
   for road in query.network.roads_from(label.node) {
     if label.after_driving(road, query.trip) is some(next) {
-      frontier.offer(Link { label: next, previous: position }, query.trip)
+      frontier.offer(Link { label: next, previous: position }, query)
     }
   }
 
   station = query.station(label.node) else return
   if label.after_stopping(station, query.trip) is some(next) {
-    frontier.offer(Link { label: next, previous: position }, query.trip)
+    frontier.offer(Link { label: next, previous: position }, query)
   }
 }
