@@ -5,7 +5,7 @@ pub module
 
 import ./errors
 import ./network as networks
-import ./planner
+import ./planner { Planner }
 import ./trip as trips
 
 pub type Amount = networks.Amount
@@ -29,9 +29,10 @@ pub type Outcome =
 // Finds the cheapest plan for a trip, and of those that cost the same, one with the fewest stops.
 pub fn plan_trip(network: Network, trip: Trip) -> Outcome fails InvalidInput | TotalTooLarge {
   trip.check(network)
-  if planner.is_possible(network, trip) {
-    return :planned(planner.cheapest_plan(network, trip) else fail TotalTooLarge {})
+  searches = Planner(network, trip.destination)
+  if searches.is_possible(trip) {
+    return :planned(searches.cheapest_plan(trip) else fail TotalTooLarge {})
   }
 
-  if planner.smallest_tank(network, trip) is some(tank) { :needs_tank(tank) } else { :impossible }
+  if searches.smallest_tank(trip) is some(tank) { :needs_tank(tank) } else { :impossible }
 }

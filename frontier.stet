@@ -5,7 +5,7 @@ import ./query { Query }
 import ./trail { Link }
 
 // No plan that needs this link's label costs less than the estimate.
-data Entry { estimate: Amount, link: Link }
+data Entry { estimate: Amount, shortfall: Int, link: Link }
 
 pub type Frontier { queue: Heap<Entry>, settled: List<List<Label>> }
 
@@ -16,7 +16,7 @@ pub fn Frontier.new(node_count: Size) -> Frontier {
 // Queues a link, unless no best plan can need its label.
 pub fn Frontier.offer(edit self, link: Link, query: Query) {
   estimate = @estimate(link.label, query) else return
-  @queue.push(Entry { estimate, link }, comes_first)
+  @queue.push(Entry { estimate, shortfall: query.shortfall(link.label), link }, comes_first)
 }
 
 // Settles the most promising label, and returns its link.
@@ -41,9 +41,11 @@ pub fn Frontier.settle_next(edit self, query: Query) -> Link? {
 
 fn Frontier.estimate(self, label: Label, query: Query) -> Amount? {
   level = try label.first_useful_level(@settled[label.node], query.trip)
-  Amount.of(label.cost_at(level))
+  query.least_total(label, level)
 }
 
 fn comes_first(a: Entry, b: Entry) -> Bool { a.rank() < b.rank() }
 
-fn Entry.rank(self) -> (Int, Int, Int) { (@estimate, @link.label.stops, -@link.label.top_level) }
+// The shortfall only breaks ties. It heads the search for the destination where fuel costs nothing,
+// as it does while the starting level lasts.
+fn Entry.rank(self) -> (Int, Int, Int) { (@estimate, @link.label.stops, @shortfall) }

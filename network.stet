@@ -11,12 +11,17 @@ pub data Road { from: Size, to: Size, consumption: Amount }
 pub data Station { price: Amount, fee: Amount }
 
 // Nodes are numbered from 0, and each list has an item for every node.
-pub type Network { outgoing: List<List<Road>>, stations: List<Station?> }
+pub type Network {
+  outgoing: List<List<Road>>,
+  incoming: List<List<Road>>,
+  stations: List<Station?>,
+}
 
 // Makes a network of the nodes 0..node_count, with no roads or stations.
 pub fn Network.new(node_count: Size) -> Network {
   Network {
     outgoing: List.filled(node_count, List<Road>()),
+    incoming: List.filled(node_count, List<Road>()),
     stations: List<Station?>.filled(node_count, none),
   }
 }
@@ -38,6 +43,7 @@ pub fn Network.add_one_way_road(edit self, from: Int, to: Int, consumption: Int)
   }
 
   @outgoing[road.from].push(road)
+  @incoming[road.to].push(road)
 }
 
 // Lists a price at a node, in place of any that it had.
@@ -58,6 +64,12 @@ pub fn Network.roads_from(self, node: Size) -> [Road] {
   require node < @node_count()
 
   @outgoing[node]
+}
+
+pub fn Network.roads_to(self, node: Size) -> [Road] {
+  require node < @node_count()
+
+  @incoming[node]
 }
 
 internal fn Network.known_node(self, node: Int) -> Size fails InvalidInput {

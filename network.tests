@@ -5,6 +5,7 @@ test "a road goes both ways unless it's one way" {
   expect network.roads_from(0) == [Road { from: 0, to: 1, consumption: 5 }]
   expect network.roads_from(1).map(road => (road.to, road.consumption)) == [(0, 5), (2, 7)]
   expect network.roads_from(2).is_empty()
+  expect network.roads_to(2) == [Road { from: 1, to: 2, consumption: 7 }]
 }
 
 test "a node has the station that was last set there" {

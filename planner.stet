@@ -1,31 +1,39 @@
 // Answers each question about a trip by one or more searches.
+import ./bounds { Bounds }
 import ./network { Amount, Network }
-import ./query { Query }
+import ./query { Goal, Query }
 import ./search
 import ./trip { Plan, Trip }
 
-pub fn is_possible(network: Network, trip: Trip) -> Bool {
-  search.best_plan(Query { network, trip, goal: :any_plan }) is not none
+// It's only for trips to the destination that it was made with.
+pub type Planner { network: read Network, bounds: Bounds }
+
+pub fn Planner.new(network: Network, destination: Size) -> Planner {
+  Planner { network, bounds: Bounds(network, destination) }
 }
 
+pub fn Planner.is_possible(self, trip: Trip) -> Bool { @best_plan(trip, :any_plan) is not none }
+
 // Returns none if there's no plan whose total an Int can hold.
-pub fn cheapest_plan(network: Network, trip: Trip) -> Plan? {
+pub fn Planner.cheapest_plan(self, trip: Trip) -> Plan? {
   // A limit multiplies the labels, since each count of stops needs its own. So first see whether
   // the best plan of all keeps to it anyway.
-  unlimited = Trip { ..trip, max_stops: none }
-  best = try search.best_plan(Query { network, trip: unlimited, goal: :cheapest_plan })
-  if trip.allows_stops(best.purchases().size) { return best }
-  search.best_plan(Query { network, trip, goal: :cheapest_plan })
+  best = try @best_plan(Trip { ..trip, max_stops: none }, :cheapest_plan)
+  if trip.allows_stops(best.purchases().size) { best } else { @best_plan(trip, :cheapest_plan) }
 }
 
 // For a trip whose own tank is too small. Returns none if no tank is enough.
-pub fn smallest_tank(network: Network, trip: Trip) -> Amount? {
+pub fn Planner.smallest_tank(self, trip: Trip) -> Amount? {
   var too_small: Amount = trip.tank, enough: Amount = Int.max_value()
-  if not is_possible(network, Trip { ..trip, tank: enough }) { return none }
+  if not @is_possible(Trip { ..trip, tank: enough }) { return none }
   while enough - too_small > 1 {
     tank = too_small + (enough - too_small) / 2
-    if is_possible(network, Trip { ..trip, tank }) { enough = tank } else { too_small = tank }
+    if @is_possible(Trip { ..trip, tank }) { enough = tank } else { too_small = tank }
   }
 
   enough
+}
+
+fn Planner.best_plan(self, trip: Trip, goal: Goal) -> Plan? {
+  search.best_plan(Query { network: @network, bounds: @bounds, trip, goal })
 }

@@ -1,14 +1,37 @@
 // What one run of the search looks for.
-import ./network { Network, Station }
+import ./bounds { Bounds }
+import ./label { Label }
+import ./network { Amount, Network, Station }
 import ./trip { Trip }
 
 // With `any_plan`, the search takes everything to be free. That leaves it far fewer labels.
 pub type Goal = cheapest_plan | any_plan
 
-pub data Query { network: read Network, trip: Trip, goal: Goal }
+pub data Query { network: read Network, bounds: read Bounds, trip: Trip, goal: Goal }
 
 // A node's station, with the price and the fee that the search counts.
 pub fn Query.station(self, node: Size) -> Station? {
   listed = try @network.station(node)
   if @goal is :any_plan { Station { price: 0, fee: 0 } } else { listed }
+}
+
+// The least that a plan can cost if it's at a label's node with this level or more. It's none if
+// there's no such plan, or none whose total an Int can hold.
+pub fn Query.least_total(self, label: Label, level: Amount) -> Amount? {
+  needed = i128(@bounds.distances[label.node]) + @trip.reserve
+  if @trip.max_stops is some(limit) {
+    most_still_to_buy = i128(limit - label.stops) * (@trip.tank - @trip.reserve)
+    if label.top_level + most_still_to_buy < needed { return none }
+  }
+
+  Amount.of(label.cost_at(level) + max(needed - level, 0) * @lowest_price())
+}
+
+// How far short of the destination a label's highest level would leave the vehicle.
+pub fn Query.shortfall(self, label: Label) -> Int {
+  @bounds.distances[label.node] - (label.top_level - @trip.reserve)
+}
+
+fn Query.lowest_price(self) -> Amount {
+  if @goal is :any_plan { 0 } else { @bounds.lowest_price }
 }

@@ -1,4 +1,4 @@
-// Finds the best plan by Dijkstra's algorithm, with several labels for each node.
+// Finds the best plan by an A* search, with several labels for each node.
 import ./frontier { Frontier }
 import ./label { Label }
 import ./query { Query }
