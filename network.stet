@@ -7,6 +7,10 @@ pub type Amount = Int where it >= 0
 // A road that can be driven one way only.
 pub data Road { from: Size, to: Size, consumption: Amount }
 
+spec fn Road.joins(self, from: Int, to: Int, consumption: Int) -> Bool {
+  @from == from and @to == to and @consumption == consumption
+}
+
 // The price is for one unit, and the fee is paid at each stop, however much is bought.
 pub data Station { price: Amount, fee: Amount }
 
@@ -16,9 +20,23 @@ pub type Network {
   incoming: List<List<Road>>,
   stations: List<Station?>,
 }
+  claim @outgoing.size == @stations.size and @incoming.size == @stations.size
+  claim every node, roads in @outgoing {
+    every road in roads {
+      road.from == node and road.to < @incoming.size and @incoming[road.to].has(road)
+    }
+  }
+
+pub spec fn Network.has_road(self, road: Road) -> Bool {
+  road.from < @outgoing.size and @outgoing[road.from].has(road)
+}
 
 // Makes a network of the nodes 0..node_count, with no roads or stations.
 pub fn Network.new(node_count: Size) -> Network {
+  claim result.node_count() == node_count
+  claim every road: Road { not result.has_road(road) }
+  claim every node: Int { result.station(node) is none }
+
   Network {
     outgoing: List.filled(node_count, List<Road>()),
     incoming: List.filled(node_count, List<Road>()),
@@ -30,12 +48,26 @@ pub fn Network.node_count(self) -> Size { @stations.size }
 
 // Adds a road that can be driven in both directions, for the same consumption.
 pub fn Network.add_road(edit self, from: Int, to: Int, consumption: Int) fails InvalidInput {
+  claim succeeds == (0 <= from < @node_count() and 0 <= to < @node_count() and consumption >= 0)
+  claim @stations == old @stations
+  claim every other: Road {
+    is_added = other.joins(from, to, consumption) or other.joins(to, from, consumption)
+    @has_road(other) == ((old self).has_road(other) or (succeeds and is_added))
+  }
+
   @add_one_way_road(from, to, consumption)
   @add_one_way_road(to, from, consumption)
 }
 
 pub fn Network.add_one_way_road(edit self, from: Int, to: Int, consumption: Int)
     fails InvalidInput {
+  claim succeeds == (0 <= from < @node_count() and 0 <= to < @node_count() and consumption >= 0)
+  claim @stations == old @stations
+  claim every other: Road {
+    @has_road(other)
+      == ((old self).has_road(other) or (succeeds and other.joins(from, to, consumption)))
+  }
+
   road = Road {
     from: @known_node(from),
     to: @known_node(to),
@@ -48,6 +80,16 @@ pub fn Network.add_one_way_road(edit self, from: Int, to: Int, consumption: Int)
 
 // Lists a price at a node, in place of any that it had.
 pub fn Network.set_station(edit self, node: Int, price: Int, fee: Int = 0) fails InvalidInput {
+  claim succeeds == (0 <= node < @node_count() and price >= 0 and fee >= 0)
+  claim @outgoing == old @outgoing
+  claim if succeeds {
+    @station(node) is some(listed) and listed.price == price and listed.fee == fee
+  }
+
+  claim every other: Int {
+    (succeeds and other == node) or @station(other) == (old self).station(other)
+  }
+
   at = @known_node(node)
   @stations[at] = Station {
     price: Amount.of(price) else fail :negative_price(price),
@@ -62,12 +104,19 @@ pub fn Network.station(self, node: Int) -> Station? {
 
 pub fn Network.roads_from(self, node: Size) -> [Road] {
   require node < @node_count()
+  claim every road: Road { result.has(road) == (@has_road(road) and road.from == node) }
+  claim every road in result {
+    @has_road(road) and road.from == node and road.to < @node_count()
+  }
 
   @outgoing[node]
 }
 
 pub fn Network.roads_to(self, node: Size) -> [Road] {
   require node < @node_count()
+  claim every road: Road {
+    if @has_road(road) and road.to == node { result.has(road) }
+  }
 
   @incoming[node]
 }

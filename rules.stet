@@ -1,0 +1,62 @@
+// What it means for a plan to be valid, and what one costs. The claims are written in these terms,
+// which are never compiled.
+import ./network { Network }
+import ./trip { Step, Trip }
+
+pub spec fn is_valid_plan(network: Network, trip: Trip, steps: [Step]) -> Bool {
+  can_finish(network, trip, trip.origin, trip.start_level, steps)
+    and is_within_limit(trip, stop_count(steps))
+}
+
+// Whether a vehicle that's at this node, with this level, gets to the destination by these steps.
+pub spec fn can_finish(network: Network, trip: Trip, node: Int, level: Int, steps: [Step]) -> Bool {
+  if not trip.reserve <= level <= trip.tank { return false }
+  step = steps.first() else return node == trip.destination
+  can_take(network, node, level, step)
+    and can_finish(network, trip, node_after(step), level + level_change(step), steps[1..])
+}
+
+pub spec fn can_take(network: Network, node: Int, level: Int, step: Step) -> Bool {
+  is_listed(network, step) and match step {
+    :drive(road) => road.from == node
+    :buy(purchase) => purchase.node == node and purchase.arrival_level == level
+  }
+}
+
+// Whether a step uses one of the network's roads, or buys at one of its stations on their terms.
+pub spec fn is_listed(network: Network, step: Step) -> Bool {
+  match step {
+    :drive(road) => network.has_road(road)
+    :buy(purchase) => network.station(purchase.node) is some(station)
+      and station.price == purchase.price
+      and station.fee == purchase.fee
+  }
+}
+
+pub spec fn node_after(step: Step) -> Int {
+  match step {
+    :drive(road) => road.to
+    :buy(purchase) => purchase.node
+  }
+}
+
+pub spec fn level_change(step: Step) -> Int {
+  match step {
+    :drive(road) => -road.consumption
+    :buy(purchase) => purchase.amount
+  }
+}
+
+pub spec fn step_cost(step: Step) -> Int {
+  claim result >= 0
+
+  if step is :buy(purchase) { purchase.price * purchase.amount + purchase.fee } else { 0 }
+}
+
+pub spec fn total_cost(steps: [Step]) -> Int { steps.sum(step => step_cost(step)) }
+
+pub spec fn stop_count(steps: [Step]) -> Int { steps.count(step => step is :buy(_)) }
+
+pub spec fn is_within_limit(trip: Trip, stops: Int) -> Bool {
+  if trip.max_stops is some(limit) { stops <= limit } else { true }
+}
