@@ -6,6 +6,7 @@ pub module
 import ./errors
 import ./network as networks
 import ./planner { Planner }
+import ./rules { is_right_plan }
 import ./trip as trips
 
 pub type Amount = networks.Amount
@@ -28,6 +29,8 @@ pub type Outcome =
 
 // Finds the cheapest plan for a trip, and of those that cost the same, one with the fewest stops.
 pub fn plan_trip(network: Network, trip: Trip) -> Outcome fails InvalidInput | TotalTooLarge {
+  claim if succeeds and result is :planned(plan) { is_right_plan(network, trip, plan) }
+
   trip.check(network)
   searches = Planner(network, trip.destination)
   if searches.is_possible(trip) {

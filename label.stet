@@ -24,8 +24,12 @@ pub fn Label.at_origin(trip: Trip) -> Label {
 
 // What it costs to be here with at least this level, which isn't above the top one.
 pub fn Label.cost_at(self, level: Amount) -> i128 {
+  claim result == @exact_cost_at(level)
+
   i128(@cost) + i128(@price) * max(level - @level, 0)
 }
+
+pub spec fn Label.exact_cost_at(self, level: Int) -> Int { @cost + @price * max(level - @level, 0) }
 
 // Returns none if even a full tank at the last stop isn't enough, or no Int can hold the cost.
 pub fn Label.after_driving(self, road: Road, trip: Trip) -> Label? {

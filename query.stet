@@ -2,7 +2,8 @@
 import ./bounds { Bounds }
 import ./label { Label }
 import ./network { Amount, Network, Station }
-import ./trip { Trip }
+import ./rules { is_within_limit, total_cost }
+import ./trip { Step, Trip }
 
 // With `any_plan`, the search takes everything to be free. That leaves it far fewer labels.
 pub type Goal = cheapest_plan | any_plan
@@ -34,4 +35,18 @@ pub fn Query.shortfall(self, label: Label) -> Int {
 
 fn Query.lowest_price(self) -> Amount {
   if @goal is :any_plan { 0 } else { @bounds.lowest_price }
+}
+
+pub spec fn Query.is_sound(self) -> Bool { @trip.makes_sense(@network) }
+
+// What the search counts some steps as costing.
+pub spec fn Query.cost_of(self, steps: [Step]) -> Int {
+  if @goal is :any_plan { 0 } else { total_cost(steps) }
+}
+
+// Whether a label keeps within the network and the trip's limits.
+pub spec fn Query.admits(self, label: Label) -> Bool {
+  label.node < @network.node_count()
+    and @trip.reserve <= label.level <= label.top_level <= @trip.tank
+    and is_within_limit(@trip, label.stops)
 }

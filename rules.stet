@@ -1,7 +1,13 @@
 // What it means for a plan to be valid, and what one costs. The claims are written in these terms,
 // which are never compiled.
 import ./network { Network }
-import ./trip { Step, Trip }
+import ./trip { Plan, Step, Trip }
+
+pub spec fn is_right_plan(network: Network, trip: Trip, plan: Plan) -> Bool {
+  is_valid_plan(network, trip, plan.steps)
+    and plan.origin == trip.origin
+    and plan.total == total_cost(plan.steps)
+}
 
 pub spec fn is_valid_plan(network: Network, trip: Trip, steps: [Step]) -> Bool {
   can_finish(network, trip, trip.origin, trip.start_level, steps)

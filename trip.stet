@@ -36,7 +36,16 @@ pub fn Plan.purchases(self) -> List<Purchase> {
   @steps.filter_map(step => if step is :buy(purchase) { purchase } else { none })
 }
 
+pub spec fn Trip.makes_sense(self, network: Network) -> Bool {
+  0 <= @origin < network.node_count()
+    and 0 <= @destination < network.node_count()
+    and 0 <= @reserve <= @start_level <= @tank
+    and (@max_stops else 0) >= 0
+}
+
 internal fn Trip.check(self, network: Network) fails InvalidInput {
+  claim succeeds == @makes_sense(network)
+
   _ = network.known_node(@origin)
   _ = network.known_node(@destination)
   if @reserve < 0 { fail :negative_reserve(@reserve) }
