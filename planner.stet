@@ -10,6 +10,8 @@ import ./trip { Plan, Trip }
 pub type Planner { pub readonly network: read Network, bounds: Bounds }
 
 pub fn Planner.new(network: Network, destination: Size) -> Planner {
+  proved require destination < network.node_count()
+
   Planner { network, bounds: Bounds(network, destination) }
 }
 
@@ -50,4 +52,6 @@ fn Planner.best_plan(self, trip: Trip, goal: Goal) -> Plan? {
   search.best_plan(Query { network: @network, bounds: @bounds, trip, goal })
 }
 
-pub spec fn Planner.serves(self, trip: Trip) -> Bool { trip.makes_sense(@network) }
+pub spec fn Planner.serves(self, trip: Trip) -> Bool {
+  trip.makes_sense(@network) and @bounds.is_sound(@network, trip.destination)
+}

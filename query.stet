@@ -37,7 +37,9 @@ fn Query.lowest_price(self) -> Amount {
   if @goal is :any_plan { 0 } else { @bounds.lowest_price }
 }
 
-pub spec fn Query.is_sound(self) -> Bool { @trip.makes_sense(@network) }
+pub spec fn Query.is_sound(self) -> Bool {
+  @trip.makes_sense(@network) and @bounds.is_sound(@network, @trip.destination)
+}
 
 // What the search counts some steps as costing.
 pub spec fn Query.cost_of(self, steps: [Step]) -> Int {
