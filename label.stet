@@ -4,6 +4,8 @@
 // the vehicle could have here, by buying more or less at its last stop, and the amount is only
 // fixed at the next one. This is why the work doesn't grow with the size of the tank.
 import ./network { Amount, Road, Station }
+import ./position { Position, covers, covers_stretch, is_as_good_at }
+import ./rules { is_within_limit }
 import ./trip { Trip }
 
 pub data Label {
@@ -33,6 +35,13 @@ pub spec fn Label.exact_cost_at(self, level: Int) -> Int { @cost + @price * max(
 
 // Returns none if even a full tank at the last stop isn't enough, or no Int can hold the cost.
 pub fn Label.after_driving(self, road: Road, trip: Trip) -> Label? {
+  claim every rival: Position {
+    moved = rival.after_driving(road)
+    if covers(self, rival, trip) and moved.level >= trip.reserve and moved.paid <= Int.max_value() {
+      result is some(next) and covers(next, moved, trip)
+    }
+  }
+
   if @top_level - road.consumption < trip.reserve { return none }
   Label {
     ..self,
@@ -45,6 +54,17 @@ pub fn Label.after_driving(self, road: Road, trip: Trip) -> Label? {
 
 // Returns none if the stops are used up, or no Int can hold the cost.
 pub fn Label.after_stopping(self, station: Station, trip: Trip) -> Label? {
+  // Whatever amount a rival buys here, it does no better than by this stop or by none.
+  claim every rival: Position {
+    every amount: Amount {
+      moved = rival.after_buying(amount, station)
+      is_allowed = moved.level <= trip.tank and is_within_limit(trip, moved.stops)
+      if covers(self, rival, trip) and is_allowed and moved.paid <= Int.max_value() {
+        covers(self, moved, trip) or (result is some(next) and covers(next, moved, trip))
+      }
+    }
+  }
+
   if not trip.allows_stops(@stops + 1) { return none }
 
   // It pays to fill up at the last stop if that was cheaper, and otherwise to buy just enough.
@@ -62,12 +82,19 @@ pub fn Label.after_stopping(self, station: Station, trip: Trip) -> Label? {
 // Returns a level below which this label is no better than the others of its node, or none if it's
 // no better at any level. Each of them may cover a different stretch.
 pub fn Label.first_useful_level(self, others: [Label], trip: Trip) -> Amount? {
+  claim if result is some(level) { @level <= level <= max(@level, @top_level) }
+  claim is_covered_below(self, result else @top_level + 1, others, trip)
+
   var level = @level
   for other in others {
+    invariant @level <= level <= max(@level, @top_level)
+      and is_covered_below(self, level, others, trip)
+
     top = min(other.top_level, @top_level)
 
     // This cost is a straight line, and the other's only bends upward, so the two ends decide.
     if level <= top and other.is_as_good(self, level, trip) and other.is_as_good(self, top, trip) {
+      proof covers_stretch(other, self, level, top, trip)
       if top == @top_level { return none }
       level = top + 1
     }
@@ -78,8 +105,20 @@ pub fn Label.first_useful_level(self, others: [Label], trip: Trip) -> Amount? {
 
 // Of two labels that cost the same at a level, the one with fewer stops is better.
 fn Label.is_as_good(self, other: Label, level: Amount, trip: Trip) -> Bool {
+  claim result == is_as_good_at(self, other, level, trip)
+
   if @stops <= other.stops { return @cost_at(level) <= other.cost_at(level) }
 
   // Under a limit, a stop that's been saved may be worth any price later.
   trip.max_stops is none and @cost_at(level) < other.cost_at(level)
+}
+
+// Whether the others cover every rival that a label does, below some level. The label's own level
+// stands for all that are lower, since it has that much for nothing.
+pub spec fn is_covered_below(label: Label, level: Int, others: [Label], trip: Trip) -> Bool {
+  every rival: Position {
+    if covers(label, rival, trip) and max(rival.level, label.level) < level {
+      any other in others { covers(other, rival, trip) }
+    }
+  }
 }

@@ -66,3 +66,8 @@ pub spec fn stop_count(steps: [Step]) -> Int { steps.count(step => step is :buy(
 pub spec fn is_within_limit(trip: Trip, stops: Int) -> Bool {
   if trip.max_stops is some(limit) { stops <= limit } else { true }
 }
+
+// Plans are ranked by what they cost, and then by their number of stops.
+pub spec fn is_no_worse(cost: Int, stops: Int, rival_cost: Int, rival_stops: Int) -> Bool {
+  cost < rival_cost or (cost == rival_cost and stops <= rival_stops)
+}

@@ -1,0 +1,53 @@
+// For the proof that no plan is better than the one found. That follows any rival plan step by
+// step, and shows that at each point the search has a label that's doing at least as well.
+import ./label { Label }
+import ./network { Road, Station }
+import ./rules { is_no_worse }
+import ./trip { Trip }
+
+// Where a rival plan has got to.
+pub spec data Position { node: Int, level: Int, stops: Int, paid: Int }
+
+pub spec fn Position.after_driving(self, road: Road) -> Position {
+  Position { ..self, node: road.to, level: @level - road.consumption }
+}
+
+pub spec fn Position.after_buying(self, amount: Int, station: Station) -> Position {
+  paid = @paid + station.price * amount + station.fee
+  Position { node: @node, level: @level + amount, stops: @stops + 1, paid }
+}
+
+// Whether a label of the position's node is doing at least as well as it is.
+pub spec fn covers(label: Label, position: Position, trip: Trip) -> Bool {
+  position.level <= label.top_level
+    and is_no_worse(label.exact_cost_at(position.level), label.stops, position.paid, position.stops)
+    and (trip.max_stops is none or label.stops <= position.stops)
+}
+
+pub spec fn is_as_good_at(label: Label, other: Label, level: Int, trip: Trip) -> Bool {
+  is_no_worse(label.exact_cost_at(level), label.stops, other.exact_cost_at(level), other.stops)
+    and (trip.max_stops is none or label.stops <= other.stops)
+}
+
+// A label that's as good as another at both ends of a stretch covers the other's rivals in it.
+pub proof fn covers_stretch(label: Label, other: Label, low: Int, high: Int, trip: Trip) {
+  require other.level <= low <= high <= label.top_level
+  require is_as_good_at(label, other, low, trip) and is_as_good_at(label, other, high, trip)
+  claim every rival: Position {
+    if covers(other, rival, trip) and low <= max(rival.level, other.level) <= high {
+      covers(label, rival, trip)
+    }
+  } by {
+    margin = if label.stops > other.stops { 1 } else { 0 }
+    ends_decide(label, other, low, max(rival.level, other.level), high, margin)
+  }
+}
+
+// If one label is cheaper than another by a margin at two of the other's levels, it is between
+// them.
+proof fn ends_decide(a: Label, b: Label, low: Int, level: Int, high: Int, margin: Int) {
+  require b.level <= low <= level <= high
+  require a.exact_cost_at(low) + margin <= b.exact_cost_at(low)
+  require a.exact_cost_at(high) + margin <= b.exact_cost_at(high)
+  claim a.exact_cost_at(level) + margin <= b.exact_cost_at(level)
+}
