@@ -1,6 +1,7 @@
 // The labels that the search has yet to follow, and those that it has followed, which are settled.
 import ./label { Label }
 import ./network { Amount }
+import ./position { Position, covers }
 import ./query { Query }
 import ./trail { Link }
 
@@ -8,15 +9,25 @@ import ./trail { Link }
 data Entry { estimate: Amount, shortfall: Int, link: Link }
 
 pub type Frontier { queue: Heap<Entry>, settled: List<List<Label>> }
+  claim is_heap(@queue.items(), comes_first)
 
 pub fn Frontier.new(node_count: Size) -> Frontier {
   claim every link: Link { not result.holds(link) }
+  claim every labels in result.settled { labels.is_empty() }
 
   Frontier { queue: Heap(), settled: List.filled(node_count, List<Label>()) }
 }
 
 // Queues a link, unless no best plan can need its label.
 pub fn Frontier.offer(edit self, link: Link, query: Query) {
+  proved require query.is_sound() and query.admits(link.label)
+  claim @settled == old @settled
+  claim every rival: Position {
+    if (old self).tracks(rival, query) or is_covered(rival, link.label, query) {
+      @tracks(rival, query)
+    }
+  }
+
   claim every other: Link {
     if @holds(other) { other == link or (old self).holds(other) }
   }
@@ -27,11 +38,31 @@ pub fn Frontier.offer(edit self, link: Link, query: Query) {
 
 // Settles the most promising label, and returns its link.
 pub fn Frontier.settle_next(edit self, query: Query) -> Link? {
+  proved require query.is_sound() and every link: Link {
+    if @holds(link) { query.admits(link.label) }
+  }
+
+  claim (old self).is_led_by(result, query)
+  claim every rival: Position {
+    if (old self).tracks(rival, query) { @tracks(rival, query) }
+  }
+
+  claim every rival: Position {
+    @is_settled(rival, query)
+      == ((old self).is_settled(rival, query)
+        or (result is some(link) and is_covered(rival, link.label, query)))
+  }
+
   claim every link: Link {
     if @holds(link) or result == link { (old self).holds(link) }
   }
 
   while @queue.pop(comes_first) is some(entry) {
+    invariant @settled == old @settled and is_heap(@queue.items(), comes_first)
+    invariant every rival: Position {
+      if (old self).tracks(rival, query) { @tracks(rival, query) }
+    }
+
     invariant every link: Link {
       if @holds(link) { (old self).holds(link) }
     }
@@ -54,6 +85,16 @@ pub fn Frontier.settle_next(edit self, query: Query) -> Link? {
 }
 
 fn Frontier.estimate(self, label: Label, query: Query) -> Amount? {
+  proved require query.is_sound() and query.admits(label)
+  claim if result is some(total) { total >= label.cost }
+  claim every rival: Position {
+    if is_covered(rival, label, query) {
+      @is_settled(rival, query)
+        or query.is_hopeless(rival)
+        or (result is some(total) and query.is_ahead_of(rival, total, label.stops))
+    }
+  }
+
   level = try label.first_useful_level(@settled[label.node], query.trip)
   query.least_total(label, level)
 }
@@ -66,4 +107,30 @@ fn Entry.rank(self) -> (Int, Int, Int) { (@estimate, @link.label.stops, @shortfa
 
 pub spec fn Frontier.holds(self, link: Link) -> Bool {
   any entry in @queue.items() { entry.link == link }
+}
+
+pub spec fn is_covered(rival: Position, label: Label, query: Query) -> Bool {
+  rival.node == label.node and covers(label, rival, query.trip)
+}
+
+pub spec fn Frontier.is_settled(self, rival: Position, query: Query) -> Bool {
+  0 <= rival.node < @settled.size
+    and any label in @settled[rival.node] { covers(label, rival, query.trip) }
+}
+
+// Whether the search has a label that's doing as well as a rival, or has no need of one.
+pub spec fn Frontier.tracks(self, rival: Position, query: Query) -> Bool {
+  @is_settled(rival, query) or query.is_hopeless(rival) or any entry in @queue.items() {
+    is_covered(rival, entry.link.label, query)
+      and query.is_ahead_of(rival, entry.estimate, entry.link.label.stops)
+  }
+}
+
+// Whether no rival that's waiting in the queue can beat this link. With none, no rival is waiting.
+pub spec fn Frontier.is_led_by(self, next: Link?, query: Query) -> Bool {
+  every rival: Position {
+    if @tracks(rival, query) and not @is_settled(rival, query) and not query.is_hopeless(rival) {
+      next is some(link) and query.is_ahead_of(rival, link.label.cost, link.label.stops)
+    }
+  }
 }

@@ -51,3 +51,18 @@ proof fn ends_decide(a: Label, b: Label, low: Int, level: Int, high: Int, margin
   require a.exact_cost_at(high) + margin <= b.exact_cost_at(high)
   claim a.exact_cost_at(level) + margin <= b.exact_cost_at(level)
 }
+
+// What a label has paid, plus the rest of what it needs at the lowest price, is least at its lowest
+// level. So the estimate for one level holds for rivals at any that's higher.
+pub proof fn buying_early_saves_nothing(
+  label: Label,
+  level: Int,
+  rival_level: Int,
+  needed: Int,
+  lowest_price: Int,
+) {
+  require label.level <= level <= max(rival_level, label.level) and rival_level <= label.top_level
+  require lowest_price >= 0 and (label.price >= lowest_price or label.level == label.top_level)
+  claim label.exact_cost_at(level) + max(needed - level, 0) * lowest_price
+    <= label.exact_cost_at(rival_level) + max(needed - rival_level, 0) * lowest_price
+}

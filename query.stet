@@ -2,7 +2,8 @@
 import ./bounds { Bounds }
 import ./label { Label }
 import ./network { Amount, Network, Station }
-import ./rules { is_within_limit, total_cost }
+import ./position { Position, buying_early_saves_nothing, covers }
+import ./rules { is_no_worse, is_within_limit, total_cost }
 import ./trip { Step, Trip }
 
 // With `any_plan`, the search takes everything to be free. That leaves it far fewer labels.
@@ -19,6 +20,18 @@ pub fn Query.station(self, node: Size) -> Station? {
 // The least that a plan can cost if it's at a label's node with this level or more. It's none if
 // there's no such plan, or none whose total an Int can hold.
 pub fn Query.least_total(self, label: Label, level: Amount) -> Amount? {
+  proved require @is_sound() and @admits(label) and label.level <= level <= label.top_level
+  claim if result is some(total) { total >= label.cost }
+  claim every rival: Position {
+    if rival.node == label.node
+        and covers(label, rival, @trip)
+        and level <= max(rival.level, label.level) {
+      @is_hopeless(rival) or (result is some(total) and @is_ahead_of(rival, total, label.stops))
+    }
+  } by {
+    buying_early_saves_nothing(label, level, rival.level, @level_needed(rival), @lowest_price())
+  }
+
   needed = i128(@bounds.distances[label.node]) + @trip.reserve
   if @trip.max_stops is some(limit) {
     most_still_to_buy = i128(limit - label.stops) * (@trip.tank - @trip.reserve)
@@ -33,7 +46,7 @@ pub fn Query.shortfall(self, label: Label) -> Int {
   @bounds.distances[label.node] - (label.top_level - @trip.reserve)
 }
 
-fn Query.lowest_price(self) -> Amount {
+pub fn Query.lowest_price(self) -> Amount {
   if @goal is :any_plan { 0 } else { @bounds.lowest_price }
 }
 
@@ -51,4 +64,29 @@ pub spec fn Query.admits(self, label: Label) -> Bool {
   label.node < @network.node_count()
     and @trip.reserve <= label.level <= label.top_level <= @trip.tank
     and is_within_limit(@trip, label.stops)
+    and (label.price >= @lowest_price() or label.level == label.top_level)
+}
+
+// The level that a rival needs to finish without another stop is at least this.
+pub spec fn Query.level_needed(self, rival: Position) -> Int {
+  (@bounds.distances.get(rival.node) else 0) + @trip.reserve
+}
+
+// However a rival goes on, its total is at least this.
+pub spec fn Query.least_total_of(self, rival: Position) -> Int {
+  rival.paid + max(@level_needed(rival) - rival.level, 0) * @lowest_price()
+}
+
+// Whether a rival can't finish in the stops that it has left, or for a total that an Int can hold.
+pub spec fn Query.is_hopeless(self, rival: Position) -> Bool {
+  @least_total_of(rival) > Int.max_value()
+    or (@trip.max_stops is some(limit)
+      and (rival.stops > limit
+        or rival.level + (limit - rival.stops) * (@trip.tank - @trip.reserve)
+          < @level_needed(rival)))
+}
+
+// Whether a rival can't go on to beat a plan with this total and this many stops.
+pub spec fn Query.is_ahead_of(self, rival: Position, total: Int, stops: Int) -> Bool {
+  is_no_worse(total, stops, @least_total_of(rival), rival.stops)
 }
