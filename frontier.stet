@@ -21,11 +21,9 @@ pub fn Frontier.new(node_count: Size) -> Frontier {
 // Queues a link, unless no best plan can need its label.
 pub fn Frontier.offer(edit self, link: Link, query: Query) {
   proved require query.is_sound() and query.admits(link.label)
-  claim @settled == old @settled
+  claim @extends(old self, query)
   claim every rival: Position {
-    if (old self).tracks(rival, query) or is_covered(rival, link.label, query) {
-      @tracks(rival, query)
-    }
+    if is_covered(rival, link.label, query) { @tracks(rival, query) }
   }
 
   claim every other: Link {
@@ -132,5 +130,12 @@ pub spec fn Frontier.is_led_by(self, next: Link?, query: Query) -> Bool {
     if @tracks(rival, query) and not @is_settled(rival, query) and not query.is_hopeless(rival) {
       next is some(link) and query.is_ahead_of(rival, link.label.cost, link.label.stops)
     }
+  }
+}
+
+// Whether this has settled just what an earlier frontier had, and tracks all that it did.
+pub spec fn Frontier.extends(self, earlier: Frontier, query: Query) -> Bool {
+  @settled == earlier.settled and every rival: Position {
+    if earlier.tracks(rival, query) { @tracks(rival, query) }
   }
 }

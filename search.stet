@@ -1,10 +1,12 @@
 // Finds the best plan by an A* search, with several labels for each node.
-import ./frontier { Frontier }
+import ./frontier { Frontier, is_covered }
 import ./label { Label }
+import ./optimality { is_closed, no_plan_beats, tracks_next_steps }
+import ./position { Position }
 import ./query { Query }
-import ./rules { is_valid_plan }
+import ./rules { is_no_worse, is_valid_plan, stop_count }
 import ./trail { Link, is_true_link, is_true_trail, steps_to }
-import ./trip { Plan }
+import ./trip { Plan, Step }
 
 // Returns none if there's no plan whose total an Int can hold. Its total is what the query counts.
 pub fn best_plan(query: Query) -> Plan? {
@@ -15,12 +17,24 @@ pub fn best_plan(query: Query) -> Plan? {
       and plan.total == query.cost_of(plan.steps)
   }
 
+  claim every rival: List<Step> {
+    if is_valid_plan(query.network, query.trip, rival) and query.cost_of(rival) <= Int.max_value() {
+      result is some(plan)
+        and is_no_worse(plan.total, stop_count(plan.steps), query.cost_of(rival), stop_count(rival))
+    }
+  }
+
   trip = query.trip
   var frontier = Frontier(query.network.node_count()), trail = List<Link>()
   frontier.offer(Link { label: Label.at_origin(trip), previous: none }, query)
-  while frontier.settle_next(query) is some(link) {
+  loop {
     invariant is_true_trail(trail, query) and has_true_links(frontier, trail, query)
+    invariant is_closed(frontier, query)
 
+    spec before = frontier
+    next = frontier.settle_next(query)
+    proof no_plan_beats(next, before, query)
+    link = try next
     if link.label.node == trip.destination {
       steps = steps_to(link, trail, query)
       return Plan { origin: trip.origin, steps, total: link.label.cost }
@@ -29,20 +43,36 @@ pub fn best_plan(query: Query) -> Plan? {
     trail.push(link)
     offer_next_steps(edit frontier, trail, query)
   }
-
-  none
 }
 
 // Offers each label that one road or one stop leads to, from the last in the trail.
 fn offer_next_steps(edit frontier: Frontier, trail: [Link], query: Query) {
   proved require query.is_sound() and trail.size > 0 and query.admits(trail[trail.size - 1].label)
   proved require has_true_links(frontier, trail, query)
-  claim has_true_links(frontier, trail, query)
+  proved require every rival: Position {
+    if is_covered(rival, trail[trail.size - 1].label, query) { frontier.is_settled(rival, query) }
+  }
+
+  claim has_true_links(frontier, trail, query) and frontier.extends(old frontier, query)
+  claim every rival: Position {
+    if is_covered(rival, trail[trail.size - 1].label, query) {
+      tracks_next_steps(frontier, rival, query)
+    }
+  }
 
   position = trail.size - 1
   label = trail[position].label
-  for road in query.network.roads_from(label.node) {
-    invariant has_true_links(frontier, trail, query)
+  roads = query.network.roads_from(label.node)
+  for at, road in roads {
+    invariant has_true_links(frontier, trail, query) and frontier.extends(old frontier, query)
+    invariant every rival: Position {
+      every done in roads[..at] {
+        if is_covered(rival, label, query)
+            and rival.level - done.consumption >= query.trip.reserve {
+          frontier.tracks(rival.after_driving(done), query)
+        }
+      }
+    }
 
     if label.after_driving(road, query.trip) is some(next) {
       frontier.offer(Link { label: next, previous: position }, query)

@@ -1,0 +1,116 @@
+// Why no plan is better than the one that the search finds.
+//
+// The search tracks a rival plan at its start, and whenever it settles a label that covers the
+// rival, it tracks the rival's next step too. No label is settled at the destination, so somewhere
+// along the way the rival is waiting in the queue, behind the label that ends the search.
+import ./frontier { Frontier }
+import ./network { Station }
+import ./position { Position }
+import ./query { Query }
+import ./rules {
+  can_finish, can_take, is_no_worse, is_valid_plan, is_within_limit, level_change, stop_count,
+}
+import ./trail { Link }
+import ./trip { Step }
+
+// Whether the search has gone on from everything that it has settled.
+pub spec fn is_closed(frontier: Frontier, query: Query) -> Bool {
+  frontier.tracks(start_of(query), query) and every rival: Position {
+    if frontier.is_settled(rival, query) {
+      rival.node != query.trip.destination and tracks_next_steps(frontier, rival, query)
+    }
+  }
+}
+
+pub spec fn tracks_next_steps(frontier: Frontier, rival: Position, query: Query) -> Bool {
+  every step: Step {
+    if may_take(rival, step, query) { frontier.tracks(after_step(rival, step, query), query) }
+  }
+}
+
+pub spec fn may_take(rival: Position, step: Step, query: Query) -> Bool {
+  can_take(query.network, rival.node, rival.level, step)
+    and query.trip.reserve <= rival.level + level_change(step) <= query.trip.tank
+}
+
+pub spec fn after_step(rival: Position, step: Step, query: Query) -> Position {
+  match step {
+    :drive(road) => rival.after_driving(road)
+    :buy(purchase) => {
+      listed = Station { price: purchase.price, fee: purchase.fee }
+      rival.after_buying(
+        purchase.amount,
+        if query.goal is :any_plan { Station { price: 0, fee: 0 } } else { listed },
+      )
+    }
+  }
+}
+
+spec fn start_of(query: Query) -> Position {
+  Position { node: query.trip.origin, level: query.trip.start_level, stops: 0, paid: 0 }
+}
+
+// If the next link to be settled is at the destination, it's the best. If there's none, no plan is.
+pub proof fn no_plan_beats(next: Link?, frontier: Frontier, query: Query) {
+  require query.is_sound() and is_closed(frontier, query) and frontier.is_led_by(next, query)
+  claim every steps: List<Step> {
+    if is_valid_plan(query.network, query.trip, steps) and query.cost_of(steps) <= Int.max_value() {
+      next is some(link)
+        and is_no_worse(link.label.cost, link.label.stops, query.cost_of(steps), stop_count(steps))
+    }
+  } by {
+    no_ending_beats(next, frontier, query, start_of(query), steps)
+  }
+}
+
+proof fn no_ending_beats(
+  next: Link?,
+  frontier: Frontier,
+  query: Query,
+  rival: Position,
+  steps: [Step],
+) {
+  require query.is_sound() and is_closed(frontier, query) and frontier.is_led_by(next, query)
+  require frontier.tracks(rival, query)
+  require can_finish(query.network, query.trip, rival.node, rival.level, steps)
+  require is_within_limit(query.trip, rival.stops + stop_count(steps))
+  require rival.paid + query.cost_of(steps) <= Int.max_value()
+  claim next is some(link)
+    and is_no_worse(
+      link.label.cost,
+      link.label.stops,
+      rival.paid + query.cost_of(steps),
+      rival.stops + stop_count(steps),
+    )
+  decreases steps.size
+
+  if frontier.is_settled(rival, query) {
+    prove steps.size > 0 and may_take(rival, steps[0], query)
+    no_ending_beats(next, frontier, query, after_step(rival, steps[0], query), steps[1..])
+  } else {
+    bounds_hold(query, rival, steps)
+    prove not query.is_hopeless(rival)
+  }
+}
+
+// Any way of finishing costs as much as the estimate, and has enough stops to cover the distance.
+proof fn bounds_hold(query: Query, rival: Position, steps: [Step]) {
+  require query.is_sound() and can_finish(query.network, query.trip, rival.node, rival.level, steps)
+  claim query.least_total_of(rival) <= rival.paid + query.cost_of(steps)
+  claim rival.level + stop_count(steps) * (query.trip.tank - query.trip.reserve)
+    >= query.level_needed(rival)
+  decreases steps.size
+
+  if steps.first() is some(step) {
+    one_step_keeps_bounds(query, rival, step)
+    bounds_hold(query, after_step(rival, step, query), steps[1..])
+  }
+}
+
+proof fn one_step_keeps_bounds(query: Query, rival: Position, step: Step) {
+  require query.is_sound() and may_take(rival, step, query)
+
+  spec moved = after_step(rival, step, query)
+  claim query.least_total_of(rival) <= query.least_total_of(moved)
+  claim query.level_needed(rival) <= query.level_needed(moved) + max(-level_change(step), 0)
+}
