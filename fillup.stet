@@ -6,7 +6,7 @@ pub module
 import ./errors
 import ./network as networks
 import ./planner { Planner }
-import ./rules { is_right_plan }
+import ./rules { has_plan, is_best_plan, is_every_total_too_large, is_right_plan, is_smallest_tank }
 import ./trip as trips
 
 pub type Amount = networks.Amount
@@ -29,7 +29,18 @@ pub type Outcome =
 
 // Finds the cheapest plan for a trip, and of those that cost the same, one with the fewest stops.
 pub fn plan_trip(network: Network, trip: Trip) -> Outcome fails InvalidInput | TotalTooLarge {
-  claim if succeeds and result is :planned(plan) { is_right_plan(network, trip, plan) }
+  claim (fails InvalidInput) == not trip.makes_sense(network)
+  claim if fails TotalTooLarge(_) {
+    has_plan(network, trip) and is_every_total_too_large(network, trip)
+  }
+
+  claim if succeeds {
+    match result {
+      :planned(plan) => is_right_plan(network, trip, plan) and is_best_plan(network, trip, plan)
+      :needs_tank(tank) => tank > trip.tank and is_smallest_tank(network, trip, tank)
+      :impossible => is_smallest_tank(network, trip, none)
+    }
+  }
 
   trip.check(network)
   searches = Planner(network, trip.destination)

@@ -2,9 +2,12 @@
 import ./bounds { Bounds }
 import ./network { Amount, Network }
 import ./query { Goal, Query }
-import ./rules { is_right_plan }
+import ./rules {
+  can_finish, has_plan, is_best_plan, is_every_total_too_large, is_right_plan, is_smallest_tank,
+  is_valid_plan,
+}
 import ./search
-import ./trip { Plan, Trip }
+import ./trip { Plan, Step, Trip }
 
 // It's only for trips to the destination that it was made with.
 pub type Planner { pub readonly network: read Network, bounds: Bounds }
@@ -17,6 +20,7 @@ pub fn Planner.new(network: Network, destination: Size) -> Planner {
 
 pub fn Planner.is_possible(self, trip: Trip) -> Bool {
   proved require @serves(trip)
+  claim result == has_plan(@network, trip)
 
   @best_plan(trip, :any_plan) is not none
 }
@@ -24,21 +28,34 @@ pub fn Planner.is_possible(self, trip: Trip) -> Bool {
 // Returns none if there's no plan whose total an Int can hold.
 pub fn Planner.cheapest_plan(self, trip: Trip) -> Plan? {
   proved require @serves(trip)
-  claim if result is some(plan) { is_right_plan(@network, trip, plan) }
+  claim if result is some(plan) {
+    is_right_plan(@network, trip, plan) and is_best_plan(@network, trip, plan)
+  } else {
+    is_every_total_too_large(@network, trip)
+  }
 
   // A limit multiplies the labels, since each count of stops needs its own. So first see whether
   // the best plan of all keeps to it anyway.
-  best = try @best_plan(Trip { ..trip, max_stops: none }, :cheapest_plan)
+  unlimited = Trip { ..trip, max_stops: none }
+  proof looser_trips_keep_plans(@network, trip, unlimited)
+  proof looser_trips_keep_plans(@network, unlimited, trip)
+  best = try @best_plan(unlimited, :cheapest_plan)
   if trip.allows_stops(best.purchases().size) { best } else { @best_plan(trip, :cheapest_plan) }
 }
 
 // For a trip whose own tank is too small. Returns none if no tank is enough.
 pub fn Planner.smallest_tank(self, trip: Trip) -> Amount? {
-  proved require @serves(trip)
+  proved require @serves(trip) and not has_plan(@network, trip)
+  claim is_smallest_tank(@network, trip, result)
 
+  proof larger_tanks_keep_plans(@network, trip)
   var too_small: Amount = trip.tank, enough: Amount = Int.max_value()
   if not @is_possible(Trip { ..trip, tank: enough }) { return none }
   while enough - too_small > 1 {
+    invariant trip.tank <= too_small < enough
+    invariant has_plan(@network, Trip { ..trip, tank: enough })
+    invariant not has_plan(@network, Trip { ..trip, tank: too_small })
+
     tank = too_small + (enough - too_small) / 2
     if @is_possible(Trip { ..trip, tank }) { enough = tank } else { too_small = tank }
   }
@@ -54,4 +71,44 @@ fn Planner.best_plan(self, trip: Trip, goal: Goal) -> Plan? {
 
 pub spec fn Planner.serves(self, trip: Trip) -> Bool {
   trip.makes_sense(@network) and @bounds.is_sound(@network, trip.destination)
+}
+
+// Whether the second trip differs only in its stop limit, and in having a tank that's no smaller.
+spec fn has_more_room(trip: Trip, other: Trip) -> Bool {
+  other.tank >= trip.tank and other == Trip { ..trip, tank: other.tank, max_stops: other.max_stops }
+}
+
+proof fn more_room_keeps_ending(
+  network: Network,
+  trip: Trip,
+  other: Trip,
+  node: Int,
+  level: Int,
+  steps: [Step],
+) {
+  require has_more_room(trip, other) and can_finish(network, trip, node, level, steps)
+  claim can_finish(network, other, node, level, steps)
+}
+
+proof fn looser_trips_keep_plans(network: Network, trip: Trip, other: Trip) {
+  require has_more_room(trip, other)
+  claim every steps: List<Step> {
+    if can_finish(network, trip, trip.origin, trip.start_level, steps) {
+      can_finish(network, other, trip.origin, trip.start_level, steps)
+    }
+  } by {
+    more_room_keeps_ending(network, trip, other, trip.origin, trip.start_level, steps)
+  }
+}
+
+proof fn larger_tanks_keep_plans(network: Network, trip: Trip) {
+  claim every small: Int {
+    every large: Int {
+      if small <= large and has_plan(network, Trip { ..trip, tank: small }) {
+        has_plan(network, Trip { ..trip, tank: large })
+      }
+    }
+  } by {
+    looser_trips_keep_plans(network, Trip { ..trip, tank: small }, Trip { ..trip, tank: large })
+  }
 }

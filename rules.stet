@@ -71,3 +71,30 @@ pub spec fn is_within_limit(trip: Trip, stops: Int) -> Bool {
 pub spec fn is_no_worse(cost: Int, stops: Int, rival_cost: Int, rival_stops: Int) -> Bool {
   cost < rival_cost or (cost == rival_cost and stops <= rival_stops)
 }
+
+// No valid plan costs less than this one, or costs the same with fewer stops.
+pub spec fn is_best_plan(network: Network, trip: Trip, plan: Plan) -> Bool {
+  every rival: List<Step> {
+    if is_valid_plan(network, trip, rival) {
+      is_no_worse(plan.total, stop_count(plan.steps), total_cost(rival), stop_count(rival))
+    }
+  }
+}
+
+pub spec fn has_plan(network: Network, trip: Trip) -> Bool {
+  any steps: List<Step> { is_valid_plan(network, trip, steps) }
+}
+
+pub spec fn is_every_total_too_large(network: Network, trip: Trip) -> Bool {
+  every steps: List<Step> {
+    if is_valid_plan(network, trip, steps) { total_cost(steps) > Int.max_value() }
+  }
+}
+
+// Whether the tanks that have a plan are just those of this size or more. With none, no tank has
+// one.
+pub spec fn is_smallest_tank(network: Network, trip: Trip, size: Int?) -> Bool {
+  every tank: Int {
+    has_plan(network, Trip { ..trip, tank }) == (size is some(least) and tank >= least)
+  }
+}
