@@ -3,6 +3,8 @@
 
 pub module
 
+must only panic explicitly
+
 import ./errors
 import ./network as networks
 import ./planner { Planner }

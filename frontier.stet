@@ -75,7 +75,7 @@ pub fn Frontier.settle_next(edit self, query: Query) -> Link? {
       continue
     }
 
-    @settled[label.node].push(label)
+    @settled_at(label.node).push(label)
     return entry.link
   }
 
@@ -93,8 +93,12 @@ fn Frontier.estimate(self, label: Label, query: Query) -> Amount? {
     }
   }
 
-  level = try label.first_useful_level(@settled[label.node], query.trip)
+  level = try label.first_useful_level(@settled_at(label.node), query.trip)
   query.least_total(label, level)
+}
+
+fn Frontier.settled_at(self, node: Size) -> edit List<Label> {
+  @settled.get(node) else panic("the frontier was made for the label's network")
 }
 
 fn comes_first(a: Entry, b: Entry) -> Bool { a.rank() < b.rank() }

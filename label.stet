@@ -20,6 +20,8 @@ pub data Label {
 }
 
 pub fn Label.at_origin(trip: Trip) -> Label {
+  proved require Size.of(trip.origin) is not none and trip.start_level >= 0
+
   level = trip.start_level
   Label { node: trip.origin, stops: 0, level, cost: 0, top_level: level, price: 0 }
 }
@@ -35,6 +37,8 @@ pub spec fn Label.exact_cost_at(self, level: Int) -> Int { @cost + @price * max(
 
 // Returns none if even a full tank at the last stop isn't enough, or no Int can hold the cost.
 pub fn Label.after_driving(self, road: Road, trip: Trip) -> Label? {
+  proved require trip.reserve >= 0
+  claim if result is some(next) { next.node == road.to }
   claim every rival: Position {
     moved = rival.after_driving(road)
     if covers(self, rival, trip) and moved.level >= trip.reserve and moved.paid <= Int.max_value() {
@@ -54,6 +58,8 @@ pub fn Label.after_driving(self, road: Road, trip: Trip) -> Label? {
 
 // Returns none if the stops are used up, or no Int can hold the cost.
 pub fn Label.after_stopping(self, station: Station, trip: Trip) -> Label? {
+  proved require trip.tank >= 0
+
   // Whatever amount a rival buys here, it does no better than by this stop or by none.
   claim every rival: Position {
     every amount: Amount {
@@ -65,13 +71,14 @@ pub fn Label.after_stopping(self, station: Station, trip: Trip) -> Label? {
     }
   }
 
-  if not trip.allows_stops(@stops + 1) { return none }
+  stops = Size.of(@stops + 1) else panic("each stop has a label, and those fit in memory")
+  if not trip.allows_stops(stops) { return none }
 
   // It pays to fill up at the last stop if that was cheaper, and otherwise to buy just enough.
   level = if @price < station.price { @top_level } else { @level }
   Label {
     node: @node,
-    stops: @stops + 1,
+    stops,
     level,
     cost: try Amount.of(@cost_at(level) + station.fee),
     top_level: trip.tank,

@@ -26,6 +26,9 @@ pub type Network {
       road.from == node and road.to < @incoming.size and @incoming[road.to].has(road)
     }
   }
+  claim every roads in @incoming {
+    every road in roads { road.from < @stations.size }
+  }
 
 pub spec fn Network.has_road(self, road: Road) -> Bool {
   road.from < @outgoing.size and @outgoing[road.from].has(road)
@@ -117,6 +120,8 @@ pub fn Network.roads_to(self, node: Size) -> [Road] {
   claim every road: Road {
     if @has_road(road) and road.to == node { result.has(road) }
   }
+
+  claim every road in result { road.from < @node_count() }
 
   @incoming[node]
 }

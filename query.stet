@@ -43,6 +43,8 @@ pub fn Query.least_total(self, label: Label, level: Amount) -> Amount? {
 
 // How far short of the destination a label's highest level would leave the vehicle.
 pub fn Query.shortfall(self, label: Label) -> Int {
+  proved require @is_sound() and @admits(label)
+
   @bounds.distances[label.node] - (label.top_level - @trip.reserve)
 }
 

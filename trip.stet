@@ -1,6 +1,7 @@
 // What a caller asks for, and the plan that it gets back.
 import ./errors { InvalidInput }
 import ./network { Amount, Network, Road }
+import ./rules { stop_count, total_cost }
 
 pub data Trip {
   origin: Int,
@@ -33,7 +34,17 @@ pub fn Plan.route(self) -> List<Size> {
 }
 
 pub fn Plan.purchases(self) -> List<Purchase> {
-  @steps.filter_map(step => if step is :buy(purchase) { purchase } else { none })
+  claim result.size == stop_count(@steps)
+  claim result.sum(purchase => purchase.price * purchase.amount + purchase.fee)
+    == total_cost(@steps)
+  claim every purchase in result { @steps.has(:buy(purchase)) }
+
+  var purchases = List<Purchase>()
+  for step in @steps {
+    if step is :buy(purchase) { purchases.push(purchase) }
+  }
+
+  purchases
 }
 
 pub spec fn Trip.makes_sense(self, network: Network) -> Bool {

@@ -1,0 +1,86 @@
+// What must never happen to a driver. These are worded without the rules in rules.stet, so that a
+// slip there would show. This file is only here for its proofs, and users can't import it.
+import ./fillup { Network, Step, Trip, plan_trip }
+import ./rules
+
+// The tank never runs below its reserve or overflows, at any point of the trip.
+pub proof fn the_level_stays_in_range(network: Network, trip: Trip) {
+  claim if plan_trip(network, trip) returns :planned(plan) {
+    every done in 0..=plan.steps.size {
+      trip.reserve <= trip.start_level + gained(plan.steps[..done]) <= trip.tank
+    }
+  }
+
+  if plan_trip(network, trip) returns :planned(plan) {
+    levels_are_in_range(network, trip, trip.origin, trip.start_level, plan.steps)
+  }
+}
+
+// Nothing is bought where no price is listed, or on other terms than the station's.
+pub proof fn purchases_are_listed(network: Network, trip: Trip) {
+  claim if plan_trip(network, trip) returns :planned(plan) {
+    every purchase in plan.purchases() {
+      network.station(purchase.node) is some(station)
+        and station.price == purchase.price
+        and station.fee == purchase.fee
+    }
+  }
+
+  if plan_trip(network, trip) returns :planned(plan) {
+    steps_are_listed(network, trip, trip.origin, trip.start_level, plan.steps)
+  }
+}
+
+// The driver pays just what the list of purchases adds up to, and stops no more than they allowed.
+pub proof fn the_bill_adds_up(network: Network, trip: Trip) {
+  claim if plan_trip(network, trip) returns :planned(plan) {
+    purchases = plan.purchases()
+    plan.total == purchases.sum(purchase => purchase.price * purchase.amount + purchase.fee)
+      and purchases.size <= (trip.max_stops else purchases.size)
+  }
+}
+
+// What was bought, less what was used.
+spec fn gained(steps: [Step]) -> Int {
+  steps.sum(step => match step {
+    :drive(road) => -road.consumption
+    :buy(purchase) => Int(purchase.amount)
+  })
+}
+
+proof fn levels_are_in_range(network: Network, trip: Trip, node: Int, level: Int, steps: [Step]) {
+  require rules.can_finish(network, trip, node, level, steps)
+  claim every done in 0..=steps.size {
+    trip.reserve <= level + gained(steps[..done]) <= trip.tank
+  } by {
+    prefix_is_in_range(network, trip, node, level, steps, done)
+  }
+}
+
+proof fn prefix_is_in_range(
+  network: Network,
+  trip: Trip,
+  node: Int,
+  level: Int,
+  steps: [Step],
+  done: Int,
+) {
+  require rules.can_finish(network, trip, node, level, steps) and 0 <= done <= steps.size
+  claim trip.reserve <= level + gained(steps[..done]) <= trip.tank
+
+  if done > 0 {
+    prefix_is_in_range(
+      network,
+      trip,
+      rules.node_after(steps[0]),
+      level + rules.level_change(steps[0]),
+      steps[1..],
+      done - 1,
+    )
+  }
+}
+
+proof fn steps_are_listed(network: Network, trip: Trip, node: Int, level: Int, steps: [Step]) {
+  require rules.can_finish(network, trip, node, level, steps)
+  claim every step in steps { rules.is_listed(network, step) }
+}
