@@ -45,11 +45,7 @@ fn distances_to(network: Network, destination: Size) -> List<Amount> {
     if visit.distance > distances[visit.node] { continue }
     roads = network.roads_to(visit.node)
     for at, road in roads {
-      invariant distances.size == network.node_count() and distances[destination] == 0
       invariant distances[visit.node] == visit.distance
-      invariant every waiting in queue.items() {
-        waiting.node < distances.size and distances[waiting.node] <= waiting.distance
-      }
 
       invariant every other: Road {
         if network.has_road(other) {

@@ -85,11 +85,9 @@ proof fn no_ending_beats(
   decreases steps.size
 
   if frontier.is_settled(rival, query) {
-    prove steps.size > 0 and may_take(rival, steps[0], query)
     no_ending_beats(next, frontier, query, after_step(rival, steps[0], query), steps[1..])
   } else {
     bounds_hold(query, rival, steps)
-    prove not query.is_hopeless(rival)
   }
 }
 

@@ -37,8 +37,6 @@ pub fn Planner.cheapest_plan(self, trip: Trip) -> Plan? {
   // A limit multiplies the labels, since each count of stops needs its own. So first see whether
   // the best plan of all keeps to it anyway.
   unlimited = Trip { ..trip, max_stops: none }
-  proof looser_trips_keep_plans(@network, trip, unlimited)
-  proof looser_trips_keep_plans(@network, unlimited, trip)
   best = try @best_plan(unlimited, :cheapest_plan)
   if trip.allows_stops(best.purchases().size) { best } else { @best_plan(trip, :cheapest_plan) }
 }
@@ -90,7 +88,7 @@ proof fn more_room_keeps_ending(
   claim can_finish(network, other, node, level, steps)
 }
 
-proof fn looser_trips_keep_plans(network: Network, trip: Trip, other: Trip) {
+proof fn more_room_keeps_plans(network: Network, trip: Trip, other: Trip) {
   require has_more_room(trip, other)
   claim every steps: List<Step> {
     if can_finish(network, trip, trip.origin, trip.start_level, steps) {
@@ -109,6 +107,6 @@ proof fn larger_tanks_keep_plans(network: Network, trip: Trip) {
       }
     }
   } by {
-    looser_trips_keep_plans(network, Trip { ..trip, tank: small }, Trip { ..trip, tank: large })
+    more_room_keeps_plans(network, Trip { ..trip, tank: small }, Trip { ..trip, tank: large })
   }
 }

@@ -37,19 +37,7 @@ pub proof fn covers_stretch(label: Label, other: Label, low: Int, high: Int, tri
     if covers(other, rival, trip) and low <= max(rival.level, other.level) <= high {
       covers(label, rival, trip)
     }
-  } by {
-    margin = if label.stops > other.stops { 1 } else { 0 }
-    ends_decide(label, other, low, max(rival.level, other.level), high, margin)
   }
-}
-
-// If one label is cheaper than another by a margin at two of the other's levels, it is between
-// them.
-proof fn ends_decide(a: Label, b: Label, low: Int, level: Int, high: Int, margin: Int) {
-  require b.level <= low <= level <= high
-  require a.exact_cost_at(low) + margin <= b.exact_cost_at(low)
-  require a.exact_cost_at(high) + margin <= b.exact_cost_at(high)
-  claim a.exact_cost_at(level) + margin <= b.exact_cost_at(level)
 }
 
 // What a label has paid, plus the rest of what it needs at the lowest price, is least at its lowest

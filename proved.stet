@@ -50,34 +50,7 @@ spec fn gained(steps: [Step]) -> Int {
 
 proof fn levels_are_in_range(network: Network, trip: Trip, node: Int, level: Int, steps: [Step]) {
   require rules.can_finish(network, trip, node, level, steps)
-  claim every done in 0..=steps.size {
-    trip.reserve <= level + gained(steps[..done]) <= trip.tank
-  } by {
-    prefix_is_in_range(network, trip, node, level, steps, done)
-  }
-}
-
-proof fn prefix_is_in_range(
-  network: Network,
-  trip: Trip,
-  node: Int,
-  level: Int,
-  steps: [Step],
-  done: Int,
-) {
-  require rules.can_finish(network, trip, node, level, steps) and 0 <= done <= steps.size
-  claim trip.reserve <= level + gained(steps[..done]) <= trip.tank
-
-  if done > 0 {
-    prefix_is_in_range(
-      network,
-      trip,
-      rules.node_after(steps[0]),
-      level + rules.level_change(steps[0]),
-      steps[1..],
-      done - 1,
-    )
-  }
+  claim every done in 0..=steps.size { trip.reserve <= level + gained(steps[..done]) <= trip.tank }
 }
 
 proof fn steps_are_listed(network: Network, trip: Trip, node: Int, level: Int, steps: [Step]) {

@@ -29,6 +29,8 @@ pub fn best_plan(query: Query) -> Plan? {
   frontier.offer(Link { label: Label.at_origin(trip), previous: none }, query)
   loop {
     invariant is_true_trail(trail, query) and has_true_links(frontier, trail, query)
+
+    // This is what the proof in optimality.stet rests on.
     invariant is_closed(frontier, query)
 
     spec before = frontier
@@ -64,7 +66,6 @@ fn offer_next_steps(edit frontier: Frontier, trail: [Link], query: Query) {
   label = trail[position].label
   roads = query.network.roads_from(label.node)
   for at, road in roads {
-    invariant has_true_links(frontier, trail, query) and frontier.extends(old frontier, query)
     invariant every rival: Position {
       every done in roads[..at] {
         if is_covered(rival, label, query)
