@@ -92,6 +92,17 @@ test "no tank is enough without a road, or a station in reach" {
     == :impossible
 }
 
+test "a route can be very long" {
+  var network = Network(100_001)
+  for node in 0..100_000 {
+    network.add_road(node, node + 1, 1)
+    if node % 5 == 0 { network.set_station(node, price: 2, fee: 1) }
+  }
+
+  plan = planned(network, Trip { ..along_line, destination: 100_000 })
+  expect plan.route().size == 100_001 and plan.purchases().size == 10_000 and plan.total == 210_000
+}
+
 const most = Int.max_value()
 
 test "amounts and totals can be as large as an Int" {

@@ -65,10 +65,7 @@ fn fills_up_or_buys_just_enough(plan: Plan, trip: Trip) -> Bool {
   may_have_spare or level == trip.reserve
 }
 
-fn compare_with_model(seed: Int) {
-  var rng = random.new(u64.wrap(seed))
-  world = random_world(edit rng)
-  trip = random_trip(edit rng, world)
+fn compare_with_model(world: World, trip: Trip) {
   best = model.best_score(world, trip)
   match fillup.plan_trip(network_of(world), trip) {
     :planned(plan) => {
@@ -89,6 +86,58 @@ fn compare_with_model(seed: Int) {
   }
 }
 
-test "it agrees with the model on a fixed set of trips" { compare_with_model(each(0..3000)) }
+fn try_random_trip(seed: Int) {
+  var rng = random.new(u64.wrap(seed))
+  world = random_world(edit rng)
+  compare_with_model(world, random_trip(edit rng, world))
+}
 
-test "it agrees with the model on any trip" (seed: Int) { compare_with_model(seed) }
+test "it agrees with the model on a fixed set of trips" { try_random_trip(each(0..3000)) }
+
+test "it agrees with the model on any trip" (seed: Int) { try_random_trip(seed) }
+
+// Two long roads side by side, with a station at every node, so that a trip makes many stops.
+fn random_ladder(edit rng: random.Rng) -> World {
+  var edges = List<Edge>(), listings = Map<Int, Listing>()
+  slope = rng.below(3)
+  for from in 0..24 {
+    listings[from] = Listing { price: 3 + slope * from / 2 + rng.below(6), fee: rng.below(6) }
+    for to in [from + 2, from ^ 1] {
+      if to < 24 { edges.push(Edge { from, to, consumption: 1 + rng.below(5) }) }
+    }
+  }
+
+  World { node_count: 24, edges, listings }
+}
+
+const along_ladder = Trip { origin: 0, destination: 23, tank: 12, start_level: 2, reserve: 1 }
+
+test "it agrees with the model on long trips, under each stop limit" {
+  var rng = random.new(u64(each(0..40)))
+  compare_with_model(random_ladder(edit rng), Trip {
+    ..along_ladder,
+    max_stops: each(none, 2, 3, 4, 5),
+  })
+}
+
+// A search that went through the levels one by one would never finish this.
+test "units that are a trillion times finer give the same total" {
+  var rng = random.new(u64(each(0..40)))
+  world = random_ladder(edit rng)
+  trip = Trip { ..along_ladder, max_stops: each(none, 5) }
+  scale = 1_000_000_000_000
+  var finer = copy world
+  for edit edge in finer.edges { edge.consumption *= scale }
+  for node, listing in world.listings { finer.listings[node].fee = listing.fee * scale }
+  finer_trip = Trip {
+    ..trip,
+    tank: trip.tank * scale,
+    start_level: trip.start_level * scale,
+    reserve: trip.reserve * scale,
+  }
+
+  :planned(plan) =
+    fillup.plan_trip(network_of(finer), finer_trip) else panic("there should be a plan")
+  expect model.broken_rule(finer, finer_trip, plan) is none
+  expect model.best_score(world, trip)?.total == plan.total / scale and plan.total % scale == 0
+}
