@@ -17,3 +17,6 @@
 - A purchase at the origin counts as a stop, and pays that station's fee.
 - A route may pass a node, and stop at it, more than once.
 - What's left in the tank at the destination is worth nothing.
+- A trip that needs no purchase takes the road that uses least. Otherwise plans with the same total and stops count as equal, so where fuel is free, the route may not be the shortest.
+- A trip to its own origin has no steps and costs nothing.
+- Two nodes may have several roads between them, and a road may use nothing.

@@ -1,2 +1,78 @@
 # fillup
-A Stet package that plans a route together with how much to buy at each stop, when prices differ, the tank is limited and only so many stops are allowed.
+A Stet package that plans a route together with how much to buy at each stop, when prices differ, the tank is limited and only so many stops are allowed. The cheapest trip may leave the shortest road to reach cheap fuel or charge.
+
+Add it to your project with `stet add PATH_TO_THIS_FOLDER trips/fillup`, and then:
+
+```stet
+import trips/fillup { Network, Trip }
+
+fn main() {
+  var network = Network(4)  // The nodes are 0, 1, 2 and 3.
+  network.add_road(0, 1, consumption: 20)
+  network.add_road(1, 2, consumption: 30)
+  network.add_road(1, 3, consumption: 2)
+  network.set_station(1, price: 190)
+  network.set_station(3, price: 140, fee: 100)
+
+  trip = Trip { origin: 0, destination: 2, tank: 50, start_level: 28, reserve: 5, max_stops: 2 }
+  match fillup.plan_trip(network, trip) {
+    :planned(plan) => {
+      Console.print("drive {plan.route()} for {plan.total}")
+      for stop in plan.purchases() { Console.print("buy {stop.amount} at {stop.node}") }
+    }
+    :needs_tank(size) => Console.print("this takes a tank of {size}")
+    :impossible => Console.print("no tank is enough")
+  }
+}
+```
+```text
+drive [0, 1, 3, 1, 2] for 4440
+buy 31 at 3
+```
+
+demo/main.stet is a longer example, with named towns.
+
+## Calls
+Everything is a whole number, so totals are exact. Choose units that are fine enough, such as watt-hours and thousandths of a cent. A price is for one unit of consumption, and fees and totals are in the same money. Finer units don't slow the search down.
+
+| Call | What it does |
+|-|-|
+| `Network(node_count)` | Makes a network whose nodes are numbered from 0. It can be used for any number of trips. |
+| `add_road(from, to, consumption)` | Adds a road in both directions. `add_one_way_road` adds just one. |
+| `set_station(node, price, fee = 0)` | Lists a price, and a fee for each stop. It replaces what the node had. |
+| `plan_trip(network, trip)` | Returns one of the three outcomes below. A `Trip` may leave out `reserve`, for 0, and `max_stops`, for no limit. |
+
+- `:planned(plan)` is the cheapest plan, and of those that cost the same, one with the fewest stops. It has a `total`, a `route()` and `purchases()`. Its `steps` have the roads and the purchases together in order, which tells you which visit to buy on if a route passes a node twice.
+- `:needs_tank(size)` is the smallest tank that makes the trip possible, with the same starting level, reserve and stop limit.
+- `:impossible` means that no tank is enough. No road leads there, or the vehicle can't get to a stop that it needs.
+
+A call fails with `InvalidInput`, and changes nothing, if it's given an unknown node, a negative number, or a starting level that isn't between the reserve and the tank's size. `plan_trip` fails with `TotalTooLarge` if even the cheapest plan costs more than an Int can hold.
+
+## How it works
+It pays either to fill up, when the next stop is dearer, or to buy just enough to reach it. So an A* search leaves each purchase undecided until the next stop, and only considers those two arrival levels (label.stet). The smallest tank is found by bisection, with the same search.
+
+bench/main.stet times trips from corner to corner of a grid, on one core. The slow case is a tight stop limit with prices that rise steadily along the way.
+
+| Network | No stop limit | A tight limit | Finding the smallest tank |
+|-|-|-|-|
+| 90,000 nodes, 900 stations | 0.3 s | 0.3 s | 0.2 s |
+| 1,000,000 nodes, 10,000 stations (about 0.5 GB) | 5 s | 8 s | 5 s |
+| One road with 1,000 stations, each dearer than the last | 0.3 s | 5 s | |
+
+## What's proved
+These hold for every network and trip, whenever `plan_trip` returns. The claims are on that function and in proved.stet, and rules.stet defines their terms.
+- A plan's steps lead from the origin to the destination on roads that you added, within the stop limit.
+- The level never drops below the reserve or rises above the tank's size.
+- Nothing is bought where no price is listed, and each purchase has its station's price and fee.
+- The total is exactly the sum of the purchases and fees.
+- No plan within the stop limit costs less, whatever route it takes and whatever whole amounts it buys. None costs the same with fewer stops.
+- `:needs_tank(size)` means that your tank has no plan, that this size has one, and that no smaller size does. `:impossible` means that no size that an Int can hold has one.
+- `plan_trip` fails only for the reasons above.
+- No sum overflows and no index is out of range.
+
+## What's only tested
+- That the search ends, and how long it takes. Three internal assumptions, such as that a stop is at a station, are checked at run time.
+- That `route()` lists the nodes of the plan's steps, and that it and `purchases()` are in order.
+- That each stop either fills the tank or buys just enough.
+
+The tests also compare thousands of random trips with a slow planner that tries every amount at every station.
