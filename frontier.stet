@@ -1,8 +1,8 @@
 // The labels that the search has yet to follow, and those that it has followed, which are settled.
 import ./label { Label }
 import ./network { Amount }
-import ./position { Position, covers }
-import ./query { Query }
+import ./position { Position, can_get, covers }
+import ./query { Query, estimate_holds }
 import ./trail { Link }
 
 // No plan that needs this link's label costs less than the estimate.
@@ -94,6 +94,16 @@ fn Frontier.estimate(self, label: Label, query: Query) -> Amount? {
   }
 
   level = try label.first_useful_level(@settled_at(label.node), query.trip)
+  prove every rival: Position {
+    if is_covered(rival, label, query) and level <= max(rival.level, label.level) {
+      query.is_ahead_of(rival, query.estimate_of(label, level), label.stops)
+        and (query.is_hopeless(rival)
+          or can_get(query.trip, label.top_level, label.stops, query.level_needed(label.node)))
+    }
+  } by {
+    estimate_holds(query, label, level, rival)
+  }
+
   query.least_total(label, level)
 }
 

@@ -96,7 +96,7 @@ proof fn bounds_hold(query: Query, rival: Position, steps: [Step]) {
   require query.is_sound() and can_finish(query.network, query.trip, rival.node, rival.level, steps)
   claim query.least_total_of(rival) <= rival.paid + query.cost_of(steps)
   claim rival.level + stop_count(steps) * (query.trip.tank - query.trip.reserve)
-    >= query.level_needed(rival)
+    >= query.level_needed(rival.node)
   decreases steps.size
 
   if steps.first() is some(step) {
@@ -110,5 +110,6 @@ proof fn one_step_keeps_bounds(query: Query, rival: Position, step: Step) {
 
   spec moved = after_step(rival, step, query)
   claim query.least_total_of(rival) <= query.least_total_of(moved)
-  claim query.level_needed(rival) <= query.level_needed(moved) + max(-level_change(step), 0)
+  claim query.level_needed(rival.node)
+    <= query.level_needed(moved.node) + max(-level_change(step), 0)
 }

@@ -54,3 +54,18 @@ pub proof fn buying_early_saves_nothing(
   claim label.exact_cost_at(level) + max(needed - level, 0) * lowest_price
     <= label.exact_cost_at(rival_level) + max(needed - rival_level, 0) * lowest_price
 }
+
+// Whether a level and the stops that are left add up to what's needed, at a whole tank for each.
+pub spec fn can_get(trip: Trip, level: Int, stops: Int, needed: Int) -> Bool {
+  opaque
+
+  limit = trip.max_stops else return true
+  level + (limit - stops) * (trip.tank - trip.reserve) >= needed
+}
+
+pub proof fn being_ahead_gets_more(trip: Trip, label: Label, rival: Position, needed: Int) {
+  require trip.reserve <= trip.tank and covers(label, rival, trip)
+  claim if can_get(trip, rival.level, rival.stops, needed) {
+    can_get(trip, label.top_level, label.stops, needed)
+  }
+}

@@ -2,7 +2,7 @@
 import ./bounds { Bounds }
 import ./label { Label }
 import ./network { Amount, Network, Station }
-import ./position { Position, buying_early_saves_nothing, covers }
+import ./position { Position, being_ahead_gets_more, buying_early_saves_nothing, can_get, covers }
 import ./rules { is_no_worse, is_within_limit, total_cost }
 import ./trip { Step, Trip }
 
@@ -21,24 +21,26 @@ pub fn Query.station(self, node: Size) -> Station? {
 // there's no such plan, or none whose total an Int can hold.
 pub fn Query.least_total(self, label: Label, level: Amount) -> Amount? {
   proved require @is_sound() and @admits(label) and label.level <= level <= label.top_level
-  claim if result is some(total) { total >= label.cost }
-  claim every rival: Position {
-    if rival.node == label.node
-        and covers(label, rival, @trip)
-        and level <= max(rival.level, label.level) {
-      @is_hopeless(rival) or (result is some(total) and @is_ahead_of(rival, total, label.stops))
-    }
-  } by {
-    buying_early_saves_nothing(label, level, rival.level, @level_needed(rival), @lowest_price())
+  claim if result is some(total) {
+    total == @estimate_of(label, level) and total >= label.cost
+  } else {
+    @estimate_of(label, level) > Int.max_value()
+      or not can_get(@trip, label.top_level, label.stops, @level_needed(label.node))
   }
 
   needed = i128(@bounds.distances[label.node]) + @trip.reserve
-  if @trip.max_stops is some(limit) {
-    most_still_to_buy = i128(limit - label.stops) * (@trip.tank - @trip.reserve)
-    if label.top_level + most_still_to_buy < needed { return none }
-  }
-
+  if not @can_still_get(label, needed) { return none }
   Amount.of(label.cost_at(level) + max(needed - level, 0) * @lowest_price())
+}
+
+// Whether a label would get this much in all, if it bought a whole tank at each stop that it has
+// left.
+fn Query.can_still_get(self, label: Label, needed: i128) -> Bool {
+  proved require @is_sound() and @admits(label)
+  claim result == can_get(@trip, label.top_level, label.stops, needed)
+
+  limit = @trip.max_stops else return true
+  label.top_level + i128(limit - label.stops) * (@trip.tank - @trip.reserve) >= needed
 }
 
 // How far short of the destination a label's highest level would leave the vehicle.
@@ -69,26 +71,42 @@ pub spec fn Query.admits(self, label: Label) -> Bool {
     and (label.price >= @lowest_price() or label.level == label.top_level)
 }
 
-// The level that a rival needs to finish without another stop is at least this.
-pub spec fn Query.level_needed(self, rival: Position) -> Int {
-  (@bounds.distances.get(rival.node) else 0) + @trip.reserve
+// The level that it takes to finish from a node without another stop is at least this.
+pub spec fn Query.level_needed(self, node: Int) -> Int {
+  (@bounds.distances.get(node) else 0) + @trip.reserve
+}
+
+pub spec fn Query.estimate_of(self, label: Label, level: Int) -> Int {
+  label.exact_cost_at(level) + max(@level_needed(label.node) - level, 0) * @lowest_price()
 }
 
 // However a rival goes on, its total is at least this.
 pub spec fn Query.least_total_of(self, rival: Position) -> Int {
-  rival.paid + max(@level_needed(rival) - rival.level, 0) * @lowest_price()
+  rival.paid + max(@level_needed(rival.node) - rival.level, 0) * @lowest_price()
 }
 
 // Whether a rival can't finish in the stops that it has left, or for a total that an Int can hold.
 pub spec fn Query.is_hopeless(self, rival: Position) -> Bool {
   @least_total_of(rival) > Int.max_value()
-    or (@trip.max_stops is some(limit)
-      and (rival.stops > limit
-        or rival.level + (limit - rival.stops) * (@trip.tank - @trip.reserve)
-          < @level_needed(rival)))
+    or not is_within_limit(@trip, rival.stops)
+    or not can_get(@trip, rival.level, rival.stops, @level_needed(rival.node))
 }
 
 // Whether a rival can't go on to beat a plan with this total and this many stops.
 pub spec fn Query.is_ahead_of(self, rival: Position, total: Int, stops: Int) -> Bool {
   is_no_worse(total, stops, @least_total_of(rival), rival.stops)
+}
+
+// What's worked out for one of a label's levels holds for the rivals that it covers from there up.
+pub proof fn estimate_holds(query: Query, label: Label, level: Int, rival: Position) {
+  require query.is_sound() and query.admits(label)
+  require rival.node == label.node and covers(label, rival, query.trip)
+  require label.level <= level <= max(rival.level, label.level)
+  claim query.is_ahead_of(rival, query.estimate_of(label, level), label.stops)
+  claim query.is_hopeless(rival)
+    or can_get(query.trip, label.top_level, label.stops, query.level_needed(label.node))
+
+  needed = query.level_needed(label.node)
+  buying_early_saves_nothing(label, level, rival.level, needed, query.lowest_price())
+  being_ahead_gets_more(query.trip, label, rival, needed)
 }

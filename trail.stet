@@ -1,8 +1,8 @@
 // Remembers how the search reached each label, so that the last one can be turned into a plan.
 import ./label { Label }
-import ./network { Road }
+import ./network { Amount, Road }
 import ./query { Query }
-import ./rules { can_finish, is_valid_plan, stop_count }
+import ./rules { can_finish, can_take, is_valid_plan, level_change, node_after, stop_count }
 import ./trip { Purchase, Step }
 
 // A label, and the position in the trail of the one that it came from, by one road or one stop.
@@ -23,29 +23,45 @@ pub fn steps_to(last: Link, trail: [Link], query: Query) -> List<Step> {
     invariant link.label.exact_cost_at(level) + query.cost_of(steps) == last.label.cost
     invariant link.label.stops + stop_count(steps) == last.label.stops
 
-    (before, after) = (trail[previous].label, link.label)
-    if after.stops > before.stops {
-      station = query.network.station(after.node) else panic("a stop is only made at a station")
-      steps.push(:buy(Purchase {
-        node: after.node,
-        arrival_level: after.level,
-        amount: level - after.level,
-        price: station.price,
-        fee: station.fee,
-      }))
+    (step, level_before) = step_between(trail[previous].label, link.label, level, query)
 
-      level = after.level
-    } else {
-      consumption = before.top_level - after.top_level
-      steps.push(:drive(Road { from: before.node, to: after.node, consumption }))
-      level += consumption
-    }
-
+    // This keeps the sums out of the loop's proof, which an importer's project has to find again.
+    proof one_more_step(steps, step, query)
+    steps.push(step)
+    level = level_before
     link = trail[previous]
   }
 
   steps.reverse()
   steps
+}
+
+// Returns the step that gets to a label with this level, and the level that it has to start with.
+fn step_between(before: Label, after: Label, level: Amount, query: Query) -> (Step, Amount) {
+  proved require after.level <= level <= after.top_level
+  proved require is_drive(before, after, query) or is_stop(before, after, query)
+  spec step = result.0
+  spec start = result.1
+  claim before.level <= start <= before.top_level and start + level_change(step) == level
+  claim can_take(query.network, before.node, start, step) and node_after(step) == after.node
+  claim before.exact_cost_at(start) + query.cost_of([step]) == after.exact_cost_at(level)
+  claim before.stops + stop_count([step]) == after.stops
+
+  if after.stops == before.stops {
+    consumption = before.top_level - after.top_level
+    return (:drive(Road { from: before.node, to: after.node, consumption }), level + consumption)
+  }
+
+  station = query.network.station(after.node) else panic("a stop is only made at a station")
+  purchase = Purchase {
+    node: after.node,
+    arrival_level: after.level,
+    amount: level - after.level,
+    price: station.price,
+    fee: station.fee,
+  }
+
+  (:buy(purchase), after.level)
 }
 
 pub spec fn is_true_trail(trail: [Link], query: Query) -> Bool {
@@ -88,4 +104,9 @@ spec fn is_stop(before: Label, after: Label, query: Query) -> Bool {
     and after.price == station.price
     and before.level <= after.level <= before.top_level
     and after.cost == before.exact_cost_at(after.level) + station.fee
+}
+
+proof fn one_more_step(steps: [Step], step: Step, query: Query) {
+  claim query.cost_of(steps + [step]) == query.cost_of(steps) + query.cost_of([step])
+  claim (steps + [step]).reversed() == [step] + steps.reversed()
 }
