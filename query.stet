@@ -37,6 +37,7 @@ pub fn Query.least_total(self, label: Label, level: Amount) -> Amount? {
 // left.
 fn Query.can_still_get(self, label: Label, needed: i128) -> Bool {
   proved require @is_sound() and @admits(label)
+  claim never panics
   claim result == can_get(@trip, label.top_level, label.stops, needed)
 
   limit = @trip.max_stops else return true
