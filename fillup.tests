@@ -57,6 +57,11 @@ test "with enough in the tank, it takes the shortest road and buys nothing" {
     ]
 }
 
+test "the route starts at the origin, and has the roads that use nothing" {
+  network = network_of([(4, 2, 0), (2, 5, 3), (5, 1, 0)], [(2, 1, 0)])
+  expect planned(network, Trip { ..along_line, origin: 4, destination: 1 }).route() == [4, 2, 5, 1]
+}
+
 test "it makes no stop that saves nothing" {
   plan =
     planned(network_of(line, [(0, 2, 0), (1, 2, 0), (2, 2, 0)]), Trip { ..along_line, tank: 12 })

@@ -1,6 +1,6 @@
 // What must never happen to a driver. These are worded without the rules in rules.stet, so that a
 // slip there would show. This file is only here for its proofs, and users can't import it.
-import ./fillup { Network, Step, Trip, plan_trip }
+import ./fillup { Network, Road, Step, Trip, plan_trip }
 import ./rules
 
 // The tank never runs below its reserve or overflows, at any point of the trip.
@@ -40,6 +40,29 @@ pub proof fn the_bill_adds_up(network: Network, trip: Trip) {
   }
 }
 
+// A driver who follows the route sets out from the origin, always has a road to its next node,
+// passes each station that they're to buy at, and ends up at the destination.
+pub proof fn the_route_can_be_driven(network: Network, trip: Trip) {
+  claim if plan_trip(network, trip) returns :planned(plan) {
+    route = plan.route()
+    leads_along_roads(network, route, trip.origin, trip.destination)
+      and every purchase in plan.purchases() { route.has(purchase.node) }
+  }
+
+  if plan_trip(network, trip) returns :planned(plan) {
+    nodes_are_joined(network, trip, plan.origin, trip.start_level, plan.steps)
+    stops_are_passed(network, trip, plan.origin, trip.start_level, plan.steps)
+  }
+}
+
+spec fn leads_along_roads(network: Network, route: [Size], from: Int, to: Int) -> Bool {
+  route.first() == from and route.last() == to and every at in 1..route.size {
+    any road: Road {
+      network.has_road(road) and road.from == route[at - 1] and road.to == route[at]
+    }
+  }
+}
+
 // What was bought, less what was used.
 spec fn gained(steps: [Step]) -> Int {
   steps.sum(step => match step {
@@ -56,4 +79,18 @@ proof fn levels_are_in_range(network: Network, trip: Trip, node: Int, level: Int
 proof fn steps_are_listed(network: Network, trip: Trip, node: Int, level: Int, steps: [Step]) {
   require rules.can_finish(network, trip, node, level, steps)
   claim every step in steps { rules.is_listed(network, step) }
+}
+
+proof fn nodes_are_joined(network: Network, trip: Trip, node: Size, level: Int, steps: [Step]) {
+  require rules.can_finish(network, trip, node, level, steps)
+  claim leads_along_roads(network, [node] + rules.nodes_reached(steps), node, trip.destination)
+}
+
+proof fn stops_are_passed(network: Network, trip: Trip, node: Size, level: Int, steps: [Step]) {
+  require rules.can_finish(network, trip, node, level, steps)
+  claim every step in steps {
+    if step is :buy(purchase) {
+      purchase.node == node or rules.nodes_reached(steps).has(purchase.node)
+    }
+  }
 }

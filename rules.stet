@@ -1,7 +1,7 @@
 // What it means for a plan to be valid, and what one costs. The claims are written in these terms,
 // which are never compiled.
 import ./network { Network }
-import ./trip { Plan, Step, Trip }
+import ./trip { Plan, Purchase, Step, Trip }
 
 pub spec fn is_right_plan(network: Network, trip: Trip, plan: Plan) -> Bool {
   is_valid_plan(network, trip, plan.steps)
@@ -62,6 +62,15 @@ pub spec fn step_cost(step: Step) -> Int {
 pub spec fn total_cost(steps: [Step]) -> Int { steps.sum(step => step_cost(step)) }
 
 pub spec fn stop_count(steps: [Step]) -> Int { steps.count(step => step is :buy(_)) }
+
+// The end of each road that's driven, in order.
+pub spec fn nodes_reached(steps: [Step]) -> [Size] {
+  steps.flat_map(step => if step is :drive(road) { [road.to] } else { [] })
+}
+
+pub spec fn purchases_in(steps: [Step]) -> [Purchase] {
+  steps.flat_map(step => if step is :buy(purchase) { [purchase] } else { [] })
+}
 
 pub spec fn is_within_limit(trip: Trip, stops: Int) -> Bool {
   if trip.max_stops is some(limit) { stops <= limit } else { true }

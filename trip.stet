@@ -1,7 +1,7 @@
 // What a caller asks for, and the plan that it gets back.
 import ./errors { InvalidInput }
 import ./network { Amount, Network, Road }
-import ./rules { stop_count, total_cost }
+import ./rules { nodes_reached, purchases_in, stop_count, total_cost }
 
 pub data Trip {
   origin: Int,
@@ -25,6 +25,8 @@ pub data Plan { origin: Size, steps: List<Step>, total: Amount }
 
 // The nodes that the plan passes, in order, from its origin to its destination.
 pub fn Plan.route(self) -> List<Size> {
+  claim result == [@origin] + nodes_reached(@steps)
+
   var nodes: List<Size> = [@origin]
   for step in @steps {
     if step is :drive(road) { nodes.push(road.to) }
@@ -34,6 +36,7 @@ pub fn Plan.route(self) -> List<Size> {
 }
 
 pub fn Plan.purchases(self) -> List<Purchase> {
+  claim result == purchases_in(@steps)
   claim result.size == stop_count(@steps)
   claim result.sum(purchase => purchase.price * purchase.amount + purchase.fee)
     == total_cost(@steps)

@@ -1,6 +1,6 @@
 // A slow planner, written from the spec's words. It tries every amount at every station, and uses
-// nothing of the package but its plain records.
-import fillup { Plan, Trip }
+// nothing of the package but its plain records. Below it is a check of the package's plans.
+import fillup { Plan, Purchase, Trip }
 
 pub data Edge { from: Int, to: Int, consumption: Int }
 pub data Listing { price: Int, fee: Int }
@@ -62,13 +62,15 @@ fn moves(world: World, trip: Trip, state: State) -> List<(State, Int)> {
 
 // Follows a plan step by step, and returns the first rule that it breaks.
 pub fn broken_rule(world: World, trip: Trip, plan: Plan) -> Text? {
-  var node = trip.origin, level = trip.start_level, total = 0, stops = 0
+  var node = trip.origin, level = trip.start_level, total = 0
+  var route: List<Int> = [node], purchases = List<Purchase>()
   for step in plan.steps {
     match step {
       :drive(road) => {
         edge = Edge { from: node, to: road.to, consumption: road.consumption }
         if road.from != node or not world.edges.has(edge) { return "no such road" }
         (node, level) = (edge.to, level - edge.consumption)
+        route.push(node)
       }
       :buy(purchase) => {
         listing = world.listings.get(node) else return "bought where no price is listed"
@@ -76,7 +78,7 @@ pub fn broken_rule(world: World, trip: Trip, plan: Plan) -> Text? {
         if purchase.node != node or purchase.arrival_level != level { return "wrong arrival" }
         level += purchase.amount
         total += listing.price * purchase.amount + listing.fee
-        stops += 1
+        purchases.push(purchase)
       }
     }
 
@@ -84,7 +86,9 @@ pub fn broken_rule(world: World, trip: Trip, plan: Plan) -> Text? {
   }
 
   if plan.origin != trip.origin or node != trip.destination { return "wrong ends" }
-  if trip.max_stops is some(limit) and stops > limit { return "too many stops" }
+  if trip.max_stops is some(limit) and purchases.size > limit { return "too many stops" }
   if plan.total != total { return "wrong total" }
+  if plan.route().map(passed => Int(passed)) != route { return "wrong route" }
+  if plan.purchases() != purchases { return "wrong purchases" }
   none
 }
