@@ -52,6 +52,10 @@ pub fn Network.node_count(self) -> Size { @stations.size }
 // Adds a road that can be driven in both directions, for the same consumption.
 pub fn Network.add_road(edit self, from: Int, to: Int, consumption: Int) fails InvalidInput {
   claim succeeds == (0 <= from < @node_count() and 0 <= to < @node_count() and consumption >= 0)
+  claim if fails InvalidInput(reason) {
+    @is_road_fault(from, to, consumption, reason) and identical(self, old self)
+  }
+
   claim @stations == old @stations
   claim every other: Road {
     is_added = other.joins(from, to, consumption) or other.joins(to, from, consumption)
@@ -65,6 +69,10 @@ pub fn Network.add_road(edit self, from: Int, to: Int, consumption: Int) fails I
 pub fn Network.add_one_way_road(edit self, from: Int, to: Int, consumption: Int)
     fails InvalidInput {
   claim succeeds == (0 <= from < @node_count() and 0 <= to < @node_count() and consumption >= 0)
+  claim if fails InvalidInput(reason) {
+    @is_road_fault(from, to, consumption, reason) and identical(self, old self)
+  }
+
   claim @stations == old @stations
   claim every other: Road {
     @has_road(other)
@@ -84,6 +92,10 @@ pub fn Network.add_one_way_road(edit self, from: Int, to: Int, consumption: Int)
 // Lists a price at a node, in place of any that it had.
 pub fn Network.set_station(edit self, node: Int, price: Int, fee: Int = 0) fails InvalidInput {
   claim succeeds == (0 <= node < @node_count() and price >= 0 and fee >= 0)
+  claim if fails InvalidInput(reason) {
+    @is_station_fault(node, price, fee, reason) and identical(self, old self)
+  }
+
   claim @outgoing == old @outgoing
   claim if succeeds {
     @station(node) is some(listed) and listed.price == price and listed.fee == fee
@@ -129,4 +141,34 @@ pub fn Network.roads_to(self, node: Size) -> [Road] {
 internal fn Network.known_node(self, node: Int) -> Size fails InvalidInput {
   if not 0 <= node < @node_count() { fail :unknown_node(node) }
   node
+}
+
+// Whether a reason for refusing a road is true of it.
+pub spec fn Network.is_road_fault(
+  self,
+  from: Int,
+  to: Int,
+  consumption: Int,
+  reason: InvalidInput,
+) -> Bool {
+  match reason {
+    :unknown_node(node) => (node == from or node == to) and not 0 <= node < @node_count()
+    :negative_consumption(amount) => amount == consumption and amount < 0
+    else => false
+  }
+}
+
+pub spec fn Network.is_station_fault(
+  self,
+  node: Int,
+  price: Int,
+  fee: Int,
+  reason: InvalidInput,
+) -> Bool {
+  match reason {
+    :unknown_node(named) => named == node and not 0 <= node < @node_count()
+    :negative_price(amount) => amount == price and amount < 0
+    :negative_fee(amount) => amount == fee and amount < 0
+    else => false
+  }
 }

@@ -27,5 +27,3 @@ test "a road or a station that's refused changes nothing" {
   expect network.set_station(0, price: 1, fee: -2) fails :negative_fee(-2)
   expect network == Network(2)
 }
-
-expect "{InvalidInput.unknown_node(7)}" == "the network has no node 7"

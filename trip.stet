@@ -57,8 +57,22 @@ pub spec fn Trip.makes_sense(self, network: Network) -> Bool {
     and (@max_stops else 0) >= 0
 }
 
+// Whether a reason for refusing this trip is true of it. A trip may have several faults.
+pub spec fn Trip.has_fault(self, network: Network, reason: InvalidInput) -> Bool {
+  match reason {
+    :unknown_node(node) =>
+      (node == @origin or node == @destination) and not 0 <= node < network.node_count()
+    :negative_reserve(reserve) => reserve == @reserve and reserve < 0
+    :negative_stop_limit(limit) => limit == @max_stops and limit < 0
+    :starts_below_reserve => @start_level < @reserve
+    :starts_above_tank => @start_level > @tank
+    :negative_consumption(_) | :negative_price(_) | :negative_fee(_) => false
+  }
+}
+
 internal fn Trip.check(self, network: Network) fails InvalidInput {
   claim succeeds == @makes_sense(network)
+  claim if fails InvalidInput(reason) { @has_fault(network, reason) }
 
   _ = network.known_node(@origin)
   _ = network.known_node(@destination)
