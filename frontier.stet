@@ -12,6 +12,7 @@ pub type Frontier { queue: Heap<Entry>, settled: List<List<Label>> }
   claim is_heap(@queue.items(), comes_first)
 
 pub fn Frontier.new(node_count: Size) -> Frontier {
+  claim result.settled.size == node_count
   claim every link: Link { not result.holds(link) }
   claim every labels in result.settled { labels.is_empty() }
 
@@ -20,7 +21,7 @@ pub fn Frontier.new(node_count: Size) -> Frontier {
 
 // Queues a link, unless no best plan can need its label.
 pub fn Frontier.offer(edit self, link: Link, query: Query) {
-  proved require query.is_sound() and query.admits(link.label)
+  proved require @serves(query) and query.admits(link.label)
   claim @extends(old self, query)
   claim every rival: Position {
     if is_covered(rival, link.label, query) { @tracks(rival, query) }
@@ -36,10 +37,11 @@ pub fn Frontier.offer(edit self, link: Link, query: Query) {
 
 // Settles the most promising label, and returns its link.
 pub fn Frontier.settle_next(edit self, query: Query) -> Link? {
-  proved require query.is_sound() and every link: Link {
+  proved require @serves(query) and every link: Link {
     if @holds(link) { query.admits(link.label) }
   }
 
+  claim @serves(query)
   claim (old self).is_led_by(result, query)
   claim every rival: Position {
     if (old self).tracks(rival, query) { @tracks(rival, query) }
@@ -75,7 +77,7 @@ pub fn Frontier.settle_next(edit self, query: Query) -> Link? {
       continue
     }
 
-    @settled_at(label.node).push(label)
+    @settled[label.node].push(label)
     return entry.link
   }
 
@@ -83,7 +85,7 @@ pub fn Frontier.settle_next(edit self, query: Query) -> Link? {
 }
 
 fn Frontier.estimate(self, label: Label, query: Query) -> Amount? {
-  proved require query.is_sound() and query.admits(label)
+  proved require @serves(query) and query.admits(label)
   claim if result is some(total) { total >= label.cost }
   claim every rival: Position {
     if is_covered(rival, label, query) {
@@ -93,7 +95,7 @@ fn Frontier.estimate(self, label: Label, query: Query) -> Amount? {
     }
   }
 
-  level = try label.first_useful_level(@settled_at(label.node), query.trip)
+  level = try label.first_useful_level(@settled[label.node], query.trip)
   prove every rival: Position {
     if is_covered(rival, label, query) and level <= max(rival.level, label.level) {
       query.is_ahead_of(rival, query.estimate_of(label, level), label.stops)
@@ -107,15 +109,15 @@ fn Frontier.estimate(self, label: Label, query: Query) -> Amount? {
   query.least_total(label, level)
 }
 
-fn Frontier.settled_at(self, node: Size) -> edit List<Label> {
-  @settled.get(node) else panic("the frontier was made for the label's network")
-}
-
 fn comes_first(a: Entry, b: Entry) -> Bool { a.rank() < b.rank() }
 
 // The shortfall only breaks ties. It heads the search for the destination where fuel costs nothing,
 // as it does while the starting level lasts.
 fn Entry.rank(self) -> (Int, Int, Int) { (@estimate, @link.label.stops, @shortfall) }
+
+pub spec fn Frontier.serves(self, query: Query) -> Bool {
+  query.is_sound() and @settled.size == query.network.node_count()
+}
 
 pub spec fn Frontier.holds(self, link: Link) -> Bool {
   any entry in @queue.items() { entry.link == link }

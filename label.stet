@@ -58,7 +58,7 @@ pub fn Label.after_driving(self, road: Road, trip: Trip) -> Label? {
 
 // Returns none if the stops are used up, or no Int can hold the cost.
 pub fn Label.after_stopping(self, station: Station, trip: Trip) -> Label? {
-  proved require trip.tank >= 0
+  proved require trip.tank >= 0 and Size.of(@stops + 1) is not none
 
   // Whatever amount a rival buys here, it does no better than by this stop or by none.
   claim every rival: Position {
@@ -71,7 +71,7 @@ pub fn Label.after_stopping(self, station: Station, trip: Trip) -> Label? {
     }
   }
 
-  stops = Size.of(@stops + 1) else panic("each stop has a label, and those fit in memory")
+  stops = @stops + 1
   if not trip.allows_stops(stops) { return none }
 
   // It pays to fill up at the last stop if that was cheaper, and otherwise to buy just enough.

@@ -28,6 +28,7 @@ pub fn best_plan(query: Query) -> Plan? {
   var frontier = Frontier(query.network.node_count()), trail = List<Link>()
   frontier.offer(Link { label: Label.at_origin(trip), previous: none }, query)
   loop {
+    invariant frontier.serves(query)
     invariant is_true_trail(trail, query) and has_true_links(frontier, trail, query)
 
     // This is what the proof in optimality.stet rests on.
@@ -49,7 +50,9 @@ pub fn best_plan(query: Query) -> Plan? {
 
 // Offers each label that one road or one stop leads to, from the last in the trail.
 fn offer_next_steps(edit frontier: Frontier, trail: [Link], query: Query) {
-  proved require query.is_sound() and trail.size > 0 and query.admits(trail[trail.size - 1].label)
+  proved require frontier.serves(query) and trail.size > 0
+  proved require query.admits(trail[trail.size - 1].label)
+    and trail[trail.size - 1].label.stops < trail.size
   proved require has_true_links(frontier, trail, query)
   proved require every rival: Position {
     if is_covered(rival, trail[trail.size - 1].label, query) { frontier.is_settled(rival, query) }

@@ -52,7 +52,7 @@ fn step_between(before: Label, after: Label, level: Amount, query: Query) -> (St
     return (:drive(Road { from: before.node, to: after.node, consumption }), level + consumption)
   }
 
-  station = query.network.station(after.node) else panic("a stop is only made at a station")
+  station = query.network.station(after.node) else never
   purchase = Purchase {
     node: after.node,
     arrival_level: after.level,
@@ -68,12 +68,14 @@ pub spec fn is_true_trail(trail: [Link], query: Query) -> Bool {
   every link in trail { is_true_link(link, trail, query) }
 }
 
-// Whether a link's label is the first, or really comes from the one that it names.
+// Whether a link's label is the first, or really comes from the one that it names. Each stop has a
+// link of its own, which is why the count of them can't overflow.
 pub spec fn is_true_link(link: Link, trail: [Link], query: Query) -> Bool {
   label = link.label
   query.admits(label) and match link.previous {
     none => is_start(label, query)
     some(previous) => previous < trail.size
+      and label.stops <= previous + 1
       and (is_drive(trail[previous].label, label, query)
         or is_stop(trail[previous].label, label, query))
   }
