@@ -27,12 +27,15 @@ fn is_nearer(a: Visit, b: Visit) -> Bool { a.distance < b.distance }
 // Dijkstra's algorithm, backward along the roads.
 fn distances_to(network: Network, destination: Size) -> List<Amount> {
   proved require destination < network.node_count()
+  claim terminates
   claim are_lower_bounds(result, network, destination)
 
   var distances = List<Amount>.filled(network.node_count(), Int.max_value()), queue = Heap<Visit>()
   distances[destination] = 0
   queue.push(Visit { distance: 0, node: destination }, is_nearer)
   while queue.pop(is_nearer) is some(visit) {
+    // A node is only queued when its distance falls.
+    decreases distances.sum() + queue.size
     invariant distances.size == network.node_count() and distances[destination] == 0
     invariant every waiting in queue.items() {
       waiting.node < distances.size and distances[waiting.node] <= waiting.distance
@@ -44,8 +47,10 @@ fn distances_to(network: Network, destination: Size) -> List<Amount> {
 
     if visit.distance > distances[visit.node] { continue }
     roads = network.roads_to(visit.node)
+    spec work_left = distances.sum() + queue.size
     for at, road in roads {
       invariant distances[visit.node] == visit.distance
+      invariant distances.sum() + queue.size <= work_left
 
       invariant every other: Road {
         if network.has_road(other) {

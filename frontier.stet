@@ -41,6 +41,7 @@ pub fn Frontier.settle_next(edit self, query: Query) -> Link? {
     if @holds(link) { query.admits(link.label) }
   }
 
+  claim terminates
   claim @serves(query)
   claim (old self).is_led_by(result, query)
   claim every rival: Position {
@@ -58,6 +59,8 @@ pub fn Frontier.settle_next(edit self, query: Query) -> Link? {
   }
 
   while @queue.pop(comes_first) is some(entry) {
+    // An entry only goes back into the queue with a higher estimate.
+    decreases @queue.items().sum(waiting => waiting.chances_left())
     invariant @settled == old @settled and is_heap(@queue.items(), comes_first)
     invariant every rival: Position {
       if (old self).tracks(rival, query) { @tracks(rival, query) }
@@ -114,6 +117,9 @@ fn comes_first(a: Entry, b: Entry) -> Bool { a.rank() < b.rank() }
 // The shortfall only breaks ties. It heads the search for the destination where fuel costs nothing,
 // as it does while the starting level lasts.
 fn Entry.rank(self) -> (Int, Int, Int) { (@estimate, @link.label.stops, @shortfall) }
+
+// An upper limit on how many more times an entry can come off the queue.
+spec fn Entry.chances_left(self) -> Int { Int.max_value() - @estimate + 1 }
 
 pub spec fn Frontier.serves(self, query: Query) -> Bool {
   query.is_sound() and @settled.size == query.network.node_count()

@@ -13,11 +13,13 @@ pub data Link { label: Label, previous: Size? }
 pub fn steps_to(last: Link, trail: [Link], query: Query) -> List<Step> {
   proved require query.is_sound() and last.label.node == query.trip.destination
   proved require is_true_link(last, trail, query) and is_true_trail(trail, query)
+  claim terminates
   claim is_valid_plan(query.network, query.trip, result)
   claim query.cost_of(result) == last.label.cost and stop_count(result) == last.label.stops
 
   var steps = List<Step>(), link = last, level = last.label.level
   while link.previous is some(previous) {
+    decreases link.previous else -1
     invariant is_true_link(link, trail, query) and link.label.level <= level <= link.label.top_level
     invariant can_finish(query.network, query.trip, link.label.node, level, steps.reversed())
     invariant link.label.exact_cost_at(level) + query.cost_of(steps) == last.label.cost
@@ -65,7 +67,9 @@ fn step_between(before: Label, after: Label, level: Amount, query: Query) -> (St
 }
 
 pub spec fn is_true_trail(trail: [Link], query: Query) -> Bool {
-  every link in trail { is_true_link(link, trail, query) }
+  every at, link in trail {
+    is_true_link(link, trail, query) and (link.previous else -1) < at
+  }
 }
 
 // Whether a link's label is the first, or really comes from the one that it names. Each stop has a
