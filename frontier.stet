@@ -43,6 +43,7 @@ pub fn Frontier.settle_next(edit self, query: Query) -> Link? {
 
   claim terminates
   claim @serves(query)
+  claim if result is some(link) { @has_gained(link.label, old self) }
   claim (old self).is_led_by(result, query)
   claim every rival: Position {
     if (old self).tracks(rival, query) { @tracks(rival, query) }
@@ -89,7 +90,7 @@ pub fn Frontier.settle_next(edit self, query: Query) -> Link? {
 
 fn Frontier.estimate(self, label: Label, query: Query) -> Amount? {
   proved require @serves(query) and query.admits(label)
-  claim if result is some(total) { total >= label.cost }
+  claim if result is some(total) { total >= label.cost and not @rules_out(label) }
   claim every rival: Position {
     if is_covered(rival, label, query) {
       @is_settled(rival, query)
@@ -159,5 +160,16 @@ pub spec fn Frontier.is_led_by(self, next: Link?, query: Query) -> Bool {
 pub spec fn Frontier.extends(self, earlier: Frontier, query: Query) -> Bool {
   @settled == earlier.settled and every rival: Position {
     if earlier.tracks(rival, query) { @tracks(rival, query) }
+  }
+}
+
+pub spec fn Frontier.rules_out(self, label: Label) -> Bool {
+  label.node < @settled.size and any other in @settled[label.node] { other.outdoes(label) }
+}
+
+// Whether this rules out a label that an earlier frontier didn't, and all that it did.
+pub spec fn Frontier.has_gained(self, label: Label, earlier: Frontier) -> Bool {
+  @rules_out(label) and not earlier.rules_out(label) and every other: Label {
+    if earlier.rules_out(other) { @rules_out(other) }
   }
 }

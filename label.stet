@@ -91,6 +91,7 @@ pub fn Label.after_stopping(self, station: Station, trip: Trip) -> Label? {
 pub fn Label.first_useful_level(self, others: [Label], trip: Trip) -> Amount? {
   claim if result is some(level) { @level <= level <= max(@level, @top_level) }
   claim is_covered_below(self, result else @top_level + 1, others, trip)
+  claim if @level <= @top_level and (any other in others { other.outdoes(self) }) { result is none }
 
   var level = @level
   for other in others {
@@ -118,6 +119,15 @@ fn Label.is_as_good(self, other: Label, level: Amount, trip: Trip) -> Bool {
 
   // Under a limit, a stop that's been saved may be worth any price later.
   trip.max_stops is none and @cost_at(level) < other.cost_at(level)
+}
+
+// Whether this label has each level that another has, for no more money and in no more stops.
+pub spec fn Label.outdoes(self, other: Label) -> Bool {
+  @stops <= other.stops
+    and @top_level >= other.top_level
+    and every level in other.level..=other.top_level {
+      @exact_cost_at(level) <= other.exact_cost_at(level)
+    }
 }
 
 // Whether the others cover every rival that a label does, below some level. The label's own level

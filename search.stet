@@ -1,4 +1,5 @@
 // Finds the best plan by an A* search, with several labels for each node.
+import ./ending { all_numbers, crossed_off, has_open_labels, settling_crosses_one_off }
 import ./frontier { Frontier, is_covered }
 import ./label { Label }
 import ./optimality { is_closed, no_plan_beats, tracks_next_steps }
@@ -11,6 +12,7 @@ import ./trip { Plan, Step }
 // Returns none if there's no plan whose total an Int can hold. Its total is what the query counts.
 pub fn best_plan(query: Query) -> Plan? {
   proved require query.is_sound()
+  claim terminates
   claim if result is some(plan) {
     is_valid_plan(query.network, query.trip, plan.steps)
       and plan.origin == query.trip.origin
@@ -27,7 +29,10 @@ pub fn best_plan(query: Query) -> Plan? {
   trip = query.trip
   var frontier = Frontier(query.network.node_count()), trail = List<Link>()
   frontier.offer(Link { label: Label.at_origin(trip), previous: none }, query)
+  spec var open = all_numbers()
   loop {
+    decreases open.size
+    invariant has_open_labels(open, frontier)
     invariant frontier.serves(query)
     invariant is_true_trail(trail, query) and has_true_links(frontier, trail, query)
 
@@ -38,6 +43,8 @@ pub fn best_plan(query: Query) -> Plan? {
     next = frontier.settle_next(query)
     proof no_plan_beats(next, before, query)
     link = try next
+    proof settling_crosses_one_off(open, before, frontier, link.label)
+    spec open = crossed_off(open, link.label)
     if link.label.node == trip.destination {
       steps = steps_to(link, trail, query)
       return Plan { origin: trip.origin, steps, total: link.label.cost }
