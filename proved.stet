@@ -1,6 +1,6 @@
 // What must never happen to a driver. These are worded without the rules in rules.stet, so that a
 // slip there would show. This file is only here for its proofs, and users can't import it.
-import ./fillup { Network, Road, Step, Trip, plan_trip }
+import ./fillup { Network, Plan, Purchase, Road, Step, Trip, plan_trip }
 import ./rules
 
 // The tank never runs below its reserve or overflows, at any point of the trip.
@@ -40,6 +40,23 @@ pub proof fn the_bill_adds_up(network: Network, trip: Trip) {
   }
 }
 
+// No stop is for nothing. Each one fills the tank, or else the vehicle is down to its reserve when
+// it gets to the next stop or to the destination.
+pub proof fn each_stop_fills_up_or_buys_just_enough(network: Network, trip: Trip) {
+  claim if plan_trip(network, trip) returns :planned(plan) {
+    every purchase in plan.purchases() { purchase.amount > 0 }
+  }
+
+  claim if plan_trip(network, trip) returns :planned(plan) {
+    leaves_full_or_arrives_low(trip, plan.purchases(), trip.start_level + gained(plan.steps))
+  }
+
+  if plan_trip(network, trip) returns :planned(plan) {
+    best_plans_buy_something(network, trip, plan)
+    amounts_are_natural(network, trip, trip.origin, trip.start_level, plan.steps)
+  }
+}
+
 // A driver who follows the route sets out from the origin, always has a road to its next node,
 // passes each station that they're to buy at, and ends up at the destination.
 pub proof fn the_route_can_be_driven(network: Network, trip: Trip) {
@@ -61,6 +78,17 @@ spec fn leads_along_roads(network: Network, route: [Size], from: Int, to: Int) -
       network.has_road(road) and road.from == route[at - 1] and road.to == route[at]
     }
   }
+}
+
+spec fn leaves_full_or_arrives_low(trip: Trip, purchases: [Purchase], last_level: Int) -> Bool {
+  every at, purchase in purchases {
+    purchase.arrival_level + purchase.amount == trip.tank
+      or next_arrival(purchases[at + 1..], last_level) == trip.reserve
+  }
+}
+
+spec fn next_arrival(purchases: [Purchase], last_level: Int) -> Int {
+  if purchases.first() is some(next) { next.arrival_level } else { last_level }
 }
 
 // What was bought, less what was used.
@@ -92,5 +120,64 @@ proof fn stops_are_passed(network: Network, trip: Trip, node: Size, level: Int, 
     if step is :buy(purchase) {
       purchase.node == node or rules.nodes_reached(steps).has(purchase.node)
     }
+  }
+}
+
+// Otherwise the same plan without that stop would be better.
+proof fn best_plans_buy_something(network: Network, trip: Trip, plan: Plan) {
+  require rules.is_right_plan(network, trip, plan) and rules.is_best_plan(network, trip, plan)
+  claim every at, step in plan.steps {
+    if step is :buy(purchase) { purchase.amount > 0 }
+  } by {
+    empty_stops_can_go(network, trip, trip.origin, trip.start_level, plan.steps, at)
+  }
+}
+
+proof fn empty_stops_can_go(
+  network: Network,
+  trip: Trip,
+  node: Int,
+  level: Int,
+  steps: [Step],
+  at: Int,
+) {
+  require rules.can_finish(network, trip, node, level, steps) and 0 <= at < steps.size
+  claim if steps[at] is :buy(purchase) and purchase.amount == 0 {
+    rules.can_finish(network, trip, node, level, steps.without(at))
+      and rules.total_cost(steps.without(at)) <= rules.total_cost(steps)
+      and rules.stop_count(steps.without(at)) < rules.stop_count(steps)
+  }
+
+  if at > 0 {
+    empty_stops_can_go(
+      network,
+      trip,
+      rules.node_after(steps[0]),
+      level + rules.level_change(steps[0]),
+      steps[1..],
+      at - 1,
+    )
+  }
+}
+
+proof fn amounts_are_natural(network: Network, trip: Trip, node: Int, level: Int, steps: [Step]) {
+  require rules.can_finish(network, trip, node, level, steps)
+    and rules.has_no_odd_amounts(trip, steps)
+  require every step in steps {
+    if step is :buy(purchase) { purchase.amount > 0 }
+  }
+
+  claim next_arrival(rules.purchases_in(steps), level + gained(steps))
+    == level - rules.first_leg(steps)
+  claim leaves_full_or_arrives_low(trip, rules.purchases_in(steps), level + gained(steps))
+
+  if steps.first() is some(step) {
+    amounts_are_natural(
+      network,
+      trip,
+      rules.node_after(step),
+      level + rules.level_change(step),
+      steps[1..],
+    )
   }
 }

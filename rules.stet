@@ -7,6 +7,7 @@ pub spec fn is_right_plan(network: Network, trip: Trip, plan: Plan) -> Bool {
   is_valid_plan(network, trip, plan.steps)
     and plan.origin == trip.origin
     and plan.total == total_cost(plan.steps)
+    and has_no_odd_amounts(trip, plan.steps)
 }
 
 pub spec fn is_valid_plan(network: Network, trip: Trip, steps: [Step]) -> Bool {
@@ -74,6 +75,26 @@ pub spec fn purchases_in(steps: [Step]) -> [Purchase] {
 
 pub spec fn is_within_limit(trip: Trip, stops: Int) -> Bool {
   if trip.max_stops is some(limit) { stops <= limit } else { true }
+}
+
+// Whether each stop buys nothing, fills the tank, or buys just enough to get to the next stop or
+// the end. The best plan has no stop of the first kind, as proved.stet shows.
+pub spec fn has_no_odd_amounts(trip: Trip, steps: [Step]) -> Bool {
+  step = steps.first() else return true
+  has_no_odd_amounts(trip, steps[1..])
+    and if step is :buy(purchase) {
+      level = purchase.arrival_level + purchase.amount
+      purchase.amount == 0 or level == trip.tank or level == trip.reserve + first_leg(steps[1..])
+    } else {
+      true
+    }
+}
+
+// What the roads use up to the first stop, or to the end if there's none.
+pub spec fn first_leg(steps: [Step]) -> Int {
+  claim result >= 0
+
+  if steps.first() is some(:drive(road)) { road.consumption + first_leg(steps[1..]) } else { 0 }
 }
 
 // Plans are ranked by what they cost, and then by their number of stops.

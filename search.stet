@@ -5,7 +5,7 @@ import ./label { Label }
 import ./optimality { is_closed, no_plan_beats, tracks_next_steps }
 import ./position { Position }
 import ./query { Query }
-import ./rules { is_no_worse, is_valid_plan, stop_count }
+import ./rules { has_no_odd_amounts, is_no_worse, is_valid_plan, stop_count }
 import ./trail { Link, is_true_link, is_true_trail, steps_to }
 import ./trip { Plan, Step }
 
@@ -17,6 +17,7 @@ pub fn best_plan(query: Query) -> Plan? {
     is_valid_plan(query.network, query.trip, plan.steps)
       and plan.origin == query.trip.origin
       and plan.total == query.cost_of(plan.steps)
+      and has_no_odd_amounts(query.trip, plan.steps)
   }
 
   claim every rival: List<Step> {

@@ -2,8 +2,11 @@
 import ./label { Label }
 import ./network { Amount, Road }
 import ./query { Query }
-import ./rules { can_finish, can_take, is_valid_plan, level_change, node_after, stop_count }
-import ./trip { Purchase, Step }
+import ./rules {
+  can_finish, can_take, first_leg, has_no_odd_amounts, is_valid_plan, level_change, node_after,
+  stop_count,
+}
+import ./trip { Purchase, Step, Trip }
 
 // A label, and the position in the trail of the one that it came from, by one road or one stop.
 pub data Link { label: Label, previous: Size? }
@@ -14,7 +17,7 @@ pub fn steps_to(last: Link, trail: [Link], query: Query) -> List<Step> {
   proved require query.is_sound() and last.label.node == query.trip.destination
   proved require is_true_link(last, trail, query) and is_true_trail(trail, query)
   claim terminates
-  claim is_valid_plan(query.network, query.trip, result)
+  claim is_valid_plan(query.network, query.trip, result) and has_no_odd_amounts(query.trip, result)
   claim query.cost_of(result) == last.label.cost and stop_count(result) == last.label.stops
 
   var steps = List<Step>(), link = last, level = last.label.level
@@ -24,6 +27,8 @@ pub fn steps_to(last: Link, trail: [Link], query: Query) -> List<Step> {
     invariant can_finish(query.network, query.trip, link.label.node, level, steps.reversed())
     invariant link.label.exact_cost_at(level) + query.cost_of(steps) == last.label.cost
     invariant link.label.stops + stop_count(steps) == last.label.stops
+    invariant has_no_odd_amounts(query.trip, steps.reversed())
+    invariant is_natural_level(link.label, level, first_leg(steps.reversed()), query.trip)
 
     (step, level_before) = step_between(trail[previous].label, link.label, level, query)
 
@@ -48,6 +53,7 @@ fn step_between(before: Label, after: Label, level: Amount, query: Query) -> (St
   claim can_take(query.network, before.node, start, step) and node_after(step) == after.node
   claim before.exact_cost_at(start) + query.cost_of([step]) == after.exact_cost_at(level)
   claim before.stops + stop_count([step]) == after.stops
+  claim (step is :buy(_)) == (after.stops > before.stops)
 
   if after.stops == before.stops {
     consumption = before.top_level - after.top_level
@@ -85,6 +91,12 @@ pub spec fn is_true_link(link: Link, trail: [Link], query: Query) -> Bool {
   }
 }
 
+// Whether a level is a label's lowest, its highest, or just enough for the leg that's ahead.
+spec fn is_natural_level(label: Label, level: Int, leg: Int, trip: Trip) -> Bool {
+  level >= trip.reserve + leg
+    and (level == label.level or level == label.top_level or level == trip.reserve + leg)
+}
+
 spec fn is_start(label: Label, query: Query) -> Bool {
   label.node == query.trip.origin
     and label.stops == 0
@@ -99,7 +111,7 @@ spec fn is_drive(before: Label, after: Label, query: Query) -> Bool {
     and query.network.has_road(Road { from: before.node, to: after.node, consumption })
     and after.stops == before.stops
     and after.price == before.price
-    and after.level + consumption >= before.level
+    and after.level == max(before.level - consumption, query.trip.reserve)
     and after.cost == before.exact_cost_at(after.level + consumption)
 }
 
@@ -109,6 +121,8 @@ spec fn is_stop(before: Label, after: Label, query: Query) -> Bool {
     and after.stops == before.stops + 1
     and after.price == station.price
     and before.level <= after.level <= before.top_level
+    and (after.level == before.level or after.level == before.top_level)
+    and after.top_level == query.trip.tank
     and after.cost == before.exact_cost_at(after.level) + station.fee
 }
 
