@@ -8,7 +8,9 @@ must not panic
 import ./errors
 import ./network as networks
 import ./planner { Planner }
-import ./rules { has_plan, is_best_plan, is_every_total_too_large, is_right_plan, is_smallest_tank }
+import ./rules {
+  has_plan, is_best_plan, is_every_total_too_large, is_most_direct, is_right_plan, is_smallest_tank,
+}
 import ./trip as trips
 
 pub type Amount = networks.Amount
@@ -40,7 +42,9 @@ pub fn plan_trip(network: Network, trip: Trip) -> Outcome fails InvalidInput | T
 
   claim if succeeds {
     match result {
-      :planned(plan) => is_right_plan(network, trip, plan) and is_best_plan(network, trip, plan)
+      :planned(plan) => is_right_plan(network, trip, plan)
+        and is_best_plan(network, trip, plan)
+        and is_most_direct(network, trip, plan.steps)
       :needs_tank(tank) => tank > trip.tank and is_smallest_tank(network, trip, tank)
       :impossible => is_smallest_tank(network, trip, none)
     }

@@ -22,7 +22,7 @@ pub fn Frontier.new(node_count: Size) -> Frontier {
 // Queues a link, unless no best plan can need its label.
 pub fn Frontier.offer(edit self, link: Link, query: Query) {
   proved require @serves(query) and query.admits(link.label)
-  claim @extends(old self, query)
+  claim @serves(query) and @extends(old self, query)
   claim every rival: Position {
     if is_covered(rival, link.label, query) { @tracks(rival, query) }
   }
@@ -62,6 +62,7 @@ pub fn Frontier.settle_next(edit self, query: Query) -> Link? {
   while @queue.pop(comes_first) is some(entry) {
     // An entry only goes back into the queue with a higher estimate.
     decreases @queue.items().sum(waiting => waiting.chances_left())
+    invariant @serves(query)
     invariant @settled == old @settled and is_heap(@queue.items(), comes_first)
     invariant every rival: Position {
       if (old self).tracks(rival, query) { @tracks(rival, query) }
@@ -116,14 +117,16 @@ fn Frontier.estimate(self, label: Label, query: Query) -> Amount? {
 fn comes_first(a: Entry, b: Entry) -> Bool { a.rank() < b.rank() }
 
 // The shortfall only breaks ties. It heads the search for the destination where fuel costs nothing,
-// as it does while the starting level lasts.
+// as it does while the starting level lasts. So a trip with no stops takes the shortest road.
 fn Entry.rank(self) -> (Int, Int, Int) { (@estimate, @link.label.stops, @shortfall) }
 
 // An upper limit on how many more times an entry can come off the queue.
 spec fn Entry.chances_left(self) -> Int { Int.max_value() - @estimate + 1 }
 
 pub spec fn Frontier.serves(self, query: Query) -> Bool {
-  query.is_sound() and @settled.size == query.network.node_count()
+  query.is_sound()
+    and @settled.size == query.network.node_count()
+    and every entry in @queue.items() { entry.shortfall == query.shortfall_of(entry.link.label) }
 }
 
 pub spec fn Frontier.holds(self, link: Link) -> Bool {
@@ -151,7 +154,9 @@ pub spec fn Frontier.tracks(self, rival: Position, query: Query) -> Bool {
 pub spec fn Frontier.is_led_by(self, next: Link?, query: Query) -> Bool {
   every rival: Position {
     if @tracks(rival, query) and not @is_settled(rival, query) and not query.is_hopeless(rival) {
-      next is some(link) and query.is_ahead_of(rival, link.label.cost, link.label.stops)
+      next is some(link)
+        and query.is_ahead_of(rival, link.label.cost, link.label.stops)
+        and query.wins_tie(link.label, rival)
     }
   }
 }

@@ -9,6 +9,7 @@ import ./position { Position }
 import ./query { Query }
 import ./rules {
   can_finish, can_take, is_no_worse, is_valid_plan, is_within_limit, level_change, stop_count,
+  total_consumption,
 }
 import ./trail { Link }
 import ./trip { Step }
@@ -91,12 +92,50 @@ proof fn no_ending_beats(
   }
 }
 
+// If some plan has no stops, the next link to be settled is on course to have as much left as it.
+pub proof fn no_road_is_shorter(next: Link, frontier: Frontier, query: Query) {
+  require query.is_sound() and is_closed(frontier, query) and frontier.is_led_by(next, query)
+  claim every steps: List<Step> {
+    if is_valid_plan(query.network, query.trip, steps) and stop_count(steps) == 0 {
+      next.label.stops == 0
+        and query.shortfall_of(next.label)
+          <= query.trip.reserve + total_consumption(steps) - query.trip.start_level
+    }
+  } by {
+    no_ending_is_shorter(next, frontier, query, start_of(query), steps)
+  }
+}
+
+proof fn no_ending_is_shorter(
+  next: Link,
+  frontier: Frontier,
+  query: Query,
+  rival: Position,
+  steps: [Step],
+) {
+  require query.is_sound() and is_closed(frontier, query) and frontier.is_led_by(next, query)
+  require frontier.tracks(rival, query)
+  require can_finish(query.network, query.trip, rival.node, rival.level, steps)
+  require rival.stops == 0 and rival.paid == 0 and stop_count(steps) == 0
+  claim next.label.stops == 0
+    and query.shortfall_of(next.label)
+      <= query.trip.reserve + total_consumption(steps) - rival.level
+  decreases steps.size
+
+  if frontier.is_settled(rival, query) {
+    no_ending_is_shorter(next, frontier, query, after_step(rival, steps[0], query), steps[1..])
+  } else {
+    bounds_hold(query, rival, steps)
+  }
+}
+
 // Any way of finishing costs as much as the estimate, and has enough stops to cover the distance.
 proof fn bounds_hold(query: Query, rival: Position, steps: [Step]) {
   require query.is_sound() and can_finish(query.network, query.trip, rival.node, rival.level, steps)
   claim query.least_total_of(rival) <= rival.paid + query.cost_of(steps)
   claim rival.level + stop_count(steps) * (query.trip.tank - query.trip.reserve)
     >= query.level_needed(rival.node)
+  claim query.trip.reserve + total_consumption(steps) >= query.level_needed(rival.node)
   decreases steps.size
 
   if steps.first() is some(step) {

@@ -3,8 +3,8 @@ import ./bounds { Bounds }
 import ./network { Amount, Network }
 import ./query { Goal, Query }
 import ./rules {
-  can_finish, has_plan, is_best_plan, is_every_total_too_large, is_right_plan, is_smallest_tank,
-  is_valid_plan,
+  can_finish, has_plan, is_best_plan, is_every_total_too_large, is_most_direct, is_right_plan,
+  is_smallest_tank, is_valid_plan,
 }
 import ./search
 import ./trip { Plan, Step, Trip }
@@ -29,7 +29,9 @@ pub fn Planner.is_possible(self, trip: Trip) -> Bool {
 pub fn Planner.cheapest_plan(self, trip: Trip) -> Plan? {
   proved require @serves(trip)
   claim if result is some(plan) {
-    is_right_plan(@network, trip, plan) and is_best_plan(@network, trip, plan)
+    is_right_plan(@network, trip, plan)
+      and is_best_plan(@network, trip, plan)
+      and is_most_direct(@network, trip, plan.steps)
   } else {
     is_every_total_too_large(@network, trip)
   }

@@ -57,6 +57,26 @@ pub proof fn each_stop_fills_up_or_buys_just_enough(network: Network, trip: Trip
   }
 }
 
+// A driver who could get there on what's in the tank isn't made to stop, or sent a longer way.
+pub proof fn no_needless_stop_or_detour(network: Network, trip: Trip, roads: [Road]) {
+  spec left = trip.start_level - roads.sum(road => road.consumption)
+
+  require trip.makes_sense(network) and is_path(network, trip.origin, roads, trip.destination)
+  require left >= trip.reserve
+
+  claim plan_trip(network, trip) returns :planned(plan)
+    and plan.purchases().is_empty()
+    and trip.start_level + gained(plan.steps) >= left
+
+  paths_are_plans(network, trip, trip.origin, trip.start_level, roads)
+  spec rival = roads.map(road => Step.drive(road))
+
+  // This saves the prover a long search for the plan that rules the other outcomes out.
+  prove rules.is_valid_plan(network, trip, rival)
+    and rules.has_plan(network, Trip { ..trip, tank: trip.tank })
+  if plan_trip(network, trip) returns :planned(plan) { gains_without_stops(plan.steps) }
+}
+
 // A driver who follows the route sets out from the origin, always has a road to its next node,
 // passes each station that they're to buy at, and ends up at the destination.
 pub proof fn the_route_can_be_driven(network: Network, trip: Trip) {
@@ -78,6 +98,11 @@ spec fn leads_along_roads(network: Network, route: [Size], from: Int, to: Int) -
       network.has_road(road) and road.from == route[at - 1] and road.to == route[at]
     }
   }
+}
+
+spec fn is_path(network: Network, from: Int, roads: [Road], to: Int) -> Bool {
+  road = roads.first() else return from == to
+  network.has_road(road) and road.from == from and is_path(network, road.to, roads[1..], to)
 }
 
 spec fn leaves_full_or_arrives_low(trip: Trip, purchases: [Purchase], last_level: Int) -> Bool {
@@ -180,4 +205,23 @@ proof fn amounts_are_natural(network: Network, trip: Trip, node: Int, level: Int
       steps[1..],
     )
   }
+}
+
+proof fn paths_are_plans(network: Network, trip: Trip, node: Int, level: Int, roads: [Road]) {
+  require is_path(network, node, roads, trip.destination) and level <= trip.tank
+
+  spec steps = roads.map(road => Step.drive(road))
+  spec used = roads.sum(road => road.consumption)
+  claim rules.stop_count(steps) == 0
+    and rules.total_cost(steps) == 0
+    and rules.total_consumption(steps) == used
+  claim if level - used >= trip.reserve { rules.can_finish(network, trip, node, level, steps) }
+
+  if roads.first() is some(road) {
+    paths_are_plans(network, trip, road.to, level - road.consumption, roads[1..])
+  }
+}
+
+proof fn gains_without_stops(steps: [Step]) {
+  claim if rules.stop_count(steps) == 0 { gained(steps) == -rules.total_consumption(steps) }
 }

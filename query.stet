@@ -47,6 +47,7 @@ fn Query.can_still_get(self, label: Label, needed: i128) -> Bool {
 // How far short of the destination a label's highest level would leave the vehicle.
 pub fn Query.shortfall(self, label: Label) -> Int {
   proved require @is_sound() and @admits(label)
+  claim result == @shortfall_of(label)
 
   @bounds.distances[label.node] - (label.top_level - @trip.reserve)
 }
@@ -77,6 +78,10 @@ pub spec fn Query.level_needed(self, node: Int) -> Int {
   (@bounds.distances.get(node) else 0) + @trip.reserve
 }
 
+pub spec fn Query.shortfall_of(self, label: Label) -> Int {
+  @level_needed(label.node) - label.top_level
+}
+
 pub spec fn Query.estimate_of(self, label: Label, level: Int) -> Int {
   label.exact_cost_at(level) + max(@level_needed(label.node) - level, 0) * @lowest_price()
 }
@@ -96,6 +101,15 @@ pub spec fn Query.is_hopeless(self, rival: Position) -> Bool {
 // Whether a rival can't go on to beat a plan with this total and this many stops.
 pub spec fn Query.is_ahead_of(self, rival: Position, total: Int, stops: Int) -> Bool {
   is_no_worse(total, stops, @least_total_of(rival), rival.stops)
+}
+
+// Whether a label is no further short of the destination than a rival that may yet need no stop.
+pub spec fn Query.wins_tie(self, label: Label, rival: Position) -> Bool {
+  if rival.stops == 0 and @least_total_of(rival) == 0 {
+    @shortfall_of(label) <= @level_needed(rival.node) - rival.level
+  } else {
+    true
+  }
 }
 
 // What's worked out for one of a label's levels holds for the rivals that it covers from there up.

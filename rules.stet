@@ -62,6 +62,10 @@ pub spec fn step_cost(step: Step) -> Int {
 
 pub spec fn total_cost(steps: [Step]) -> Int { steps.sum(step => step_cost(step)) }
 
+pub spec fn total_consumption(steps: [Step]) -> Int {
+  steps.sum(step => if step is :drive(road) { Int(road.consumption) } else { 0 })
+}
+
 pub spec fn stop_count(steps: [Step]) -> Int { steps.count(step => step is :buy(_)) }
 
 // The end of each road that's driven, in order.
@@ -107,6 +111,15 @@ pub spec fn is_best_plan(network: Network, trip: Trip, plan: Plan) -> Bool {
   every rival: List<Step> {
     if is_valid_plan(network, trip, rival) {
       is_no_worse(plan.total, stop_count(plan.steps), total_cost(rival), stop_count(rival))
+    }
+  }
+}
+
+// No valid plan that has no stops uses less than these steps do.
+pub spec fn is_most_direct(network: Network, trip: Trip, steps: [Step]) -> Bool {
+  every rival: List<Step> {
+    if is_valid_plan(network, trip, rival) and stop_count(rival) == 0 {
+      total_consumption(steps) <= total_consumption(rival)
     }
   }
 }

@@ -2,10 +2,10 @@
 import ./ending { all_numbers, crossed_off, has_open_labels, settling_crosses_one_off }
 import ./frontier { Frontier, is_covered }
 import ./label { Label }
-import ./optimality { is_closed, no_plan_beats, tracks_next_steps }
+import ./optimality { is_closed, no_plan_beats, no_road_is_shorter, tracks_next_steps }
 import ./position { Position }
 import ./query { Query }
-import ./rules { has_no_odd_amounts, is_no_worse, is_valid_plan, stop_count }
+import ./rules { has_no_odd_amounts, is_most_direct, is_no_worse, is_valid_plan, stop_count }
 import ./trail { Link, is_true_link, is_true_trail, steps_to }
 import ./trip { Plan, Step }
 
@@ -18,6 +18,7 @@ pub fn best_plan(query: Query) -> Plan? {
       and plan.origin == query.trip.origin
       and plan.total == query.cost_of(plan.steps)
       and has_no_odd_amounts(query.trip, plan.steps)
+      and is_most_direct(query.network, query.trip, plan.steps)
   }
 
   claim every rival: List<Step> {
@@ -47,6 +48,7 @@ pub fn best_plan(query: Query) -> Plan? {
     proof settling_crosses_one_off(open, before, frontier, link.label)
     spec open = crossed_off(open, link.label)
     if link.label.node == trip.destination {
+      proof no_road_is_shorter(link, before, query)
       steps = steps_to(link, trail, query)
       return Plan { origin: trip.origin, steps, total: link.label.cost }
     }
@@ -66,6 +68,7 @@ fn offer_next_steps(edit frontier: Frontier, trail: [Link], query: Query) {
     if is_covered(rival, trail[trail.size - 1].label, query) { frontier.is_settled(rival, query) }
   }
 
+  claim frontier.serves(query)
   claim has_true_links(frontier, trail, query) and frontier.extends(old frontier, query)
   claim every rival: Position {
     if is_covered(rival, trail[trail.size - 1].label, query) {

@@ -4,7 +4,7 @@ import ./network { Amount, Road }
 import ./query { Query }
 import ./rules {
   can_finish, can_take, first_leg, has_no_odd_amounts, is_valid_plan, level_change, node_after,
-  stop_count,
+  stop_count, total_consumption,
 }
 import ./trip { Purchase, Step, Trip }
 
@@ -19,6 +19,9 @@ pub fn steps_to(last: Link, trail: [Link], query: Query) -> List<Step> {
   claim terminates
   claim is_valid_plan(query.network, query.trip, result) and has_no_odd_amounts(query.trip, result)
   claim query.cost_of(result) == last.label.cost and stop_count(result) == last.label.stops
+  claim if last.label.stops == 0 {
+    total_consumption(result) == query.trip.start_level - last.label.top_level
+  }
 
   var steps = List<Step>(), link = last, level = last.label.level
   while link.previous is some(previous) {
@@ -27,6 +30,10 @@ pub fn steps_to(last: Link, trail: [Link], query: Query) -> List<Step> {
     invariant can_finish(query.network, query.trip, link.label.node, level, steps.reversed())
     invariant link.label.exact_cost_at(level) + query.cost_of(steps) == last.label.cost
     invariant link.label.stops + stop_count(steps) == last.label.stops
+    invariant if last.label.stops == 0 {
+      total_consumption(steps) == link.label.top_level - last.label.top_level
+    }
+
     invariant has_no_odd_amounts(query.trip, steps.reversed())
     invariant is_natural_level(link.label, level, first_leg(steps.reversed()), query.trip)
 

@@ -60,6 +60,19 @@ fn moves(world: World, trip: Trip, state: State) -> List<(State, Int)> {
   found
 }
 
+// The least that any route from a node to the destination uses, for each node that has one.
+pub fn distances_to(world: World, destination: Int) -> Map<Int, Int> {
+  var distances = Map.of_pairs([(destination, 0)])
+  for _ in 0..world.node_count {
+    for edge in world.edges {
+      distance = edge.consumption + (distances.get(edge.to) else continue)
+      distances[edge.from] = min(distance, distances.get(edge.from) else distance)
+    }
+  }
+
+  distances
+}
+
 // Follows a plan step by step, and returns the first rule that it breaks.
 pub fn broken_rule(world: World, trip: Trip, plan: Plan) -> Text? {
   var node = trip.origin, level = trip.start_level, total = 0

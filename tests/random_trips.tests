@@ -72,6 +72,10 @@ fn compare_with_model(world: World, trip: Trip) {
       expect model.broken_rule(world, trip, plan) is none
       expect best == Score { total: plan.total, stops: plan.purchases().size }
       expect fills_up_or_buys_just_enough(plan, trip)
+      if plan.purchases().is_empty() {
+        used = plan.steps.sum(step => if step is :drive(road) { Int(road.consumption) } else { 0 })
+        expect model.distances_to(world, trip.destination).get(trip.origin) == used
+      }
     }
     :needs_tank(tank) => {
       expect best is none and tank > trip.tank
