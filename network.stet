@@ -26,8 +26,10 @@ pub type Network {
       road.from == node and road.to < @incoming.size and @incoming[road.to].has(road)
     }
   }
-  claim every roads in @incoming {
-    every road in roads { road.from < @stations.size }
+  claim every node, roads in @incoming {
+    every road in roads {
+      road.to == node and road.from < @outgoing.size and @outgoing[road.from].has(road)
+    }
   }
 
 pub spec fn Network.has_road(self, road: Road) -> Bool {
@@ -129,10 +131,7 @@ pub fn Network.roads_from(self, node: Size) -> [Road] {
 
 pub fn Network.roads_to(self, node: Size) -> [Road] {
   require node < @node_count()
-  claim every road: Road {
-    if @has_road(road) and road.to == node { result.has(road) }
-  }
-
+  claim every road: Road { result.has(road) == (@has_road(road) and road.to == node) }
   claim every road in result { road.from < @node_count() }
 
   @incoming[node]

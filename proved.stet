@@ -77,6 +77,16 @@ pub proof fn no_needless_stop_or_detour(network: Network, trip: Trip, roads: [Ro
   if plan_trip(network, trip) returns :planned(plan) { gains_without_stops(plan.steps) }
 }
 
+// A driver who is already there is told to stay put.
+pub proof fn no_trip_in_a_circle(network: Network, trip: Trip) {
+  require trip.makes_sense(network) and trip.origin == trip.destination
+  claim plan_trip(network, trip) returns :planned(plan)
+    and plan.steps.is_empty()
+    and plan.total == 0
+
+  no_needless_stop_or_detour(network, trip, [])
+}
+
 // A driver who follows the route sets out from the origin, always has a road to its next node,
 // passes each station that they're to buy at, and ends up at the destination.
 pub proof fn the_route_can_be_driven(network: Network, trip: Trip) {

@@ -115,9 +115,10 @@ pub spec fn is_best_plan(network: Network, trip: Trip, plan: Plan) -> Bool {
   }
 }
 
-// No valid plan that has no stops uses less than these steps do.
+// No valid plan that has no stops uses less than these steps do, and a trip to its own origin has
+// none, even where roads use nothing.
 pub spec fn is_most_direct(network: Network, trip: Trip, steps: [Step]) -> Bool {
-  every rival: List<Step> {
+  (trip.origin != trip.destination or steps.is_empty()) and every rival: List<Step> {
     if is_valid_plan(network, trip, rival) and stop_count(rival) == 0 {
       total_consumption(steps) <= total_consumption(rival)
     }

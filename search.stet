@@ -36,6 +36,7 @@ pub fn best_plan(query: Query) -> Plan? {
     decreases open.size
     invariant has_open_labels(open, frontier)
     invariant frontier.serves(query)
+    invariant trip.origin != trip.destination or trail.is_empty()
     invariant is_true_trail(trail, query) and has_true_links(frontier, trail, query)
 
     // This is what the proof in optimality.stet rests on.

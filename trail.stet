@@ -17,6 +17,7 @@ pub fn steps_to(last: Link, trail: [Link], query: Query) -> List<Step> {
   proved require query.is_sound() and last.label.node == query.trip.destination
   proved require is_true_link(last, trail, query) and is_true_trail(trail, query)
   claim terminates
+  claim if last.previous is none { result.is_empty() }
   claim is_valid_plan(query.network, query.trip, result) and has_no_odd_amounts(query.trip, result)
   claim query.cost_of(result) == last.label.cost and stop_count(result) == last.label.stops
   claim if last.label.stops == 0 {
