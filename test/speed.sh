@@ -1,0 +1,46 @@
+#!/bin/sh
+# Fails if a trip takes much more work or memory than it used to. The search's shortcuts don't
+# change its answers, so no proof or other test would notice the loss of one.
+#
+# stet counts the work, so a slow or busy machine gets the same numbers. A unit is roughly a
+# nanosecond, and each limit is about a third above what was measured, which includes the grid.
+set -eu
+status=0
+
+# Takes the limits, in millions of units and of bytes, then the answer, and then the call.
+check() {
+  report=$(stet eval bench/grids.stet --cost --json "$4" 2>&1) || true
+  work=$(echo "$report" | sed -n 's/.*"work":\([0-9][0-9]*\).*/\1/p')
+  bytes=$(echo "$report" | sed -n 's/.*"peak_bytes":\([0-9][0-9]*\).*/\1/p')
+  if [ -z "$work" ] || [ -z "$bytes" ] || ! echo "$report" | grep -qF "\\\"$3\\\""; then
+    echo "FAILED: $4 should give \"$3\": $report"
+    status=1
+    return
+  fi
+
+  verdict=ok
+  if [ "$work" -gt "${1}000000" ] || [ "$bytes" -gt "${2}000000" ]; then verdict=FAILED status=1; fi
+  echo "$verdict: work $((work / 1000000)) of $1, memory $((bytes / 1000000)) of $2: $4"
+}
+
+# The README's 90,000 nodes: no stop limit, a tight one, the smallest tank, and no purchase at all.
+check 510 76 '58472955 in 7 stops' 'cross(region.network(), 12_000)'
+check 640 76 '58885402 in 4 stops' 'cross(region.network(), 12_000, 4)'
+check 750 54 'needs a tank of 19426' 'cross(region.network(), 12_000, 2)'
+check 52 36 '0 in 0 stops' 'cross(region.network(), 200_000)'
+
+# A station at every node.
+city='Grid { ..region, nodes_per_station: 1 }.network()'
+check 410 75 '56464775 in 5 stops' "cross($city, 12_000, 5)"
+
+# Rising prices, with a limit that doesn't matter, the slow kind, and one with no stop to spare.
+road='Grid { ..highway, width: 300 }.network()'
+check 39 3 '46082154 in 98 stops' "cross($road, 3_000, 1000)"
+check 780 10 '46285810 in 14 stops' "cross($road, 3_000, 14)"
+check 46 3 '46406490 in 10 stops' "cross($road, 3_000, 10)"
+
+# The slow kind again, with many ways between the stations.
+hill='Grid { ..region, width: 150, height: 150, nodes_per_station: 25, prices: :rising }.network()'
+check 640 55 '30017403 in 6 stops' "cross($hill, 6_000, 6)"
+
+exit $status
