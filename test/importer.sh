@@ -1,0 +1,26 @@
+#!/bin/sh
+# Follows the README in a new project, and proves the package there.
+#
+# `stet add` doesn't copy proofs/found/, so a proof that needs a long search can pass here and fail
+# for a user. If that happens, split it into lemmas.
+set -eu
+package=$PWD
+project=$(mktemp -d)
+trap 'rm -rf "$project"' EXIT
+
+# Prints the README's blocks in one language.
+block() {
+  awk -v fence='```'"$1" '/^```/ { inside = $0 == fence; next } inside' "$package/README.md"
+}
+
+cd "$project"
+stet new . tool empty > /dev/null
+stet add "$package" trips/fillup
+block stet > src/main.stet
+block text > expected.txt
+test -s expected.txt
+stet run src/main.stet > printed.txt
+diff expected.txt printed.txt
+
+stet prove
+stet prove deps
