@@ -34,6 +34,7 @@ pub type Outcome =
 // Finds the cheapest plan for a trip, and of those that cost the same, one with the fewest stops.
 pub fn plan_trip(network: Network, trip: Trip) -> Outcome fails InvalidInput | TotalTooLarge {
   claim terminates
+  claim never panics
   claim (fails InvalidInput) == not trip.makes_sense(network)
   claim if fails InvalidInput(reason) { trip.has_fault(network, reason) }
   claim if fails TotalTooLarge(_) {
