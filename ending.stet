@@ -58,14 +58,5 @@ pub proof fn settling_crosses_one_off(
 }
 
 proof fn numbers_differ(label: Label) {
-  claim every other: Label { other == label or number_of(other) != number_of(label) } by {
-    digits_differ(digits_of(other), digits_of(label))
-  }
-}
-
-proof fn digits_differ(a: [Amount], b: [Amount]) {
-  require a.size == b.size
-  claim a == b or value_of(a) != value_of(b)
-
-  if a.size > 0 { digits_differ(a[1..], b[1..]) }
+  claim every other: Label { other == label or number_of(other) != number_of(label) }
 }

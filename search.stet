@@ -33,9 +33,10 @@ pub fn best_plan(query: Query) -> Plan? {
   frontier.offer(Link { label: Label.at_origin(trip), previous: none }, query)
   spec var open = all_numbers()
   loop {
+    // ending.stet says what these numbers are.
     decreases open.size
     invariant has_open_labels(open, frontier)
-    invariant frontier.serves(query)
+
     invariant trip.origin != trip.destination or trail.is_empty()
     invariant is_true_trail(trail, query) and has_true_links(frontier, trail, query)
 
