@@ -12,11 +12,14 @@
 4. The total is exactly the sum of my purchases and their fees.
 5. No plan within my stop limit costs less.
 6. I'm only told that my tank is too small if it is, and the size that I'm given is the smallest that works.
+7. If what's in my tank will get me there, I buy nothing and take the route that uses least. If I'm already there, I have no steps.
+8. Each stop fills my tank or buys just enough, and none is for nothing.
+9. I always get an answer or a refusal, and a refusal's reason is true.
 
 ## Other rules
 - A purchase at the origin counts as a stop, and pays that station's fee.
 - A route may pass a node, and stop at it, more than once.
 - What's left in the tank at the destination is worth nothing.
-- A trip that needs no purchase takes the road that uses least. Otherwise plans with the same total and stops count as equal, so where fuel is free, the route may not be the shortest.
-- A trip to its own origin has no steps and costs nothing.
+- Plans that buy something count as equal if they have the same total and stops, so where fuel is free, the route may not be the shortest.
+- If a call's input has several faults, its refusal names just one.
 - Two nodes may have several roads between them, and a road may use nothing.

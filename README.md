@@ -60,19 +60,26 @@ bench/main.stet times trips from corner to corner of a grid, on one core. The sl
 | One road with 1,000 stations, each dearer than the last | 0.3 s | 5 s | |
 
 ## What's proved
-These hold for every network and trip, whenever `plan_trip` returns. The claims are on that function and in proved.stet, and rules.stet defines their terms.
+These hold for every network and trip, as long as memory doesn't run out. The claims are on the package's calls and in proved.stet, and rules.stet defines their terms.
 - A plan's steps lead from the origin to the destination on roads that you added, within the stop limit.
+- `route()` is the origin and then the end of each of those roads, in order, so it passes every stop. `purchases()` is the plan's stops, in order.
 - The level never drops below the reserve or rises above the tank's size.
 - Nothing is bought where no price is listed, and each purchase has its station's price and fee.
 - The total is exactly the sum of the purchases and fees.
 - No plan within the stop limit costs less, whatever route it takes and whatever whole amounts it buys. None costs the same with fewer stops.
+- Each stop buys something. It either fills the tank, or buys just enough to get to the next stop or the destination with only the reserve left.
+- If the starting level is enough for some route, the plan buys nothing, and no route uses less. A trip to its own origin has no steps.
 - `:needs_tank(size)` means that your tank has no plan, that this size has one, and that no smaller size does. `:impossible` means that no size that an Int can hold has one.
-- `plan_trip` fails only for the reasons above.
-- No sum overflows and no index is out of range.
+- A call fails only for the reasons above. An `InvalidInput` names a fault that the input really has, and leaves the network as it was.
+- `plan_trip` always ends, and nothing in the package panics. No rule rests on a check at run time.
+
+Where the proofs stop:
+- That `plan_trip` ends says nothing useful about how long it takes, or how much memory it needs.
+- Plans that have stops, and tie on both cost and stops, aren't ranked by what their roads use.
 
 ## What's only tested
-- That the search ends, and how long it takes. Three internal assumptions, such as that a stop is at a station, are checked at run time.
-- That `route()` lists the nodes of the plan's steps, and that it and `purchases()` are in order.
-- That each stop either fills the tank or buys just enough.
+- Speed and memory. test/speed.sh counts the work of nine trips, on up to 90,000 nodes, and fails if one needs about a third more than it does now. Another test plans trips in units that are a trillion times finer. The times in the table, and the million nodes, are measured by hand.
+- The wording of each failure's message, and the defaults for a fee, a reserve and a stop limit.
+- That the example above prints what it shows, and that the proofs also pass in a project that adds the package (test/importer.sh).
 
-The tests also compare thousands of random trips with a slow planner that tries every amount at every station.
+The tests also compare thousands of random trips with a slow planner that tries every amount at every station. `stet test --scripts` runs them all, with the two scripts.
