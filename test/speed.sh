@@ -39,6 +39,9 @@ check 39 3 '46082154 in 98 stops' "cross($road, 3_000, 1000)"
 check 780 10 '46285810 in 14 stops' "cross($road, 3_000, 14)"
 check 46 3 '46406490 in 10 stops' "cross($road, 3_000, 10)"
 
+# A looser limit, which should be no harder than that of 14.
+check 780 10 '46091278 in 60 stops' "cross($road, 3_000, 60)"
+
 # The slow kind again, with many ways between the stations.
 hill='Grid { ..region, width: 150, height: 150, nodes_per_station: 25, prices: :rising }.network()'
 check 640 55 '30017403 in 6 stops' "cross($hill, 6_000, 6)"
