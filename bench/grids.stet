@@ -5,7 +5,7 @@ import random
 
 // With `rising` prices, each station is a little dearer than the last. That's the hard case, since
 // every earlier station in range is then worth filling up at.
-pub type Prices = scattered | rising
+pub type Prices = scattered | rising | falling
 
 pub data Grid { width: Size, height: Size, nodes_per_station: Size, prices: Prices, top_fee: Size }
 
@@ -35,6 +35,7 @@ pub fn Grid.network(self) -> Network {
     markup = match @prices {
       :scattered => rng.below(500)
       :rising => column + row
+      :falling => @width + @height - column - row
     }
 
     network.set_station(node, price: 1500 + markup, fee: rng.below(@top_fee + 1))
