@@ -39,10 +39,12 @@ pub spec fn after_step(rival: Position, step: Step, query: Query) -> Position {
     :drive(road) => rival.after_driving(road)
     :buy(purchase) => {
       listed = Station { price: purchase.price, fee: purchase.fee }
-      rival.after_buying(
-        purchase.amount,
-        if query.goal is :any_plan { Station { price: 0, fee: 0 } } else { listed },
-      )
+      bought = rival.after_buying(purchase.amount, listed)
+      match query.goal {
+        :cheapest_plan => bought
+        :any_plan => Position { ..bought, paid: rival.paid }
+        :surcharged(extra) => Position { ..bought, paid: bought.paid + extra }
+      }
     }
   }
 }

@@ -3,18 +3,27 @@ import ./bounds { Bounds }
 import ./label { Label }
 import ./network { Amount, Network, Station }
 import ./position { Position, being_ahead_gets_more, buying_early_saves_nothing, can_get, covers }
-import ./rules { is_no_worse, is_within_limit, total_cost }
+import ./rules { is_no_worse, is_within_limit, stop_count, total_cost }
 import ./trip { Step, Trip }
 
-// With `any_plan`, the search takes everything to be free. That leaves it far fewer labels.
-pub type Goal = cheapest_plan | any_plan
+pub type Goal =
+  | cheapest_plan
+  // The search takes everything to be free. That leaves it far fewer labels.
+  | any_plan
+  // The search adds this to each fee, so that it finds a plan with fewer stops.
+  | surcharged(Amount)
 
 pub data Query { network: read Network, bounds: read Bounds, trip: Trip, goal: Goal }
 
-// A node's station, with the price and the fee that the search counts.
+// A node's station, with the price and the fee that the search counts. It's none too if no Int can
+// hold that fee, since no plan that stops there could be returned.
 pub fn Query.station(self, node: Size) -> Station? {
   listed = try @network.station(node)
-  if @goal is :any_plan { Station { price: 0, fee: 0 } } else { listed }
+  match @goal {
+    :cheapest_plan => listed
+    :any_plan => Station { price: 0, fee: 0 }
+    :surcharged(extra) => Station { ..listed, fee: try Amount.of(i128(listed.fee) + extra) }
+  }
 }
 
 // The least that a plan can cost if it's at a label's node with this level or more. It's none if
@@ -62,7 +71,11 @@ pub spec fn Query.is_sound(self) -> Bool {
 
 // What the search counts some steps as costing.
 pub spec fn Query.cost_of(self, steps: [Step]) -> Int {
-  if @goal is :any_plan { 0 } else { total_cost(steps) }
+  match @goal {
+    :cheapest_plan => total_cost(steps)
+    :any_plan => 0
+    :surcharged(extra) => total_cost(steps) + extra * stop_count(steps)
+  }
 }
 
 // Whether a label keeps within the network and the trip's limits.

@@ -1,0 +1,31 @@
+import ./bounds { Bounds }
+import ./network { Network }
+import ./query { Goal }
+import ./trip { Trip }
+
+// The cheapest plans with 1, 2 and 3 stops cost 60, 44 and 36.
+fn falling_prices() -> Network {
+  var roads = Network(4)
+  for node, price in [5, 3, 1] {
+    roads.add_road(node, node + 1, 4)
+    roads.set_station(node, price)
+  }
+
+  roads
+}
+
+const unlimited = Trip { origin: 0, destination: 3, tank: 12, start_level: 0 }
+
+// The best plan's total and its number of stops.
+fn score(goal: Goal) -> (Int, Int)? {
+  roads = falling_prices()
+  plan = try best_plan(Query { network: roads, bounds: Bounds(roads, 3), trip: unlimited, goal })
+  (Int(plan.total), Int(plan.purchases().size))
+}
+
+test "a surcharge drops each stop that saves no more than that" {
+  expect score(:surcharged(7)) == (36 + 3 * 7, 3)
+  expect score(:surcharged(8)) == (44 + 2 * 8, 2)
+  expect score(:surcharged(16)) == (60 + 16, 1)
+  expect score(:surcharged(Int.max_value())) is none
+}
