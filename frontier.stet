@@ -100,7 +100,8 @@ fn Frontier.estimate(self, label: Label, query: Query) -> Amount? {
     }
   }
 
-  level = try label.first_useful_level(@settled[label.node], query.trip)
+  hopeful = try query.first_hopeful_level(label)
+  level = try label.first_useful_level(hopeful, @settled[label.node], query.trip)
   prove every rival: Position {
     if is_covered(rival, label, query) and level <= max(rival.level, label.level) {
       query.is_ahead_of(rival, query.estimate_of(label, level), label.stops)

@@ -87,16 +87,17 @@ pub fn Label.after_stopping(self, station: Station, trip: Trip) -> Label? {
 }
 
 // Returns a level below which this label is no better than the others of its node, or none if it's
-// no better at any level. Each of them may cover a different stretch.
-pub fn Label.first_useful_level(self, others: [Label], trip: Trip) -> Amount? {
-  claim if result is some(level) { @level <= level <= max(@level, @top_level) }
-  claim is_covered_below(self, result else @top_level + 1, others, trip)
-  claim if @level <= @top_level and (any other in others { other.outdoes(self) }) { result is none }
+// no better at any level. Each of them may cover a different stretch. Levels below `from` don't
+// count.
+pub fn Label.first_useful_level(self, from: Amount, others: [Label], trip: Trip) -> Amount? {
+  proved require @level <= from <= @top_level
+  claim if result is some(level) { from <= level <= @top_level }
+  claim is_covered_between(self, from, result else @top_level + 1, others, trip)
+  claim if (any other in others { other.outdoes(self) }) { result is none }
 
-  var level = @level
+  var level = from
   for other in others {
-    invariant @level <= level <= max(@level, @top_level)
-      and is_covered_below(self, level, others, trip)
+    invariant from <= level <= @top_level and is_covered_between(self, from, level, others, trip)
 
     top = min(other.top_level, @top_level)
 
@@ -130,11 +131,17 @@ pub spec fn Label.outdoes(self, other: Label) -> Bool {
     }
 }
 
-// Whether the others cover every rival that a label does, below some level. The label's own level
-// stands for all that are lower, since it has that much for nothing.
-pub spec fn is_covered_below(label: Label, level: Int, others: [Label], trip: Trip) -> Bool {
+// Whether the others cover every rival that a label does, from one level to just below another. The
+// label's own level stands for all that are lower, since it has that much for nothing.
+pub spec fn is_covered_between(
+  label: Label,
+  from: Int,
+  to: Int,
+  others: [Label],
+  trip: Trip,
+) -> Bool {
   every rival: Position {
-    if covers(label, rival, trip) and max(rival.level, label.level) < level {
+    if covers(label, rival, trip) and from <= max(rival.level, label.level) < to {
       any other in others { covers(other, rival, trip) }
     }
   }

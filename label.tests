@@ -8,15 +8,16 @@ test "two labels can together cover one that neither covers alone" {
   label = offering(cost: 10, price: 3, top_level: 20)
   low = offering(cost: 0, price: 1, top_level: 8)
   high = offering(cost: 25, price: 1, top_level: 20)
-  expect label.first_useful_level([low], unlimited) == 9
-  expect label.first_useful_level([high], unlimited) == 0
-  expect label.first_useful_level([low, high], unlimited) is none
+  expect label.first_useful_level(0, [low], unlimited) == 9
+  expect label.first_useful_level(0, [high], unlimited) == 0
+  expect label.first_useful_level(0, [low, high], unlimited) is none
+  expect label.first_useful_level(9, [high], unlimited) is none
 }
 
 test "a label with fewer stops is kept if it ties, or if stops are limited" {
   label = offering(cost: 10, price: 3, top_level: 20)
   cheaper = Label { ..label, cost: 9, stops: 2 }
-  expect label.first_useful_level([cheaper], unlimited) is none
-  expect label.first_useful_level([cheaper], Trip { ..unlimited, max_stops: 5 }) == 0
-  expect label.first_useful_level([Label { ..label, stops: 2 }], unlimited) == 0
+  expect label.first_useful_level(0, [cheaper], unlimited) is none
+  expect label.first_useful_level(0, [cheaper], Trip { ..unlimited, max_stops: 5 }) == 0
+  expect label.first_useful_level(0, [Label { ..label, stops: 2 }], unlimited) == 0
 }

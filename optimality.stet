@@ -57,7 +57,7 @@ spec fn start_of(query: Query) -> Position {
 pub proof fn no_plan_beats(next: Link?, frontier: Frontier, query: Query) {
   require query.is_sound() and is_closed(frontier, query) and frontier.is_led_by(next, query)
   claim every steps: List<Step> {
-    if is_valid_plan(query.network, query.trip, steps) and query.cost_of(steps) <= Int.max_value() {
+    if is_valid_plan(query.network, query.trip, steps) and query.cost_of(steps) <= query.budget {
       next is some(link)
         and is_no_worse(link.label.cost, link.label.stops, query.cost_of(steps), stop_count(steps))
     }
@@ -77,7 +77,7 @@ proof fn no_ending_beats(
   require frontier.tracks(rival, query)
   require can_finish(query.network, query.trip, rival.node, rival.level, steps)
   require is_within_limit(query.trip, rival.stops + stop_count(steps))
-  require rival.paid + query.cost_of(steps) <= Int.max_value()
+  require rival.paid + query.cost_of(steps) <= query.budget
   claim next is some(link)
     and is_no_worse(
       link.label.cost,

@@ -1,5 +1,6 @@
 // What one run of the search looks for.
 import ./bounds { Bounds }
+import ./forecast { Forecast }
 import ./label { Label }
 import ./network { Amount, Network, Station }
 import ./position { Position, being_ahead_gets_more, buying_early_saves_nothing, can_get, covers }
@@ -13,7 +14,15 @@ pub type Goal =
   // The search adds this to each fee, so that it finds a plan with fewer stops.
   | surcharged(Amount)
 
-pub data Query { network: read Network, bounds: read Bounds, trip: Trip, goal: Goal }
+pub data Query {
+  network: read Network,
+  bounds: read Bounds,
+  trip: Trip,
+  goal: Goal,
+  // The search ignores plans that cost more than this. A forecast lets it drop them early.
+  budget: Amount = Int.max_value(),
+  forecast: read Forecast? = none,
+}
 
 // A node's station, with the price and the fee that the search counts. It's none too if no Int can
 // hold that fee, since no plan that stops there could be returned.
@@ -27,19 +36,34 @@ pub fn Query.station(self, node: Size) -> Station? {
 }
 
 // The least that a plan can cost if it's at a label's node with this level or more. It's none if
-// there's no such plan, or none whose total an Int can hold.
+// there's no such plan, or none within the budget.
 pub fn Query.least_total(self, label: Label, level: Amount) -> Amount? {
   proved require @is_sound() and @admits(label) and label.level <= level <= label.top_level
   claim if result is some(total) {
-    total == @estimate_of(label, level) and total >= label.cost
+    total == @estimate_of(label, level) and label.cost <= total <= @budget
   } else {
-    @estimate_of(label, level) > Int.max_value()
+    @estimate_of(label, level) > @budget
       or not can_get(@trip, label.top_level, label.stops, @level_needed(label.node))
   }
 
   needed = i128(@bounds.distances[label.node]) + @trip.reserve
   if not @can_still_get(label, needed) { return none }
-  Amount.of(label.cost_at(level) + max(needed - level, 0) * @lowest_price())
+  total = try Amount.of(label.cost_at(level) + max(needed - level, 0) * @lowest_price())
+  if total <= @budget { total } else { none }
+}
+
+// The lowest of a label's levels that the forecast doesn't rule out.
+pub fn Query.first_hopeful_level(self, label: Label) -> Amount? {
+  proved require @is_sound() and @admits(label)
+  claim if result is some(level) { label.level <= level <= label.top_level }
+  claim every rival: Position {
+    if rival.node == label.node and covers(label, rival, @trip) {
+      @is_hopeless(rival) or (result is some(level) and level <= max(rival.level, label.level))
+    }
+  }
+
+  forecast = @forecast else return label.level
+  forecast.first_hopeful_level(label, @trip, @budget)
 }
 
 // Whether a label would get this much in all, if it bought a whole tank at each stop that it has
@@ -66,7 +90,13 @@ pub fn Query.lowest_price(self) -> Amount {
 }
 
 pub spec fn Query.is_sound(self) -> Bool {
-  @trip.makes_sense(@network) and @bounds.is_sound(@network, @trip.destination)
+  @trip.makes_sense(@network)
+    and @bounds.is_sound(@network, @trip.destination)
+    and if @forecast is some(forecast) {
+      @goal is :cheapest_plan and forecast.is_sound(@network, @trip)
+    } else {
+      true
+    }
 }
 
 // What the search counts some steps as costing.
@@ -104,9 +134,10 @@ pub spec fn Query.least_total_of(self, rival: Position) -> Int {
   rival.paid + max(@level_needed(rival.node) - rival.level, 0) * @lowest_price()
 }
 
-// Whether a rival can't finish in the stops that it has left, or for a total that an Int can hold.
+// Whether a rival can't finish in the stops that it has left, or within the budget.
 pub spec fn Query.is_hopeless(self, rival: Position) -> Bool {
-  @least_total_of(rival) > Int.max_value()
+  @least_total_of(rival) > @budget
+    or (@forecast is some(forecast) and forecast.rules_out(rival, @trip, @budget))
     or not is_within_limit(@trip, rival.stops)
     or not can_get(@trip, rival.level, rival.stops, @level_needed(rival.node))
 }

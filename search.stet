@@ -9,7 +9,7 @@ import ./rules { has_no_odd_amounts, is_most_direct, is_no_worse, is_valid_plan,
 import ./trail { Link, is_true_link, is_true_trail, steps_to }
 import ./trip { Plan, Step }
 
-// Returns none if there's no plan whose total an Int can hold. Its total is what the query counts.
+// Returns none if there's no plan within the budget. Its total is what the query counts.
 pub fn best_plan(query: Query) -> Plan? {
   proved require query.is_sound()
   claim terminates
@@ -22,7 +22,7 @@ pub fn best_plan(query: Query) -> Plan? {
   }
 
   claim every rival: List<Step> {
-    if is_valid_plan(query.network, query.trip, rival) and query.cost_of(rival) <= Int.max_value() {
+    if is_valid_plan(query.network, query.trip, rival) and query.cost_of(rival) <= query.budget {
       result is some(plan)
         and is_no_worse(plan.total, stop_count(plan.steps), query.cost_of(rival), stop_count(rival))
     }

@@ -1,5 +1,5 @@
 import ./bounds { Bounds }
-import ./network { Network }
+import ./network { Amount, Network }
 import ./query { Goal }
 import ./trip { Trip }
 
@@ -17,9 +17,10 @@ fn falling_prices() -> Network {
 const unlimited = Trip { origin: 0, destination: 3, tank: 12, start_level: 0 }
 
 // The best plan's total and its number of stops.
-fn score(goal: Goal) -> (Int, Int)? {
+fn score(goal: Goal, budget: Amount = Int.max_value()) -> (Int, Int)? {
   roads = falling_prices()
-  plan = try best_plan(Query { network: roads, bounds: Bounds(roads, 3), trip: unlimited, goal })
+  plan =
+    try best_plan(Query { network: roads, bounds: Bounds(roads, 3), trip: unlimited, goal, budget })
   (Int(plan.total), Int(plan.purchases().size))
 }
 
@@ -28,4 +29,9 @@ test "a surcharge drops each stop that saves no more than that" {
   expect score(:surcharged(8)) == (44 + 2 * 8, 2)
   expect score(:surcharged(16)) == (60 + 16, 1)
   expect score(:surcharged(Int.max_value())) is none
+}
+
+test "a plan is only found if it's within the budget" {
+  expect score(:cheapest_plan, budget: 36) == (36, 3)
+  expect score(:cheapest_plan, budget: 35) is none
 }
