@@ -8,7 +8,7 @@ import ./trail { Link }
 // No plan that needs this link's label costs less than the estimate.
 data Entry { estimate: Amount, shortfall: Int, link: Link }
 
-pub type Frontier { queue: Heap<Entry>, settled: List<List<Label>> }
+pub type Frontier { queue: Heap<Entry>, pub readonly settled: List<List<Label>> }
   claim is_heap(@queue.items(), comes_first)
 
 pub fn Frontier.new(node_count: Size) -> Frontier {
@@ -88,6 +88,8 @@ pub fn Frontier.settle_next(edit self, query: Query) -> Link? {
 
   none
 }
+
+pub fn Frontier.into_labels(take self) -> List<List<Label>> { @settled }
 
 fn Frontier.estimate(self, label: Label, query: Query) -> Amount? {
   proved require @serves(query) and query.admits(label)

@@ -1,12 +1,13 @@
 // Answers each question about a trip by one or more searches.
 import ./bounds { Bounds }
+import ./forecast { Forecast }
 import ./network { Amount, Network }
 import ./query { Goal, Query }
 import ./rules {
   can_finish, has_plan, is_best_plan, is_every_total_too_large, is_most_direct, is_right_plan,
   is_smallest_tank, is_valid_plan,
 }
-import ./search
+import ./search { Found }
 import ./trip { Plan, Step, Trip }
 
 // It's only for trips to the destination that it was made with.
@@ -66,7 +67,23 @@ pub fn Planner.smallest_tank(self, trip: Trip) -> Amount? {
 fn Planner.best_plan(self, trip: Trip, goal: Goal) -> Plan? {
   proved require @serves(trip)
 
-  search.best_plan(Query { network: @network, bounds: @bounds, trip, goal })
+  found = try search.best_plan(@query(trip, goal))
+  found.plan
+}
+
+// Returns a forecast, and the number of stops in the plan that's best with this surcharge.
+fn Planner.forecast(self, trip: Trip, surcharge: Amount) -> (Forecast, Size)? {
+  proved require @serves(trip)
+  claim if result is some((forecast, _)) { forecast.is_sound(@network, trip) }
+
+  unlimited = Trip { ..trip, max_stops: none }
+  Found { plan, labels } = try search.best_plan(@query(unlimited, :surcharged(surcharge)))
+  proof more_room_keeps_endings(@network, trip, unlimited)
+  (Forecast { surcharge, total: plan.total, labels }, plan.purchases().size)
+}
+
+fn Planner.query(self, trip: Trip, goal: Goal) -> Query {
+  Query { network: @network, bounds: @bounds, trip, goal }
 }
 
 pub spec fn Planner.serves(self, trip: Trip) -> Bool {
@@ -90,14 +107,18 @@ proof fn more_room_keeps_ending(
   claim can_finish(network, other, node, level, steps)
 }
 
-proof fn more_room_keeps_plans(network: Network, trip: Trip, other: Trip) {
+proof fn more_room_keeps_endings(network: Network, trip: Trip, other: Trip) {
   require has_more_room(trip, other)
-  claim every steps: List<Step> {
-    if can_finish(network, trip, trip.origin, trip.start_level, steps) {
-      can_finish(network, other, trip.origin, trip.start_level, steps)
+  claim every node: Int {
+    every level: Int {
+      every steps: List<Step> {
+        if can_finish(network, trip, node, level, steps) {
+          can_finish(network, other, node, level, steps)
+        }
+      }
     }
   } by {
-    more_room_keeps_ending(network, trip, other, trip.origin, trip.start_level, steps)
+    more_room_keeps_ending(network, trip, other, node, level, steps)
   }
 }
 
@@ -109,6 +130,6 @@ proof fn larger_tanks_keep_plans(network: Network, trip: Trip) {
       }
     }
   } by {
-    more_room_keeps_plans(network, Trip { ..trip, tank: small }, Trip { ..trip, tank: large })
+    more_room_keeps_endings(network, Trip { ..trip, tank: small }, Trip { ..trip, tank: large })
   }
 }

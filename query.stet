@@ -99,6 +99,10 @@ pub spec fn Query.is_sound(self) -> Bool {
     }
 }
 
+pub spec fn Query.is_unrestricted(self) -> Bool {
+  @trip.max_stops is none and @budget == Int.max_value()
+}
+
 // What the search counts some steps as costing.
 pub spec fn Query.cost_of(self, steps: [Step]) -> Int {
   match @goal {

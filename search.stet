@@ -2,18 +2,24 @@
 import ./ending { all_numbers, crossed_off, has_open_labels, settling_crosses_one_off }
 import ./frontier { Frontier, is_covered }
 import ./label { Label }
-import ./optimality { is_closed, no_plan_beats, no_road_is_shorter, tracks_next_steps }
+import ./optimality {
+  has_no_cheaper_ending, is_closed, no_label_ends_cheaper, no_plan_beats, no_road_is_shorter,
+  tracks_next_steps,
+}
 import ./position { Position }
 import ./query { Query }
 import ./rules { has_no_odd_amounts, is_most_direct, is_no_worse, is_valid_plan, stop_count }
 import ./trail { Link, is_true_link, is_true_trail, steps_to }
 import ./trip { Plan, Step }
 
-// Returns none if there's no plan within the budget. Its total is what the query counts.
-pub fn best_plan(query: Query) -> Plan? {
+// A plan, whose total is what the query counts, and the labels that were settled at each node.
+pub data Found { plan: Plan, labels: List<List<Label>> }
+
+// Returns none if there's no plan within the budget.
+pub fn best_plan(query: Query) -> Found? {
   proved require query.is_sound()
   claim terminates
-  claim if result is some(plan) {
+  claim if result is some(Found { plan, .. }) {
     is_valid_plan(query.network, query.trip, plan.steps)
       and plan.origin == query.trip.origin
       and plan.total == query.cost_of(plan.steps)
@@ -23,9 +29,13 @@ pub fn best_plan(query: Query) -> Plan? {
 
   claim every rival: List<Step> {
     if is_valid_plan(query.network, query.trip, rival) and query.cost_of(rival) <= query.budget {
-      result is some(plan)
+      result is some(Found { plan, .. })
         and is_no_worse(plan.total, stop_count(plan.steps), query.cost_of(rival), stop_count(rival))
     }
+  }
+
+  claim if result is some(Found { plan, labels }) and query.is_unrestricted() {
+    has_no_cheaper_ending(labels, plan.total, query)
   }
 
   trip = query.trip
@@ -51,8 +61,10 @@ pub fn best_plan(query: Query) -> Plan? {
     spec open = crossed_off(open, link.label)
     if link.label.node == trip.destination {
       proof no_road_is_shorter(link, before, query)
+      proof no_label_ends_cheaper(link, before, frontier, query)
       steps = steps_to(link, trail, query)
-      return Plan { origin: trip.origin, steps, total: link.label.cost }
+      plan = Plan { origin: trip.origin, steps, total: link.label.cost }
+      return Found { plan, labels: frontier.into_labels() }
     }
 
     trail.push(link)

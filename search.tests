@@ -19,7 +19,7 @@ const unlimited = Trip { origin: 0, destination: 3, tank: 12, start_level: 0 }
 // The best plan's total and its number of stops.
 fn score(goal: Goal, budget: Amount = Int.max_value()) -> (Int, Int)? {
   roads = falling_prices()
-  plan =
+  Found { plan, .. } =
     try best_plan(Query { network: roads, bounds: Bounds(roads, 3), trip: unlimited, goal, budget })
   (Int(plan.total), Int(plan.purchases().size))
 }

@@ -1,0 +1,23 @@
+// The cheapest plans with 1, 2 and 3 stops cost 60, 44 and 36.
+fn falling_prices() -> Network {
+  var roads = Network(4)
+  for node, price in [5, 3, 1] {
+    roads.add_road(node, node + 1, 4)
+    roads.set_station(node, price)
+  }
+
+  roads
+}
+
+const two_stops = Trip { origin: 0, destination: 3, tank: 12, start_level: 0, max_stops: 2 }
+
+test "a forecast keeps the best plan, and rules out the start if the budget is too small" {
+  roads = falling_prices()
+  searches = Planner(roads, 3)
+  (outlook, stops) = searches.forecast(two_stops, 10) else panic("there should be a plan")
+  expect outlook.total == 44 + 2 * 10 and stops == 2
+
+  enough = Query { ..searches.query(two_stops, :cheapest_plan), budget: 44, forecast: outlook }
+  expect search.best_plan(enough)?.plan.total == 44
+  expect outlook.first_hopeful_level(outlook.labels[0][0], two_stops, budget: 43) is none
+}
