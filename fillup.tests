@@ -133,3 +133,19 @@ test "a trip that makes no sense is refused" {
   expect plan_trip(network, Trip { ..along_line, start_level: 11 }) fails :starts_above_tank
   expect plan_trip(network, Trip { ..along_line, max_stops: -1 }) fails :negative_stop_limit(-1)
 }
+
+// Each station is cheaper than the last, so each stop that the limit takes away costs one unit
+// more.
+test "a limit with stops to spare may make the total too large" {
+  unit = most / 57
+  var network = Network(11)
+  for node in 0..10 {
+    network.add_road(node, node + 1, 1)
+    network.set_station(node, price: (10 - node) * unit)
+  }
+
+  trip = Trip { ..along_line, destination: 10 }
+  expect planned(network, trip).total == 55 * unit
+  expect planned(network, Trip { ..trip, max_stops: 8 }).total == 57 * unit
+  expect plan_trip(network, Trip { ..trip, max_stops: 7 }) fails TotalTooLarge {}
+}

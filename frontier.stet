@@ -43,7 +43,10 @@ pub fn Frontier.settle_next(edit self, query: Query) -> Link? {
 
   claim terminates
   claim @serves(query)
-  claim if result is some(link) { @has_gained(link.label, old self) }
+  claim if result is some(link) {
+    @has_gained(link.label, old self) and link.label.cost <= query.budget
+  }
+
   claim (old self).is_led_by(result, query)
   claim every rival: Position {
     if (old self).tracks(rival, query) { @tracks(rival, query) }
@@ -93,7 +96,10 @@ pub fn Frontier.into_labels(take self) -> List<List<Label>> { @settled }
 
 fn Frontier.estimate(self, label: Label, query: Query) -> Amount? {
   proved require @serves(query) and query.admits(label)
-  claim if result is some(total) { total >= label.cost and not @rules_out(label) }
+  claim if result is some(total) {
+    label.cost <= total <= query.budget and not @rules_out(label)
+  }
+
   claim every rival: Position {
     if is_covered(rival, label, query) {
       @is_settled(rival, query)

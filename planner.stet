@@ -10,6 +10,13 @@ import ./rules {
 import ./search { Found }
 import ./trip { Plan, Step, Trip }
 
+// A search's work grows with the square of the stops that the limit leaves to spare. From this
+// many, it's quicker to make a forecast first, which takes about ten searches with no limit.
+const many_spare_stops = 4
+
+// What a plan costs, without any surcharge, and its number of stops.
+data Score { total: Amount, stops: Size }
+
 // It's only for trips to the destination that it was made with.
 pub type Planner { pub readonly network: read Network, bounds: Bounds }
 
@@ -29,19 +36,22 @@ pub fn Planner.is_possible(self, trip: Trip) -> Bool {
 // Returns none if there's no plan whose total an Int can hold.
 pub fn Planner.cheapest_plan(self, trip: Trip) -> Plan? {
   proved require @serves(trip)
-  claim if result is some(plan) {
-    is_right_plan(@network, trip, plan)
-      and is_best_plan(@network, trip, plan)
-      and is_most_direct(@network, trip, plan.steps)
-  } else {
-    is_every_total_too_large(@network, trip)
-  }
+  claim is_cheapest_or_none(@network, trip, result)
 
   // A limit multiplies the labels, since each count of stops needs its own. So first see whether
   // the best plan of all keeps to it anyway.
   unlimited = Trip { ..trip, max_stops: none }
   best = try @best_plan(unlimited, :cheapest_plan)
-  if trip.allows_stops(best.purchases().size) { best } else { @best_plan(trip, :cheapest_plan) }
+  score = Score { total: best.total, stops: best.purchases().size }
+  limit = trip.max_stops else return best
+  if score.stops <= limit { return best }
+
+  if @could_get_there(trip, limit - many_spare_stops)
+      and @best_forecast(trip, limit, score) is some(forecast) {
+    return @cheapest_plan_by(forecast, trip, limit)
+  }
+
+  @best_plan(trip, :cheapest_plan)
 }
 
 // For a trip whose own tank is too small. Returns none if no tank is enough.
@@ -71,15 +81,65 @@ fn Planner.best_plan(self, trip: Trip, goal: Goal) -> Plan? {
   found.plan
 }
 
-// Returns a forecast, and the number of stops in the plan that's best with this surcharge.
-fn Planner.forecast(self, trip: Trip, surcharge: Amount) -> (Forecast, Size)? {
+// Whether a whole tank at each of this many stops would cover the shortest route.
+fn Planner.could_get_there(self, trip: Trip, stops: Int) -> Bool {
+  proved require @serves(trip)
+
+  most = trip.start_level - trip.reserve + i128(stops) * (trip.tank - trip.reserve)
+  stops >= 0 and most >= @bounds.distances[trip.origin]
+}
+
+// Raises the budget until there's a plan. The first is the least that the forecast allows, which is
+// usually enough. The smaller the budget, the more labels the forecast rules out.
+fn Planner.cheapest_plan_by(self, forecast: Forecast, trip: Trip, limit: Amount) -> Plan? {
+  proved require @serves(trip) and forecast.is_sound(@network, trip)
+  claim is_cheapest_or_none(@network, trip, result)
+
+  var budget = Amount.of(forecast.total - i128(forecast.surcharge) * limit) else 0
+  var raise = forecast.surcharge / 256 + 1
+  loop {
+    decreases Int.max_value() - budget
+    invariant raise > 0
+
+    query = Query { ..@query(trip, :cheapest_plan), budget, forecast }
+    if search.best_plan(query) is some(found) { return found.plan }
+    if budget == Int.max_value() { return none }
+    budget = budget.saturating_add(raise)
+    raise = raise.saturating_mul(4)
+  }
+}
+
+// The best forecast is from the surcharge that leads to just as many stops as the limit allows.
+// This closes in on that from a plan on either side, by trying the surcharge at which the two would
+// tie. Any other only makes the search slower.
+fn Planner.best_forecast(self, trip: Trip, limit: Amount, cheapest: Score) -> Forecast? {
+  proved require @serves(trip) and cheapest.stops > limit
+  claim if result is some(forecast) { forecast.is_sound(@network, trip) }
+
+  // Starting from this makes the first surcharge the largest that leaves a total an Int can hold.
+  var within = Score { total: Int.max_value(), stops: 0 }, over = cheapest
+  loop {
+    decreases over.stops - within.stops
+    invariant within.stops < over.stops
+
+    surcharge = try Amount.of((within.total - over.total) / (over.stops - within.stops))
+    (forecast, score) = try @forecast(trip, surcharge)
+    if score.stops == limit or not within.stops < score.stops < over.stops { return forecast }
+    if score.stops > limit { over = score } else { within = score }
+  }
+}
+
+// Returns a forecast, and the score of the plan that's best with this surcharge.
+fn Planner.forecast(self, trip: Trip, surcharge: Amount) -> (Forecast, Score)? {
   proved require @serves(trip)
   claim if result is some((forecast, _)) { forecast.is_sound(@network, trip) }
 
   unlimited = Trip { ..trip, max_stops: none }
   Found { plan, labels } = try search.best_plan(@query(unlimited, :surcharged(surcharge)))
   proof more_room_keeps_endings(@network, trip, unlimited)
-  (Forecast { surcharge, total: plan.total, labels }, plan.purchases().size)
+  stops = plan.purchases().size
+  score = Score { total: plan.total - surcharge * stops, stops }
+  (Forecast { surcharge, total: plan.total, labels }, score)
 }
 
 fn Planner.query(self, trip: Trip, goal: Goal) -> Query {
@@ -88,6 +148,13 @@ fn Planner.query(self, trip: Trip, goal: Goal) -> Query {
 
 pub spec fn Planner.serves(self, trip: Trip) -> Bool {
   trip.makes_sense(@network) and @bounds.is_sound(@network, trip.destination)
+}
+
+spec fn is_cheapest_or_none(network: Network, trip: Trip, answer: Plan?) -> Bool {
+  plan = answer else return is_every_total_too_large(network, trip)
+  is_right_plan(network, trip, plan)
+    and is_best_plan(network, trip, plan)
+    and is_most_direct(network, trip, plan.steps)
 }
 
 // Whether the second trip differs only in its stop limit, and in having a tank that's no smaller.

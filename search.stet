@@ -23,6 +23,7 @@ pub fn best_plan(query: Query) -> Found? {
     is_valid_plan(query.network, query.trip, plan.steps)
       and plan.origin == query.trip.origin
       and plan.total == query.cost_of(plan.steps)
+      and plan.total <= query.budget
       and has_no_odd_amounts(query.trip, plan.steps)
       and is_most_direct(query.network, query.trip, plan.steps)
   }

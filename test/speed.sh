@@ -33,14 +33,12 @@ check 52 36 '0 in 0 stops' 'cross(region.network(), 200_000)'
 city='Grid { ..region, nodes_per_station: 1 }.network()'
 check 410 75 '56464775 in 5 stops' "cross($city, 12_000, 5)"
 
-# Rising prices, with a limit that doesn't matter, the slow kind, and one with no stop to spare.
+# Rising prices, with a limit that doesn't matter, two of the slow kind, and one with no stop to spare.
 road='Grid { ..highway, width: 300 }.network()'
 check 39 3 '46082154 in 98 stops' "cross($road, 3_000, 1000)"
-check 780 10 '46285810 in 14 stops' "cross($road, 3_000, 14)"
+check 320 3 '46091278 in 60 stops' "cross($road, 3_000, 60)"
+check 540 3 '46285810 in 14 stops' "cross($road, 3_000, 14)"
 check 46 3 '46406490 in 10 stops' "cross($road, 3_000, 10)"
-
-# A looser limit, which should be no harder than that of 14.
-check 780 10 '46091278 in 60 stops' "cross($road, 3_000, 60)"
 
 # The slow kind again, with many ways between the stations.
 hill='Grid { ..region, width: 150, height: 150, nodes_per_station: 25, prices: :rising }.network()'

@@ -124,6 +124,28 @@ test "it agrees with the model on long trips, under each stop limit" {
   })
 }
 
+// Prices fall along a road, so the cheapest plan of all stops far more often than it has to.
+fn random_slope(edit rng: random.Rng) -> World {
+  var edges = List<Edge>(), listings = Map<Int, Listing>()
+  for from in 0..16 {
+    listings[from] = Listing { price: 5 * (16 - from) + rng.below(8), fee: rng.below(4) }
+    if from < 15 {
+      edges.push(Edge { from, to: from + 1, consumption: 1 + rng.below(2) })
+    }
+  }
+
+  World { node_count: 16, edges, listings }
+}
+
+test "it agrees with the model when a limit leaves many stops to spare" {
+  var rng = random.new(u64(each(0..25)))
+  compare_with_model(random_slope(edit rng), Trip {
+    ..along_ladder,
+    destination: 15,
+    max_stops: each(6..12),
+  })
+}
+
 // A search that went through the levels one by one would never finish this.
 test "units that are a trillion times finer give the same total" {
   var rng = random.new(u64(each(0..40)))
