@@ -6,7 +6,7 @@
 import ./label { Label }
 import ./network { Amount, Network }
 import ./position { Position, covers }
-import ./rules { can_finish, stop_count, total_cost }
+import ./rules { can_finish, is_within_limit, stop_count, total_cost }
 import ./trip { Step, Trip }
 
 // The labels are those that the search settled at each node. Their costs include the surcharges, as
@@ -43,19 +43,21 @@ pub fn Forecast.first_hopeful_level(self, label: Label, trip: Trip, budget: Amou
   level
 }
 
+// The rest of a trip. As a spec type, it can have any number of steps, and so can a lemma's rival.
+pub spec data Ending { node: Int, level: Int, steps: List<Step> }
+
 // Whether no way of finishing from one of the labels costs less than the total.
 pub spec fn Forecast.is_sound(self, network: Network, trip: Trip) -> Bool {
-  @labels.size == network.node_count() and every node, labels in @labels {
-    every label in labels {
-      every level: Int {
-        every steps: List<Step> {
-          if level <= label.top_level and can_finish(network, trip, node, level, steps) {
-            label.exact_cost_at(level) + total_cost(steps) + @surcharge * stop_count(steps)
-              >= @total
-          }
-        }
-      }
-    }
+  @labels.size == network.node_count() and every ending: Ending {
+    if can_finish(network, trip, ending.node, ending.level, ending.steps) { @holds_for(ending) }
+  }
+}
+
+pub spec fn Forecast.holds_for(self, ending: Ending) -> Bool {
+  if not 0 <= ending.node < @labels.size { return true }
+  rest = total_cost(ending.steps) + @surcharge * stop_count(ending.steps)
+  every label in @labels[ending.node] {
+    if ending.level <= label.top_level { label.exact_cost_at(ending.level) + rest >= @total }
   }
 }
 
@@ -81,6 +83,27 @@ pub spec fn Forecast.rules_out_below(
         and max(rival.level, label.level) < level {
       @rules_out(rival, trip, budget)
     }
+  }
+}
+
+// A forecast never rules out a rival that can finish within the budget and the stop limit.
+pub proof fn forecast_holds(
+  forecast: Forecast,
+  network: Network,
+  trip: Trip,
+  budget: Int,
+  rival: Position,
+  steps: [Step],
+) {
+  require forecast.is_sound(network, trip)
+    and can_finish(network, trip, rival.node, rival.level, steps)
+  require is_within_limit(trip, rival.stops + stop_count(steps))
+  require rival.paid + total_cost(steps) <= budget
+  claim not forecast.rules_out(rival, trip, budget)
+
+  if trip.max_stops is some(limit) {
+    prove forecast.holds_for(Ending { node: rival.node, level: rival.level, steps })
+    prove forecast.surcharge * stop_count(steps) <= forecast.surcharge * (limit - rival.stops)
   }
 }
 

@@ -3,10 +3,11 @@
 // The search tracks a rival plan at its start, and whenever it settles a label that covers the
 // rival, it tracks the rival's next step too. No label is settled at the destination, so somewhere
 // along the way the rival is waiting in the queue, behind the label that ends the search.
+import ./forecast { Ending, Forecast, forecast_holds }
 import ./frontier { Frontier, is_covered }
 import ./label { Label }
 import ./network { Station }
-import ./position { Position }
+import ./position { Position, covers }
 import ./query { Query }
 import ./rules {
   can_finish, can_take, is_no_worse, is_valid_plan, is_within_limit, level_change, stop_count,
@@ -92,55 +93,42 @@ proof fn no_ending_beats(
     no_ending_beats(next, frontier, query, after_step(rival, steps[0], query), steps[1..])
   } else {
     bounds_hold(query, rival, steps)
-  }
-}
-
-// Whether every way of finishing from one of these labels comes to this total or more.
-pub spec fn has_no_cheaper_ending(settled: [List<Label>], total: Int, query: Query) -> Bool {
-  settled.size == query.network.node_count() and every node, labels in settled {
-    every label in labels {
-      every level: Int {
-        every steps: List<Step> {
-          if level <= label.top_level
-              and can_finish(query.network, query.trip, node, level, steps) {
-            label.exact_cost_at(level) + query.cost_of(steps) >= total
-          }
-        }
-      }
+    if query.forecast is some(forecast) {
+      forecast_holds(forecast, query.network, query.trip, query.budget, rival, steps)
     }
   }
 }
 
-// This is what makes a forecast of a search's labels. Each of them covers a rival that has paid
-// just what it has, and that rival can't beat the last link.
-pub proof fn no_label_ends_cheaper(last: Link, before: Frontier, after: Frontier, query: Query) {
+// A search's labels make a sound forecast. Each of them covers a rival that has paid just what it
+// has, and that rival can't beat the last link.
+pub proof fn labels_make_forecast(forecast: Forecast, last: Link, before: Frontier, query: Query) {
   require query.is_sound() and is_closed(before, query) and before.is_led_by(last, query)
-  require after.serves(query) and every rival: Position {
-    if after.is_settled(rival, query) {
+  require query.is_unrestricted() and query.goal == :surcharged(forecast.surcharge)
+  require forecast.total == last.label.cost and forecast.labels.size == query.network.node_count()
+  require every rival: Position {
+    if 0 <= rival.node < forecast.labels.size
+        and (any label in forecast.labels[rival.node] { covers(label, rival, query.trip) }) {
       before.is_settled(rival, query) or is_covered(rival, last.label, query)
     }
   }
 
-  claim if query.is_unrestricted() { has_no_cheaper_ending(after.settled, last.label.cost, query) }
+  claim forecast.is_sound(query.network, query.trip)
 
-  if query.is_unrestricted() {
-    prove every node, labels in after.settled {
-      every label in labels {
-        every level: Int {
-          every steps: List<Step> {
-            if level <= label.top_level
-                and can_finish(query.network, query.trip, node, level, steps) {
-              label.exact_cost_at(level) + query.cost_of(steps) >= last.label.cost
-            }
-          }
-        }
+  prove every ending: Ending {
+    every label: Label {
+      if 0 <= ending.node < forecast.labels.size
+          and forecast.labels[ending.node].has(label)
+          and ending.level <= label.top_level
+          and can_finish(query.network, query.trip, ending.node, ending.level, ending.steps) {
+        label.exact_cost_at(ending.level) + query.cost_of(ending.steps) >= last.label.cost
       }
-    } by {
-      spec rival = Position { node, level, stops: label.stops, paid: label.exact_cost_at(level) }
-      prove after.is_settled(rival, query)
-      if before.is_settled(rival, query) and rival.paid + query.cost_of(steps) <= query.budget {
-        no_ending_beats(last, before, query, rival, steps)
-      }
+    }
+  } by {
+    spec paid = label.exact_cost_at(ending.level)
+    spec rival = Position { node: ending.node, level: ending.level, stops: label.stops, paid }
+    prove covers(label, rival, query.trip)
+    if before.is_settled(rival, query) and paid + query.cost_of(ending.steps) <= query.budget {
+      no_ending_beats(last, before, query, rival, ending.steps)
     }
   }
 }
@@ -179,6 +167,9 @@ proof fn no_ending_is_shorter(
     no_ending_is_shorter(next, frontier, query, after_step(rival, steps[0], query), steps[1..])
   } else {
     bounds_hold(query, rival, steps)
+    if query.forecast is some(forecast) {
+      forecast_holds(forecast, query.network, query.trip, query.budget, rival, steps)
+    }
   }
 }
 

@@ -1,6 +1,6 @@
 // Answers each question about a trip by one or more searches.
 import ./bounds { Bounds }
-import ./forecast { Forecast }
+import ./forecast { Ending, Forecast }
 import ./network { Amount, Network }
 import ./query { Goal, Query }
 import ./rules {
@@ -136,10 +136,10 @@ fn Planner.forecast(self, trip: Trip, surcharge: Amount) -> (Forecast, Score)? {
 
   unlimited = Trip { ..trip, max_stops: none }
   Found { plan, labels } = try search.best_plan(@query(unlimited, :surcharged(surcharge)))
-  proof more_room_keeps_endings(@network, trip, unlimited)
+  forecast = Forecast { surcharge, total: plan.total, labels }
+  proof less_room_keeps_forecast(forecast, @network, trip, unlimited)
   stops = plan.purchases().size
-  score = Score { total: plan.total - surcharge * stops, stops }
-  (Forecast { surcharge, total: plan.total, labels }, score)
+  (forecast, Score { total: plan.total - surcharge * stops, stops })
 }
 
 fn Planner.query(self, trip: Trip, goal: Goal) -> Query {
@@ -174,18 +174,27 @@ proof fn more_room_keeps_ending(
   claim can_finish(network, other, node, level, steps)
 }
 
-proof fn more_room_keeps_endings(network: Network, trip: Trip, other: Trip) {
+proof fn more_room_keeps_plans(network: Network, trip: Trip, other: Trip) {
   require has_more_room(trip, other)
-  claim every node: Int {
-    every level: Int {
-      every steps: List<Step> {
-        if can_finish(network, trip, node, level, steps) {
-          can_finish(network, other, node, level, steps)
-        }
-      }
+  claim every steps: List<Step> {
+    if can_finish(network, trip, trip.origin, trip.start_level, steps) {
+      can_finish(network, other, trip.origin, trip.start_level, steps)
     }
   } by {
-    more_room_keeps_ending(network, trip, other, node, level, steps)
+    more_room_keeps_ending(network, trip, other, trip.origin, trip.start_level, steps)
+  }
+}
+
+proof fn less_room_keeps_forecast(forecast: Forecast, network: Network, trip: Trip, other: Trip) {
+  require has_more_room(trip, other) and forecast.is_sound(network, other)
+  claim forecast.is_sound(network, trip)
+
+  prove every ending: Ending {
+    if can_finish(network, trip, ending.node, ending.level, ending.steps) {
+      forecast.holds_for(ending)
+    }
+  } by {
+    more_room_keeps_ending(network, trip, other, ending.node, ending.level, ending.steps)
   }
 }
 
@@ -197,6 +206,6 @@ proof fn larger_tanks_keep_plans(network: Network, trip: Trip) {
       }
     }
   } by {
-    more_room_keeps_endings(network, Trip { ..trip, tank: small }, Trip { ..trip, tank: large })
+    more_room_keeps_plans(network, Trip { ..trip, tank: small }, Trip { ..trip, tank: large })
   }
 }

@@ -1,10 +1,10 @@
 // Finds the best plan by an A* search, with several labels for each node.
 import ./ending { all_numbers, crossed_off, has_open_labels, settling_crosses_one_off }
+import ./forecast { Forecast }
 import ./frontier { Frontier, is_covered }
 import ./label { Label }
 import ./optimality {
-  has_no_cheaper_ending, is_closed, no_label_ends_cheaper, no_plan_beats, no_road_is_shorter,
-  tracks_next_steps,
+  is_closed, labels_make_forecast, no_plan_beats, no_road_is_shorter, tracks_next_steps,
 }
 import ./position { Position }
 import ./query { Query }
@@ -35,8 +35,10 @@ pub fn best_plan(query: Query) -> Found? {
     }
   }
 
-  claim if result is some(Found { plan, labels }) and query.is_unrestricted() {
-    has_no_cheaper_ending(labels, plan.total, query)
+  claim if result is some(Found { plan, labels })
+      and query.is_unrestricted()
+      and query.goal is :surcharged(surcharge) {
+    Forecast { surcharge, total: plan.total, labels }.is_sound(query.network, query.trip)
   }
 
   trip = query.trip
@@ -62,7 +64,15 @@ pub fn best_plan(query: Query) -> Found? {
     spec open = crossed_off(open, link.label)
     if link.label.node == trip.destination {
       proof no_road_is_shorter(link, before, query)
-      proof no_label_ends_cheaper(link, before, frontier, query)
+      proof if query.is_unrestricted() and query.goal is :surcharged(surcharge) {
+        labels_make_forecast(
+          Forecast { surcharge, total: link.label.cost, labels: frontier.settled },
+          link,
+          before,
+          query,
+        )
+      }
+
       steps = steps_to(link, trail, query)
       plan = Plan { origin: trip.origin, steps, total: link.label.cost }
       return Found { plan, labels: frontier.into_labels() }

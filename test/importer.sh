@@ -22,5 +22,16 @@ test -s expected.txt
 stet run src/main.stet > printed.txt
 diff expected.txt printed.txt
 
+# A claim of the user's own makes stet prove the package's again, as part of their program.
+cat >> src/main.stet <<'END'
+
+pub fn is_planned(network: Network, trip: Trip) -> Bool {
+  claim never panics
+  claim if succeeds { trip.start_level <= trip.tank }
+
+  fillup.plan_trip(network, trip) is :planned(_)
+}
+END
+
 stet prove
 stet prove deps
