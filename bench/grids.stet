@@ -44,6 +44,17 @@ pub fn Grid.network(self) -> Network {
   network
 }
 
+// Every two nodes have a road, but short hops use least. So the way to each node improves many
+// times.
+pub fn tangle(node_count: Size) -> Network {
+  var network = Network(node_count)
+  for to in 0..node_count {
+    for from in 0..to { network.add_road(from, to, (to - from) * (to - from)) }
+  }
+
+  network
+}
+
 // Plans a trip from one corner to the other, starting with half a tank, and describes the outcome.
 pub fn cross(network: Network, tank: Int, max_stops: Int? = none) -> Text {
   trip = Trip {

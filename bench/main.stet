@@ -17,6 +17,8 @@ fn main() {
 
   time_trip("1,000 stations, rising prices", highway, 10_000)
   time_trip("1,000 stations, rising prices, 14 stops", highway, 10_000, 14)
+  time_trip("1,000 stations, rising prices, 50 stops", highway, 10_000, 50)
+  time_trip("1,000 stations, rising prices, 200 stops", highway, 10_000, 200)
 
   country = Grid { ..region, width: 1000, height: 1000 }
   time_trip("1,000,000 nodes", country, 30_000)

@@ -44,4 +44,10 @@ check 46 3 '46406490 in 10 stops' "cross($road, 3_000, 10)"
 hill='Grid { ..region, width: 150, height: 150, nodes_per_station: 25, prices: :rising }.network()'
 check 640 55 '30017403 in 6 stops' "cross($hill, 6_000, 6)"
 
+# With no fees, memory shows whether a label waits again when its estimate has risen.
+check 3140 20 '183755280 in 903 stops' 'cross(Grid { ..highway, top_fee: 0 }.network(), 10_000)'
+
+# This shows whether the distances skip a visit that's been improved on.
+check 23 12 '0 in 0 stops' 'cross(tangle(300), 1_000)'
+
 exit $status
