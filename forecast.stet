@@ -101,6 +101,7 @@ pub proof fn forecast_holds(
   require rival.paid + total_cost(steps) <= budget
   claim not forecast.rules_out(rival, trip, budget)
 
+  // The forecast covers the rival's own ending, which can't have more stops than are left.
   if trip.max_stops is some(limit) {
     prove forecast.holds_for(Ending { node: rival.node, level: rival.level, steps })
     prove forecast.surcharge * stop_count(steps) <= forecast.surcharge * (limit - rival.stops)

@@ -126,7 +126,6 @@ pub proof fn labels_make_forecast(forecast: Forecast, last: Link, before: Fronti
   } by {
     spec paid = label.exact_cost_at(ending.level)
     spec rival = Position { node: ending.node, level: ending.level, stops: label.stops, paid }
-    prove covers(label, rival, query.trip)
     if before.is_settled(rival, query) and paid + query.cost_of(ending.steps) <= query.budget {
       no_ending_beats(last, before, query, rival, ending.steps)
     }

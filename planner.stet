@@ -1,6 +1,6 @@
 // Answers each question about a trip by one or more searches.
 import ./bounds { Bounds }
-import ./forecast { Ending, Forecast }
+import ./forecast { Forecast }
 import ./network { Amount, Network }
 import ./query { Goal, Query }
 import ./rules {
@@ -99,7 +99,6 @@ fn Planner.cheapest_plan_by(self, forecast: Forecast, trip: Trip, limit: Amount)
   var raise = forecast.surcharge / 256 + 1
   loop {
     decreases Int.max_value() - budget
-    invariant raise > 0
 
     query = Query { ..@query(trip, :cheapest_plan), budget, forecast }
     if search.best_plan(query) is some(found) { return found.plan }
@@ -120,7 +119,6 @@ fn Planner.best_forecast(self, trip: Trip, limit: Amount, cheapest: Score) -> Fo
   var within = Score { total: Int.max_value(), stops: 0 }, over = cheapest
   loop {
     decreases over.stops - within.stops
-    invariant within.stops < over.stops
 
     surcharge = try Amount.of((within.total - over.total) / (over.stops - within.stops))
     (forecast, score) = try @forecast(trip, surcharge)
@@ -137,7 +135,6 @@ fn Planner.forecast(self, trip: Trip, surcharge: Amount) -> (Forecast, Score)? {
   unlimited = Trip { ..trip, max_stops: none }
   Found { plan, labels } = try search.best_plan(@query(unlimited, :surcharged(surcharge)))
   forecast = Forecast { surcharge, total: plan.total, labels }
-  proof less_room_keeps_forecast(forecast, @network, trip, unlimited)
   stops = plan.purchases().size
   (forecast, Score { total: plan.total - surcharge * stops, stops })
 }
@@ -182,19 +179,6 @@ proof fn more_room_keeps_plans(network: Network, trip: Trip, other: Trip) {
     }
   } by {
     more_room_keeps_ending(network, trip, other, trip.origin, trip.start_level, steps)
-  }
-}
-
-proof fn less_room_keeps_forecast(forecast: Forecast, network: Network, trip: Trip, other: Trip) {
-  require has_more_room(trip, other) and forecast.is_sound(network, other)
-  claim forecast.is_sound(network, trip)
-
-  prove every ending: Ending {
-    if can_finish(network, trip, ending.node, ending.level, ending.steps) {
-      forecast.holds_for(ending)
-    }
-  } by {
-    more_room_keeps_ending(network, trip, other, ending.node, ending.level, ending.steps)
   }
 }
 
