@@ -3,7 +3,9 @@
 ## Open questions
 - **Can a road give charge back?** The spec mentions charge, but not regenerative braking. A negative consumption is refused, and so is a negative price or fee.
 - **May a trip start below its reserve?** The spec says that the level never drops below the reserve, so such a trip is refused, even if it starts at a station.
-- **Does a larger tank start fuller?** The smallest tank is worked out for the same starting level, reserve and stop limit. So no tank is enough if the starting level reaches neither a station nor the destination.
+- **Does a larger tank start fuller?** The smallest tank is worked out for the same starting level, reserve and stop limit. So no tank is enough if the starting level reaches neither a station nor the destination. A car that starts full with 50, on a road that uses 60 and has no station, is told `:impossible` and not that it needs 60.
+- **Of two plans with the same total and stops, should the shorter route win?** The spec only ranks by cost, so either may be returned. With two free stations, a driver can be sent a way that uses 89 when another uses 51. Ranking by consumption too would give the search more labels to keep.
+- **How large a trip has to be quick?** The spec gives no sizes. README.md names two kinds that take minutes.
 
 ## Rules that must always hold
 1. I never run low or overfill: the level stays between my reserve and my tank's size.
@@ -20,6 +22,5 @@
 - A purchase at the origin counts as a stop, and pays that station's fee.
 - A route may pass a node, and stop at it, more than once.
 - What's left in the tank at the destination is worth nothing.
-- Plans that buy something count as equal if they have the same total and stops, so where fuel is free, the route may not be the shortest.
 - If a call's input has several faults, its refusal names just one.
 - Two nodes may have several roads between them, and a road may use nothing.
