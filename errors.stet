@@ -3,8 +3,12 @@
 pub type InvalidInput =
   | unknown_node(Int)
   | negative_consumption(Int)
+  | negative_toll(Int)
+  | negative_driving_time(Int)
   | negative_price(Int)
   | negative_fee(Int)
+  | negative_stop_time(Int)
+  | negative_unit_time(Int)
   | negative_reserve(Int)
   | negative_stop_limit(Int)
   | starts_below_reserve
@@ -15,8 +19,12 @@ pub InvalidInput is Shown {
     match self {
       :unknown_node(node) => "the network has no node {node}"
       :negative_consumption(amount) => "a road's consumption can't be negative, but is {amount}"
+      :negative_toll(toll) => "a toll can't be negative, but is {toll}"
+      :negative_driving_time(time) => "a driving time can't be negative, but is {time}"
       :negative_price(price) => "a price can't be negative, but is {price}"
       :negative_fee(fee) => "a fee can't be negative, but is {fee}"
+      :negative_stop_time(time) => "the time for each stop can't be negative, but is {time}"
+      :negative_unit_time(time) => "the time for each unit can't be negative, but is {time}"
       :negative_reserve(reserve) => "the reserve can't be negative, but is {reserve}"
       :negative_stop_limit(limit) => "the stop limit can't be negative, but is {limit}"
       :starts_below_reserve => "the starting level is below the reserve"

@@ -1,18 +1,19 @@
 // The roads and stations that trips are planned on.
 import ./errors { InvalidInput }
 
-// A quantity of fuel, charge or money, in whatever whole units the caller chooses.
+// A quantity of fuel, charge, money or time, in whatever whole units the caller chooses.
 pub type Amount = Int where it >= 0
 
-// A road that can be driven one way only.
-pub data Road { from: Size, to: Size, consumption: Amount }
+// A road that can be driven one way only. Its toll and its time count each time that it's driven.
+pub data Road { from: Size, to: Size, consumption: Amount, toll: Amount = 0, time: Amount = 0 }
 
-spec fn Road.joins(self, from: Int, to: Int, consumption: Int) -> Bool {
-  @from == from and @to == to and @consumption == consumption
+spec fn Road.joins(self, from: Int, to: Int, consumption: Int, toll: Int, time: Int) -> Bool {
+  @from == from and @to == to and @consumption == consumption and @toll == toll and @time == time
 }
 
-// The price is for one unit, and the fee is paid at each stop, however much is bought.
-pub data Station { price: Amount, fee: Amount }
+// The price and the unit time are for each unit that's bought. The fee and the stop time are for
+// each stop, however much is bought.
+pub data Station { price: Amount, fee: Amount, stop_time: Amount = 0, unit_time: Amount = 0 }
 
 // Nodes are numbered from 0, and each list has an item for every node.
 pub type Network {
@@ -51,56 +52,95 @@ pub fn Network.new(node_count: Size) -> Network {
 
 pub fn Network.node_count(self) -> Size { @stations.size }
 
-// Adds a road that can be driven in both directions, for the same consumption.
-pub fn Network.add_road(edit self, from: Int, to: Int, consumption: Int) fails InvalidInput {
-  claim succeeds == (0 <= from < @node_count() and 0 <= to < @node_count() and consumption >= 0)
+// Adds a road that can be driven in both directions, for the same consumption, toll and time.
+pub fn Network.add_road(
+  edit self,
+  from: Int,
+  to: Int,
+  consumption: Int,
+  toll: Int = 0,
+  time: Int = 0,
+) fails InvalidInput {
+  claim succeeds
+    == (0 <= from < @node_count()
+      and 0 <= to < @node_count()
+      and consumption >= 0
+      and toll >= 0
+      and time >= 0)
   claim if fails InvalidInput(reason) {
-    @is_road_fault(from, to, consumption, reason) and identical(self, old self)
+    @is_road_fault(from, to, consumption, toll, time, reason) and identical(self, old self)
   }
 
   claim @stations == old @stations
   claim every other: Road {
-    is_added = other.joins(from, to, consumption) or other.joins(to, from, consumption)
+    is_added = other.joins(from, to, consumption, toll, time)
+      or other.joins(to, from, consumption, toll, time)
     @has_road(other) == ((old self).has_road(other) or (succeeds and is_added))
   }
 
-  @add_one_way_road(from, to, consumption)
-  @add_one_way_road(to, from, consumption)
+  @add_one_way_road(from, to, consumption, toll, time)
+  @add_one_way_road(to, from, consumption, toll, time)
 }
 
-pub fn Network.add_one_way_road(edit self, from: Int, to: Int, consumption: Int)
-    fails InvalidInput {
-  claim succeeds == (0 <= from < @node_count() and 0 <= to < @node_count() and consumption >= 0)
+pub fn Network.add_one_way_road(
+  edit self,
+  from: Int,
+  to: Int,
+  consumption: Int,
+  toll: Int = 0,
+  time: Int = 0,
+) fails InvalidInput {
+  claim succeeds
+    == (0 <= from < @node_count()
+      and 0 <= to < @node_count()
+      and consumption >= 0
+      and toll >= 0
+      and time >= 0)
   claim if fails InvalidInput(reason) {
-    @is_road_fault(from, to, consumption, reason) and identical(self, old self)
+    @is_road_fault(from, to, consumption, toll, time, reason) and identical(self, old self)
   }
 
   claim @stations == old @stations
   claim every other: Road {
     @has_road(other)
-      == ((old self).has_road(other) or (succeeds and other.joins(from, to, consumption)))
+      == ((old self).has_road(other)
+        or (succeeds and other.joins(from, to, consumption, toll, time)))
   }
 
   road = Road {
     from: @known_node(from),
     to: @known_node(to),
     consumption: Amount.of(consumption) else fail :negative_consumption(consumption),
+    toll: Amount.of(toll) else fail :negative_toll(toll),
+    time: Amount.of(time) else fail :negative_driving_time(time),
   }
 
   @outgoing[road.from].push(road)
   @incoming[road.to].push(road)
 }
 
-// Lists a price at a node, in place of any that it had.
-pub fn Network.set_station(edit self, node: Int, price: Int, fee: Int = 0) fails InvalidInput {
-  claim succeeds == (0 <= node < @node_count() and price >= 0 and fee >= 0)
+// Lists a station at a node, in place of any that it had.
+pub fn Network.set_station(
+  edit self,
+  node: Int,
+  price: Int,
+  fee: Int = 0,
+  stop_time: Int = 0,
+  unit_time: Int = 0,
+) fails InvalidInput {
+  claim succeeds
+    == (0 <= node < @node_count() and price >= 0 and fee >= 0 and stop_time >= 0 and unit_time >= 0)
   claim if fails InvalidInput(reason) {
-    @is_station_fault(node, price, fee, reason) and identical(self, old self)
+    @is_station_fault(node, price, fee, stop_time, unit_time, reason) and identical(self, old self)
   }
 
   claim @outgoing == old @outgoing
   claim if succeeds {
-    @station(node) is some(listed) and listed.price == price and listed.fee == fee
+    @station(node) is some(listed)
+      and listed.price == price
+      and listed.fee == fee
+      and listed.stop_time == stop_time
+      and listed.unit_time == unit_time
   }
 
   claim every other: Int {
@@ -111,6 +151,8 @@ pub fn Network.set_station(edit self, node: Int, price: Int, fee: Int = 0) fails
   @stations[at] = Station {
     price: Amount.of(price) else fail :negative_price(price),
     fee: Amount.of(fee) else fail :negative_fee(fee),
+    stop_time: Amount.of(stop_time) else fail :negative_stop_time(stop_time),
+    unit_time: Amount.of(unit_time) else fail :negative_unit_time(unit_time),
   }
 }
 
@@ -148,11 +190,15 @@ pub spec fn Network.is_road_fault(
   from: Int,
   to: Int,
   consumption: Int,
+  toll: Int,
+  time: Int,
   reason: InvalidInput,
 ) -> Bool {
   match reason {
     :unknown_node(node) => (node == from or node == to) and not 0 <= node < @node_count()
     :negative_consumption(amount) => amount == consumption and amount < 0
+    :negative_toll(amount) => amount == toll and amount < 0
+    :negative_driving_time(amount) => amount == time and amount < 0
     else => false
   }
 }
@@ -162,12 +208,16 @@ pub spec fn Network.is_station_fault(
   node: Int,
   price: Int,
   fee: Int,
+  stop_time: Int,
+  unit_time: Int,
   reason: InvalidInput,
 ) -> Bool {
   match reason {
     :unknown_node(named) => named == node and not 0 <= node < @node_count()
     :negative_price(amount) => amount == price and amount < 0
     :negative_fee(amount) => amount == fee and amount < 0
+    :negative_stop_time(amount) => amount == stop_time and amount < 0
+    :negative_unit_time(amount) => amount == unit_time and amount < 0
     else => false
   }
 }

@@ -66,7 +66,8 @@ pub spec fn Trip.has_fault(self, network: Network, reason: InvalidInput) -> Bool
     :negative_stop_limit(limit) => limit == @max_stops and limit < 0
     :starts_below_reserve => @start_level < @reserve
     :starts_above_tank => @start_level > @tank
-    :negative_consumption(_) | :negative_price(_) | :negative_fee(_) => false
+    :negative_consumption(_) | :negative_toll(_) | :negative_driving_time(_) => false
+    :negative_price(_) | :negative_fee(_) | :negative_stop_time(_) | :negative_unit_time(_) => false
   }
 }
 
