@@ -11,6 +11,7 @@ pub type InvalidInput =
   | negative_unit_time(Int)
   | negative_reserve(Int)
   | negative_stop_limit(Int)
+  | negative_time_price(Int)
   | starts_below_reserve
   | starts_above_tank
 
@@ -27,6 +28,7 @@ pub InvalidInput is Shown {
       :negative_unit_time(time) => "the time for each unit can't be negative, but is {time}"
       :negative_reserve(reserve) => "the reserve can't be negative, but is {reserve}"
       :negative_stop_limit(limit) => "the stop limit can't be negative, but is {limit}"
+      :negative_time_price(price) => "the time price can't be negative, but is {price}"
       :starts_below_reserve => "the starting level is below the reserve"
       :starts_above_tank => "the starting level is more than the tank holds"
     }

@@ -11,6 +11,7 @@ test message {
   :negative_unit_time(-11)   => "the time for each unit can't be negative, but is -11"
   :negative_reserve(-5)      => "the reserve can't be negative, but is -5"
   :negative_stop_limit(-6)   => "the stop limit can't be negative, but is -6"
+  :negative_time_price(-12)  => "the time price can't be negative, but is -12"
   :starts_below_reserve      => "the starting level is below the reserve"
   :starts_above_tank         => "the starting level is more than the tank holds"
 }

@@ -31,7 +31,8 @@ pub type Outcome =
   // No tank is enough. No road leads there, or the vehicle can't get to a stop that it needs.
   | impossible
 
-// Finds the cheapest plan for a trip, and of those that cost the same, one with the fewest stops.
+// Finds the plan for a trip that's cheapest in fuel, stop fees, tolls and time together, and of
+// those that cost the same, one with the fewest stops.
 pub fn plan_trip(network: Network, trip: Trip) -> Outcome fails InvalidInput | TotalTooLarge {
   claim terminates
   claim never panics
@@ -45,7 +46,7 @@ pub fn plan_trip(network: Network, trip: Trip) -> Outcome fails InvalidInput | T
     match result {
       :planned(plan) => is_right_plan(network, trip, plan)
         and is_best_plan(network, trip, plan)
-        and is_most_direct(network, trip, plan.steps)
+        and is_most_direct(network, trip, plan)
       :needs_tank(tank) => tank > trip.tank and is_smallest_tank(network, trip, tank)
       :impossible => is_smallest_tank(network, trip, none)
     }

@@ -49,13 +49,15 @@ pub spec data Ending { node: Int, level: Int, steps: List<Step> }
 // Whether no way of finishing from one of the labels costs less than the total.
 pub spec fn Forecast.is_sound(self, network: Network, trip: Trip) -> Bool {
   @labels.size == network.node_count() and every ending: Ending {
-    if can_finish(network, trip, ending.node, ending.level, ending.steps) { @holds_for(ending) }
+    if can_finish(network, trip, ending.node, ending.level, ending.steps) {
+      @holds_for(ending, trip.time_price)
+    }
   }
 }
 
-pub spec fn Forecast.holds_for(self, ending: Ending) -> Bool {
+pub spec fn Forecast.holds_for(self, ending: Ending, time_price: Int) -> Bool {
   if not 0 <= ending.node < @labels.size { return true }
-  rest = total_cost(ending.steps) + @surcharge * stop_count(ending.steps)
+  rest = total_cost(ending.steps, time_price) + @surcharge * stop_count(ending.steps)
   every label in @labels[ending.node] {
     if ending.level <= label.top_level { label.exact_cost_at(ending.level) + rest >= @total }
   }
@@ -98,12 +100,15 @@ pub proof fn forecast_holds(
   require forecast.is_sound(network, trip)
     and can_finish(network, trip, rival.node, rival.level, steps)
   require is_within_limit(trip, rival.stops + stop_count(steps))
-  require rival.paid + total_cost(steps) <= budget
+  require rival.paid + total_cost(steps, trip.time_price) <= budget
   claim not forecast.rules_out(rival, trip, budget)
 
   // The forecast covers the rival's own ending, which can't have more stops than are left.
   if trip.max_stops is some(limit) {
-    prove forecast.holds_for(Ending { node: rival.node, level: rival.level, steps })
+    prove forecast.holds_for(
+      Ending { node: rival.node, level: rival.level, steps },
+      trip.time_price,
+    )
     prove forecast.surcharge * stop_count(steps) <= forecast.surcharge * (limit - rival.stops)
   }
 }

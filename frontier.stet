@@ -126,7 +126,8 @@ fn Frontier.estimate(self, label: Label, query: Query) -> Amount? {
 fn comes_first(a: Entry, b: Entry) -> Bool { a.rank() < b.rank() }
 
 // The shortfall only breaks ties. It heads the search for the destination where fuel costs nothing,
-// as it does while the starting level lasts. So a trip with no stops takes the shortest road.
+// as it does while the starting level lasts. So of the plans with no stops that tie, the one that
+// uses least wins.
 fn Entry.rank(self) -> (Int, Int, Int) { (@estimate, @link.label.stops, @shortfall) }
 
 // An upper limit on how many more times an entry can come off the queue.

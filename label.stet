@@ -36,11 +36,11 @@ pub fn Label.cost_at(self, level: Amount) -> i128 {
 pub spec fn Label.exact_cost_at(self, level: Int) -> Int { @cost + @price * max(level - @level, 0) }
 
 // Returns none if even a full tank at the last stop isn't enough, or no Int can hold the cost.
-pub fn Label.after_driving(self, road: Road, trip: Trip) -> Label? {
+pub fn Label.after_driving(self, road: Road, fee: Amount, trip: Trip) -> Label? {
   proved require trip.reserve >= 0
   claim if result is some(next) { next.node == road.to }
   claim every rival: Position {
-    moved = rival.after_driving(road)
+    moved = rival.after_driving(road, fee)
     if covers(self, rival, trip) and moved.level >= trip.reserve and moved.paid <= Int.max_value() {
       result is some(next) and covers(next, moved, trip)
     }
@@ -51,7 +51,7 @@ pub fn Label.after_driving(self, road: Road, trip: Trip) -> Label? {
     ..self,
     node: road.to,
     level: max(@level - road.consumption, trip.reserve),
-    cost: try Amount.of(@cost_at(trip.reserve + road.consumption)),
+    cost: try Amount.of(@cost_at(trip.reserve + road.consumption) + fee),
     top_level: @top_level - road.consumption,
   }
 }

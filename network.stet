@@ -7,6 +7,13 @@ pub type Amount = Int where it >= 0
 // A road that can be driven one way only. Its toll and its time count each time that it's driven.
 pub data Road { from: Size, to: Size, consumption: Amount, toll: Amount = 0, time: Amount = 0 }
 
+// What it costs to drive a road once, apart from the fuel.
+internal fn Road.fee(self, time_price: Amount) -> i128 {
+  claim result == @toll + time_price * @time
+
+  i128(@toll) + i128(time_price) * @time
+}
+
 spec fn Road.joins(self, from: Int, to: Int, consumption: Int, toll: Int, time: Int) -> Bool {
   @from == from and @to == to and @consumption == consumption and @toll == toll and @time == time
 }

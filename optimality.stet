@@ -38,7 +38,7 @@ pub spec fn may_take(rival: Position, step: Step, query: Query) -> Bool {
 
 pub spec fn after_step(rival: Position, step: Step, query: Query) -> Position {
   match step {
-    :drive(road) => rival.after_driving(road)
+    :drive(road) => rival.after_driving(road, query.fee_of(road))
     :buy(purchase) => {
       listed = Station { price: purchase.price, fee: purchase.fee }
       bought = rival.after_buying(purchase.amount, listed)
@@ -132,11 +132,15 @@ pub proof fn labels_make_forecast(forecast: Forecast, last: Link, before: Fronti
   }
 }
 
-// If some plan has no stops, the next link to be settled is on course to have as much left as it.
+// If some plan has no stops, and ties with the next link to be settled, that link is on course to
+// have as much left as it.
 pub proof fn no_road_is_shorter(next: Link, frontier: Frontier, query: Query) {
   require query.is_sound() and is_closed(frontier, query) and frontier.is_led_by(next, query)
+  require next.label.cost <= query.budget
   claim every steps: List<Step> {
-    if is_valid_plan(query.network, query.trip, steps) and stop_count(steps) == 0 {
+    if is_valid_plan(query.network, query.trip, steps)
+        and stop_count(steps) == 0
+        and query.cost_of(steps) == next.label.cost {
       next.label.stops == 0
         and query.shortfall_of(next.label)
           <= query.trip.reserve + total_consumption(steps) - query.trip.start_level
@@ -156,7 +160,8 @@ proof fn no_ending_is_shorter(
   require query.is_sound() and is_closed(frontier, query) and frontier.is_led_by(next, query)
   require frontier.tracks(rival, query)
   require can_finish(query.network, query.trip, rival.node, rival.level, steps)
-  require rival.stops == 0 and rival.paid == 0 and stop_count(steps) == 0
+  require rival.stops == 0 and stop_count(steps) == 0
+  require rival.paid + query.cost_of(steps) == next.label.cost <= query.budget
   claim next.label.stops == 0
     and query.shortfall_of(next.label)
       <= query.trip.reserve + total_consumption(steps) - rival.level

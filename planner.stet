@@ -151,7 +151,7 @@ spec fn is_cheapest_or_none(network: Network, trip: Trip, answer: Plan?) -> Bool
   plan = answer else return is_every_total_too_large(network, trip)
   is_right_plan(network, trip, plan)
     and is_best_plan(network, trip, plan)
-    and is_most_direct(network, trip, plan.steps)
+    and is_most_direct(network, trip, plan)
 }
 
 // Whether the second trip differs only in its stop limit, and in having a tank that's no smaller.

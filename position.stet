@@ -8,8 +8,8 @@ import ./trip { Trip }
 // Where a rival plan has got to.
 pub spec data Position { node: Int, level: Int, stops: Int, paid: Int }
 
-pub spec fn Position.after_driving(self, road: Road) -> Position {
-  Position { ..self, node: road.to, level: @level - road.consumption }
+pub spec fn Position.after_driving(self, road: Road, fee: Int) -> Position {
+  Position { ..self, node: road.to, level: @level - road.consumption, paid: @paid + fee }
 }
 
 pub spec fn Position.after_buying(self, amount: Int, station: Station) -> Position {

@@ -31,11 +31,15 @@ pub proof fn purchases_are_listed(network: Network, trip: Trip) {
   }
 }
 
-// The driver pays just what the list of purchases adds up to, and stops no more than they allowed.
+// The driver pays just what their purchases, tolls and time add up to, and stops no more than they
+// allowed.
 pub proof fn the_bill_adds_up(network: Network, trip: Trip) {
   claim if plan_trip(network, trip) returns :planned(plan) {
     purchases = plan.purchases()
-    plan.total == purchases.sum(purchase => purchase.price * purchase.amount + purchase.fee)
+    plan.total
+        == purchases.sum(purchase => purchase.price * purchase.amount + purchase.fee)
+          + tolls_paid(plan.steps)
+          + trip.time_price * time_taken(plan.steps)
       and purchases.size <= (trip.max_stops else purchases.size)
   }
 }
@@ -57,16 +61,22 @@ pub proof fn each_stop_fills_up_or_buys_just_enough(network: Network, trip: Trip
   }
 }
 
-// A driver who could get there on what's in the tank isn't made to stop, or sent a longer way.
+// A driver who could get there on what's in the tank is only made to stop, or sent a longer way,
+// if that saves money.
 pub proof fn no_needless_stop_or_detour(network: Network, trip: Trip, roads: [Road]) {
   spec left = trip.start_level - roads.sum(road => road.consumption)
+  spec fees = roads.sum(road => road.toll + trip.time_price * road.time)
 
   require trip.makes_sense(network) and is_path(network, trip.origin, roads, trip.destination)
-  require left >= trip.reserve
+  require left >= trip.reserve and fees <= Int.max_value()
 
   claim plan_trip(network, trip) returns :planned(plan)
-    and plan.purchases().is_empty()
-    and trip.start_level + gained(plan.steps) >= left
+    and plan.total <= fees
+    and if plan.total == fees {
+      plan.purchases().is_empty() and trip.start_level + gained(plan.steps) >= left
+    } else {
+      true
+    }
 
   paths_are_plans(network, trip, trip.origin, trip.start_level, roads)
   spec rival = roads.map(road => Step.drive(road))
@@ -134,6 +144,14 @@ spec fn gained(steps: [Step]) -> Int {
   })
 }
 
+spec fn tolls_paid(steps: [Step]) -> Int {
+  steps.sum(step => if step is :drive(road) { Int(road.toll) } else { 0 })
+}
+
+spec fn time_taken(steps: [Step]) -> Int {
+  steps.sum(step => if step is :drive(road) { Int(road.time) } else { 0 })
+}
+
 proof fn levels_are_in_range(network: Network, trip: Trip, node: Int, level: Int, steps: [Step]) {
   require rules.can_finish(network, trip, node, level, steps)
   claim every done in 0..=steps.size { trip.reserve <= level + gained(steps[..done]) <= trip.tank }
@@ -161,6 +179,7 @@ proof fn stops_are_passed(network: Network, trip: Trip, node: Size, level: Int, 
 // Otherwise the same plan without that stop would be better.
 proof fn best_plans_buy_something(network: Network, trip: Trip, plan: Plan) {
   require rules.is_right_plan(network, trip, plan) and rules.is_best_plan(network, trip, plan)
+  require trip.time_price >= 0
   claim every at, step in plan.steps {
     if step is :buy(purchase) { purchase.amount > 0 }
   } by {
@@ -177,9 +196,11 @@ proof fn empty_stops_can_go(
   at: Int,
 ) {
   require rules.can_finish(network, trip, node, level, steps) and 0 <= at < steps.size
+  require trip.time_price >= 0
   claim if steps[at] is :buy(purchase) and purchase.amount == 0 {
     rules.can_finish(network, trip, node, level, steps.without(at))
-      and rules.total_cost(steps.without(at)) <= rules.total_cost(steps)
+      and rules.total_cost(steps.without(at), trip.time_price)
+        <= rules.total_cost(steps, trip.time_price)
       and rules.stop_count(steps.without(at)) < rules.stop_count(steps)
   }
 
@@ -223,7 +244,8 @@ proof fn paths_are_plans(network: Network, trip: Trip, node: Int, level: Int, ro
   spec steps = roads.map(road => Step.drive(road))
   spec used = roads.sum(road => road.consumption)
   claim rules.stop_count(steps) == 0
-    and rules.total_cost(steps) == 0
+    and rules.total_cost(steps, trip.time_price)
+      == roads.sum(road => road.toll + trip.time_price * road.time)
     and rules.total_consumption(steps) == used
   claim if level - used >= trip.reserve { rules.can_finish(network, trip, node, level, steps) }
 

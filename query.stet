@@ -2,7 +2,7 @@
 import ./bounds { Bounds }
 import ./forecast { Forecast }
 import ./label { Label }
-import ./network { Amount, Network, Station }
+import ./network { Amount, Network, Road, Station }
 import ./position { Position, being_ahead_gets_more, buying_early_saves_nothing, can_get, covers }
 import ./rules { is_no_worse, is_within_limit, stop_count, total_cost }
 import ./trip { Step, Trip }
@@ -33,6 +33,15 @@ pub fn Query.station(self, node: Size) -> Station? {
     :any_plan => Station { price: 0, fee: 0 }
     :surcharged(extra) => Station { ..listed, fee: try Amount.of(i128(listed.fee) + extra) }
   }
+}
+
+// What the search counts for driving a road, apart from the fuel. It's none if no Int can hold
+// that, since no plan that takes the road could be returned.
+pub fn Query.road_fee(self, road: Road) -> Amount? {
+  proved require @trip.time_price >= 0
+  claim result == Amount.of(@fee_of(road))
+
+  if @goal is :any_plan { 0 } else { Amount.of(road.fee(@trip.time_price)) }
 }
 
 // The least that a plan can cost if it's at a label's node with this level or more. It's none if
@@ -106,10 +115,14 @@ pub spec fn Query.is_unrestricted(self) -> Bool {
 // What the search counts some steps as costing.
 pub spec fn Query.cost_of(self, steps: [Step]) -> Int {
   match @goal {
-    :cheapest_plan => total_cost(steps)
+    :cheapest_plan => total_cost(steps, @trip.time_price)
     :any_plan => 0
-    :surcharged(extra) => total_cost(steps) + extra * stop_count(steps)
+    :surcharged(extra) => total_cost(steps, @trip.time_price) + extra * stop_count(steps)
   }
+}
+
+pub spec fn Query.fee_of(self, road: Road) -> Int {
+  if @goal is :any_plan { 0 } else { road.toll + @trip.time_price * road.time }
 }
 
 // Whether a label keeps within the network and the trip's limits.
@@ -151,9 +164,10 @@ pub spec fn Query.is_ahead_of(self, rival: Position, total: Int, stops: Int) -> 
   is_no_worse(total, stops, @least_total_of(rival), rival.stops)
 }
 
-// Whether a label is no further short of the destination than a rival that may yet need no stop.
+// Whether a label is no further short of the destination than a rival that may yet tie with it, and
+// need no stop.
 pub spec fn Query.wins_tie(self, label: Label, rival: Position) -> Bool {
-  if rival.stops == 0 and @least_total_of(rival) == 0 {
+  if rival.stops == 0 and @least_total_of(rival) <= label.cost {
     @shortfall_of(label) <= @level_needed(rival.node) - rival.level
   } else {
     true

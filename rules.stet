@@ -6,7 +6,7 @@ import ./trip { Plan, Purchase, Step, Trip }
 pub spec fn is_right_plan(network: Network, trip: Trip, plan: Plan) -> Bool {
   is_valid_plan(network, trip, plan.steps)
     and plan.origin == trip.origin
-    and plan.total == total_cost(plan.steps)
+    and plan.total == total_cost(plan.steps, trip.time_price)
     and has_no_odd_amounts(trip, plan.steps)
 }
 
@@ -54,13 +54,26 @@ pub spec fn level_change(step: Step) -> Int {
   }
 }
 
-pub spec fn step_cost(step: Step) -> Int {
-  claim result >= 0
+pub spec fn step_cost(step: Step, time_price: Int) -> Int {
+  claim if time_price >= 0 { result >= 0 }
 
-  if step is :buy(purchase) { purchase.price * purchase.amount + purchase.fee } else { 0 }
+  match step {
+    :drive(road) => road.toll + time_price * road.time
+    :buy(purchase) => purchase.price * purchase.amount + purchase.fee
+  }
 }
 
-pub spec fn total_cost(steps: [Step]) -> Int { steps.sum(step => step_cost(step)) }
+pub spec fn total_cost(steps: [Step], time_price: Int) -> Int {
+  steps.sum(step => step_cost(step, time_price))
+}
+
+pub spec fn total_fuel(steps: [Step]) -> Int {
+  steps.sum(step => if step is :buy(purchase) { purchase.price * purchase.amount } else { 0 })
+}
+
+pub spec fn total_stop_fees(steps: [Step]) -> Int {
+  steps.sum(step => if step is :buy(purchase) { Int(purchase.fee) } else { 0 })
+}
 
 pub spec fn total_consumption(steps: [Step]) -> Int {
   steps.sum(step => if step is :drive(road) { Int(road.consumption) } else { 0 })
@@ -110,17 +123,24 @@ pub spec fn is_no_worse(cost: Int, stops: Int, rival_cost: Int, rival_stops: Int
 pub spec fn is_best_plan(network: Network, trip: Trip, plan: Plan) -> Bool {
   every rival: List<Step> {
     if is_valid_plan(network, trip, rival) {
-      is_no_worse(plan.total, stop_count(plan.steps), total_cost(rival), stop_count(rival))
+      is_no_worse(
+        plan.total,
+        stop_count(plan.steps),
+        total_cost(rival, trip.time_price),
+        stop_count(rival),
+      )
     }
   }
 }
 
-// No valid plan that has no stops uses less than these steps do, and a trip to its own origin has
-// none, even where roads use nothing.
-pub spec fn is_most_direct(network: Network, trip: Trip, steps: [Step]) -> Bool {
-  (trip.origin != trip.destination or steps.is_empty()) and every rival: List<Step> {
-    if is_valid_plan(network, trip, rival) and stop_count(rival) == 0 {
-      total_consumption(steps) <= total_consumption(rival)
+// No valid plan that has no stops, and ties with this one, uses less. A trip to its own origin has
+// no steps, even where roads use nothing.
+pub spec fn is_most_direct(network: Network, trip: Trip, plan: Plan) -> Bool {
+  (trip.origin != trip.destination or plan.steps.is_empty()) and every rival: List<Step> {
+    if is_valid_plan(network, trip, rival)
+        and stop_count(rival) == 0
+        and total_cost(rival, trip.time_price) == plan.total {
+      total_consumption(plan.steps) <= total_consumption(rival)
     }
   }
 }
@@ -131,7 +151,7 @@ pub spec fn has_plan(network: Network, trip: Trip) -> Bool {
 
 pub spec fn is_every_total_too_large(network: Network, trip: Trip) -> Bool {
   every steps: List<Step> {
-    if is_valid_plan(network, trip, steps) { total_cost(steps) > Int.max_value() }
+    if is_valid_plan(network, trip, steps) { total_cost(steps, trip.time_price) > Int.max_value() }
   }
 }
 

@@ -25,7 +25,7 @@ pub fn best_plan(query: Query) -> Found? {
       and plan.total == query.cost_of(plan.steps)
       and plan.total <= query.budget
       and has_no_odd_amounts(query.trip, plan.steps)
-      and is_most_direct(query.network, query.trip, plan.steps)
+      and (query.goal is not :cheapest_plan or is_most_direct(query.network, query.trip, plan))
   }
 
   claim every rival: List<Step> {
@@ -109,12 +109,13 @@ fn offer_next_steps(edit frontier: Frontier, trail: [Link], query: Query) {
       every done in roads[..at] {
         if is_covered(rival, label, query)
             and rival.level - done.consumption >= query.trip.reserve {
-          frontier.tracks(rival.after_driving(done), query)
+          frontier.tracks(rival.after_driving(done, query.fee_of(done)), query)
         }
       }
     }
 
-    if label.after_driving(road, query.trip) is some(next) {
+    fee = query.road_fee(road) else continue
+    if label.after_driving(road, fee, query.trip) is some(next) {
       frontier.offer(Link { label: next, previous: position }, query)
     }
   }

@@ -53,7 +53,9 @@ pub fn steps_to(last: Link, trail: [Link], query: Query) -> List<Step> {
 
 // Returns the step that gets to a label with this level, and the level that it has to start with.
 fn step_between(before: Label, after: Label, level: Amount, query: Query) -> (Step, Amount) {
-  proved require after.level <= level <= after.top_level
+  proved require query.is_sound()
+    and query.admits(before)
+    and after.level <= level <= after.top_level
   proved require is_drive(before, after, query) or is_stop(before, after, query)
   spec step = result.0
   spec start = result.1
@@ -64,8 +66,10 @@ fn step_between(before: Label, after: Label, level: Amount, query: Query) -> (St
   claim (step is :buy(_)) == (after.stops > before.stops)
 
   if after.stops == before.stops {
-    consumption = before.top_level - after.top_level
-    return (:drive(Road { from: before.node, to: after.node, consumption }), level + consumption)
+    // A link doesn't name its road, which keeps the queue small.
+    roads = query.network.roads_from(before.node)
+    road = roads.first_where(road => leads_to(road, before, after, query)) else never
+    return (:drive(road), level + road.consumption)
   }
 
   station = query.network.station(after.node) else never
@@ -78,6 +82,15 @@ fn step_between(before: Label, after: Label, level: Amount, query: Query) -> (St
   }
 
   (:buy(purchase), after.level)
+}
+
+// Whether driving a road accounts for the change from one label to the next.
+fn leads_to(road: Road, before: Label, after: Label, query: Query) -> Bool {
+  proved require query.trip.time_price >= 0 and query.trip.reserve >= 0
+  claim result == is_drive_on(road, before, after, query)
+
+  fee = query.road_fee(road) else return false
+  before.after_driving(road, fee, query.trip) == after
 }
 
 pub spec fn is_true_trail(trail: [Link], query: Query) -> Bool {
@@ -114,13 +127,21 @@ spec fn is_start(label: Label, query: Query) -> Bool {
 }
 
 spec fn is_drive(before: Label, after: Label, query: Query) -> Bool {
-  consumption = before.top_level - after.top_level
-  consumption >= 0
-    and query.network.has_road(Road { from: before.node, to: after.node, consumption })
+  any road: Road {
+    query.network.has_road(road)
+      and road.from == before.node
+      and is_drive_on(road, before, after, query)
+  }
+}
+
+spec fn is_drive_on(road: Road, before: Label, after: Label, query: Query) -> Bool {
+  after.node == road.to
+    and after.top_level == before.top_level - road.consumption
+    and after.top_level >= query.trip.reserve
     and after.stops == before.stops
     and after.price == before.price
-    and after.level == max(before.level - consumption, query.trip.reserve)
-    and after.cost == before.exact_cost_at(after.level + consumption)
+    and after.level == max(before.level - road.consumption, query.trip.reserve)
+    and after.cost == before.exact_cost_at(after.level + road.consumption) + query.fee_of(road)
 }
 
 spec fn is_stop(before: Label, after: Label, query: Query) -> Bool {

@@ -1,7 +1,7 @@
 // What a caller asks for, and the plan that it gets back.
 import ./errors { InvalidInput }
 import ./network { Amount, Network, Road }
-import ./rules { nodes_reached, purchases_in, stop_count, total_cost }
+import ./rules { nodes_reached, purchases_in, stop_count, total_fuel, total_stop_fees }
 
 pub data Trip {
   origin: Int,
@@ -13,6 +13,8 @@ pub data Trip {
   reserve: Int = 0,
   // The most purchases that the plan may have, counting one at the origin. With none, any number.
   max_stops: Int? = none,
+  // What one unit of time costs.
+  time_price: Int = 0,
 }
 
 // One stop. The price and the fee are the station's.
@@ -20,7 +22,7 @@ pub data Purchase { node: Size, arrival_level: Amount, amount: Amount, price: Am
 
 pub type Step = drive(Road) | buy(Purchase)
 
-// The total is what all of the purchases cost, with their fees.
+// The total is what the plan costs in fuel, stop fees, tolls and time.
 pub data Plan { origin: Size, steps: List<Step>, total: Amount }
 
 // The nodes that the plan passes, in order, from its origin to its destination.
@@ -39,7 +41,7 @@ pub fn Plan.purchases(self) -> List<Purchase> {
   claim result == purchases_in(@steps)
   claim result.size == stop_count(@steps)
   claim result.sum(purchase => purchase.price * purchase.amount + purchase.fee)
-    == total_cost(@steps)
+    == total_fuel(@steps) + total_stop_fees(@steps)
   claim every purchase in result { @steps.has(:buy(purchase)) }
 
   var purchases = List<Purchase>()
@@ -55,6 +57,7 @@ pub spec fn Trip.makes_sense(self, network: Network) -> Bool {
     and 0 <= @destination < network.node_count()
     and 0 <= @reserve <= @start_level <= @tank
     and (@max_stops else 0) >= 0
+    and @time_price >= 0
 }
 
 // Whether a reason for refusing this trip is true of it. A trip may have several faults.
@@ -64,6 +67,7 @@ pub spec fn Trip.has_fault(self, network: Network, reason: InvalidInput) -> Bool
       (node == @origin or node == @destination) and not 0 <= node < network.node_count()
     :negative_reserve(reserve) => reserve == @reserve and reserve < 0
     :negative_stop_limit(limit) => limit == @max_stops and limit < 0
+    :negative_time_price(price) => price == @time_price and price < 0
     :starts_below_reserve => @start_level < @reserve
     :starts_above_tank => @start_level > @tank
     :negative_consumption(_) | :negative_toll(_) | :negative_driving_time(_) => false
@@ -81,6 +85,7 @@ internal fn Trip.check(self, network: Network) fails InvalidInput {
   if @start_level < @reserve { fail :starts_below_reserve }
   if @start_level > @tank { fail :starts_above_tank }
   if @max_stops is some(limit) and limit < 0 { fail :negative_stop_limit(limit) }
+  if @time_price < 0 { fail :negative_time_price(@time_price) }
 }
 
 internal fn Trip.allows_stops(self, count: Size) -> Bool {

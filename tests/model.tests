@@ -2,7 +2,7 @@
 // nothing of the package but its plain records. Below it is a check of the package's plans.
 import fillup { Plan, Purchase, Trip }
 
-pub data Edge { from: Int, to: Int, consumption: Int }
+pub data Edge { from: Int, to: Int, consumption: Int, toll: Int = 0, time: Int = 0 }
 pub data Listing { price: Int, fee: Int }
 pub data World { node_count: Size, edges: List<Edge>, listings: Map<Int, Listing> }
 
@@ -13,13 +13,25 @@ data State { node: Int, level: Int, stops: Int }
 
 // The least total of any plan, and the fewest stops that give it.
 pub fn best_score(world: World, trip: Trip) -> Score? {
-  var scores = List<Score>(), paid = Map<State, Int>()
+  arrivals(world, trip).map(((state, total)) => Score { total, stops: state.stops }).min()
+}
+
+// The least that a plan with no stops uses, of those that cost least.
+pub fn least_use_without_stops(world: World, trip: Trip) -> Int? {
+  ways = arrivals(world, Trip { ..trip, max_stops: 0 })
+  (_, used) = try ways.map(((state, total)) => (total, trip.start_level - state.level)).min()
+  used
+}
+
+// The states in which a plan can end, each with what it costs.
+fn arrivals(world: World, trip: Trip) -> List<(State, Int)> {
+  var found = List<(State, Int)>(), paid = Map<State, Int>()
   paid[State { node: trip.origin, level: trip.start_level, stops: 0 }] = 0
   var pending = paid.keys()
   while not pending.is_empty() {
     state = pending.remove(0)
     so_far = paid[state]
-    if state.node == trip.destination { scores.push(Score { total: so_far, stops: state.stops }) }
+    if state.node == trip.destination { found.push((state, so_far)) }
     for (next, cost) in moves(world, trip, state) {
       // A way that's no cheaper and has no fewer stops can't lead to a better plan.
       total = so_far + cost
@@ -29,7 +41,7 @@ pub fn best_score(world: World, trip: Trip) -> Score? {
     }
   }
 
-  scores.min()
+  found
 }
 
 fn is_matched(paid: Map<State, Int>, state: State, total: Int) -> Bool {
@@ -46,7 +58,7 @@ fn moves(world: World, trip: Trip, state: State) -> List<(State, Int)> {
   for edge in world.edges {
     level = state.level - edge.consumption
     if edge.from == state.node and level >= trip.reserve {
-      found.push((State { ..state, node: edge.to, level }, 0))
+      found.push((State { ..state, node: edge.to, level }, edge.toll + trip.time_price * edge.time))
     }
   }
 
@@ -80,9 +92,17 @@ pub fn broken_rule(world: World, trip: Trip, plan: Plan) -> Text? {
   for step in plan.steps {
     match step {
       :drive(road) => {
-        edge = Edge { from: node, to: road.to, consumption: road.consumption }
+        edge = Edge {
+          from: node,
+          to: road.to,
+          consumption: road.consumption,
+          toll: road.toll,
+          time: road.time,
+        }
+
         if road.from != node or not world.edges.has(edge) { return "no such road" }
         (node, level) = (edge.to, level - edge.consumption)
+        total += edge.toll + trip.time_price * edge.time
         route.push(node)
       }
       :buy(purchase) => {

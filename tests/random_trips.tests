@@ -41,7 +41,7 @@ fn random_trip(edit rng: random.Rng, world: World) -> Trip {
 fn network_of(world: World) -> Network {
   var network = Network(world.node_count)
   for edge in world.edges {
-    network.add_one_way_road(edge.from, edge.to, edge.consumption)
+    network.add_one_way_road(edge.from, edge.to, edge.consumption, edge.toll, edge.time)
   }
 
   for node, listing in world.listings { network.set_station(node, listing.price, listing.fee) }
@@ -74,7 +74,10 @@ fn compare_with_model(world: World, trip: Trip) {
       expect fills_up_or_buys_just_enough(plan, trip)
       if plan.purchases().is_empty() {
         used = plan.steps.sum(step => if step is :drive(road) { Int(road.consumption) } else { 0 })
-        expect model.distances_to(world, trip.destination).get(trip.origin) == used
+        expect model.least_use_without_stops(world, trip) == used
+        if world.edges.all(edge => edge.toll == 0 and edge.time == 0) {
+          expect model.distances_to(world, trip.destination).get(trip.origin) == used
+        }
       }
     }
     :needs_tank(tank) => {
@@ -166,4 +169,57 @@ test "units that are a trillion times finer give the same total" {
     fillup.plan_trip(network_of(finer), finer_trip) else panic("there should be a plan")
   expect model.broken_rule(finer, finer_trip, plan) is none
   expect model.best_score(world, trip)?.total == plan.total / scale and plan.total % scale == 0
+}
+
+// Gives some roads a twin that differs only in its toll or time. The numbers are small, so that
+// many plans tie.
+fn with_tolls_and_times(edit rng: random.Rng, take world: World) -> World {
+  (tolls, times) = (1 + rng.below(3) * 6, 1 + rng.below(5))
+  world.edges += world.edges.filter(_ => rng.below(4) == 0)
+  for edit edge in world.edges {
+    if rng.below(3) == 0 { edge.toll = rng.below(tolls) }
+    edge.time = rng.below(times)
+  }
+
+  world
+}
+
+fn try_random_timed_trip(seed: Int) {
+  var rng = random.new(u64.wrap(seed))
+  plain = random_world(edit rng)
+  world = with_tolls_and_times(edit rng, plain)
+  trip = random_trip(edit rng, world)
+  compare_with_model(world, Trip { ..trip, time_price: rng.below(4) })
+}
+
+test "it agrees with the model on a fixed set of trips with tolls and times" {
+  try_random_timed_trip(each(0..3000))
+}
+
+test "it agrees with the model on any trip with tolls and times" (seed: Int) {
+  try_random_timed_trip(seed)
+}
+
+test "it agrees with the model on long trips with tolls and times" {
+  var rng = random.new(u64(each(0..30)))
+  ladder = random_ladder(edit rng)
+  world = with_tolls_and_times(edit rng, ladder)
+  compare_with_model(world, Trip { ..along_ladder, max_stops: each(none, 3, 5), time_price: 2 })
+
+  // This tank needs no stop, but may not be enough for the cheapest roads.
+  compare_with_model(
+    World { ..world, listings: Map() },
+    Trip { ..along_ladder, tank: 32, start_level: 32, time_price: 1 },
+  )
+}
+
+test "it agrees with the model when there are tolls and times, and many stops to spare" {
+  var rng = random.new(u64(each(0..25)))
+  slope = random_slope(edit rng)
+  compare_with_model(with_tolls_and_times(edit rng, slope), Trip {
+    ..along_ladder,
+    destination: 15,
+    max_stops: each(6, 8, 10),
+    time_price: 1,
+  })
 }

@@ -1,0 +1,114 @@
+// Worked examples of trips on which tolls and time count.
+import fillup { Network, Plan, Road, TotalTooLarge, Trip, plan_trip }
+
+const most = Int.max_value()
+
+fn planned(network: Network, trip: Trip) -> Plan {
+  :planned(plan) = plan_trip(network, trip) else panic("there should be a plan")
+  plan
+}
+
+// Each purchase, as (node, amount).
+fn amounts(plan: Plan) -> List<(Int, Int)> {
+  plan.purchases().map(purchase => (Int(purchase.node), Int(purchase.amount)))
+}
+
+fn bypass(toll: Int) -> Network {
+  var network = Network(3)
+  network.add_road(0, 2, 10, toll)
+  network.add_road(0, 1, 8)
+  network.add_road(1, 2, 8)
+  network.set_station(1, price: 3, fee: 5)
+  network
+}
+
+test "it buys fuel to avoid a toll, unless that saves nothing or no stop is allowed" {
+  trip = Trip { origin: 0, destination: 2, tank: 20, start_level: 10 }
+  around = planned(bypass(toll: 50), trip)
+  expect around.route() == [0, 1, 2] and amounts(around) == [(1, 6)] and around.total == 23
+
+  nonstop = planned(bypass(toll: 50), Trip { ..trip, max_stops: 0 })
+  expect nonstop.route() == [0, 2] and nonstop.total == 50
+
+  tied = planned(bypass(toll: 23), trip)
+  expect tied.route() == [0, 2] and tied.total == 23
+}
+
+fn side_road(toll: Int) -> Network {
+  var network = Network(4)
+  network.add_road(0, 1, 20, time: 20)
+  network.add_road(1, 2, 30, time: 30)
+  network.add_road(1, 3, 2, toll, time: 15)
+  network.set_station(1, price: 190)
+  network.set_station(3, price: 140, fee: 100)
+  network
+}
+
+const past_side_road = Trip {
+  origin: 0,
+  destination: 2,
+  tank: 50,
+  start_level: 28,
+  reserve: 5,
+  max_stops: 2,
+}
+
+test "a detour for cheap fuel has to be worth its time" {
+  detour = planned(side_road(toll: 0), Trip { ..past_side_road, time_price: 20 })
+  expect detour.route() == [0, 1, 3, 1, 2] and amounts(detour) == [(3, 31)] and detour.total == 6040
+
+  direct = planned(side_road(toll: 0), Trip { ..past_side_road, time_price: 30 })
+  expect direct.route() == [0, 1, 2] and amounts(direct) == [(1, 27)] and direct.total == 6630
+}
+
+test "a toll is paid each time that its road is driven" {
+  detour = planned(side_road(toll: 300), past_side_road)
+  expect amounts(detour) == [(3, 31)] and detour.total == 5040
+
+  direct = planned(side_road(toll: 400), past_side_road)
+  expect amounts(direct) == [(1, 27)] and direct.total == 5130
+}
+
+test "of several roads between two nodes it takes the cheapest, and then the one that uses least" {
+  a = Road { from: 0, to: 1, consumption: 5, toll: 7, time: 1 }
+  b = Road { from: 0, to: 1, consumption: 5, toll: 0, time: 4 }
+  c = Road { from: 0, to: 1, consumption: 9, toll: 1, time: 3 }
+  var network = Network(2)
+  for road in each([a, b, c], [c, b, a]) {
+    network.add_road(0, 1, road.consumption, road.toll, road.time)
+  }
+
+  (start_level, time_price, taken, total) =
+    each((10, 4, a, 11), (10, 2, c, 7), (10, 1, b, 4), (8, 2, b, 8))
+  plan = planned(network, Trip { origin: 0, destination: 1, tank: 10, start_level, time_price })
+  expect plan.steps == [:drive(taken)] and plan.total == total
+}
+
+test "the smallest tank takes no notice of tolls or times" {
+  var network = Network(2)
+  network.add_road(0, 1, 30, toll: 1000, time: 500)
+  network.add_road(0, 1, 40)
+  network.set_station(0, price: 1)
+  trip = Trip { origin: 0, destination: 1, tank: 20, start_level: 20, time_price: 9 }
+  expect plan_trip(network, trip) == :needs_tank(30)
+  expect plan_trip(network, Trip { ..trip, time_price: most }) == :needs_tank(30)
+  expect planned(network, Trip { ..trip, tank: 30 }).total == 5510
+  expect planned(network, Trip { ..trip, tank: 40 }).total == 20
+
+  staying = planned(network, Trip { ..trip, destination: 0 })
+  expect staying.steps.is_empty() and staying.total == 0
+}
+
+test "tolls and time may make a total too large, but only the cheapest plan's counts" {
+  var network = Network(2)
+  network.add_road(0, 1, 1, toll: most, time: 1)
+  trip = Trip { origin: 0, destination: 1, tank: 5, start_level: 5, time_price: 2 }
+  expect planned(network, Trip { ..trip, time_price: 0 }).total == most
+  expect plan_trip(network, trip) fails TotalTooLarge {}
+
+  network.add_road(0, 1, 2, time: 3)
+  network.set_station(0, price: 1, unit_time: most)
+  plan = planned(network, trip)
+  expect plan.steps == [:drive(Road { from: 0, to: 1, consumption: 2, time: 3 })]
+    and plan.total == 6
+}
