@@ -13,6 +13,8 @@ import ./rules {
 }
 import ./trip as trips
 
+pub type StopTime = trips.StopTime
+
 pub type Amount = networks.Amount
 pub type Network = networks.Network
 pub type Road = networks.Road

@@ -22,6 +22,20 @@ spec fn Road.joins(self, from: Int, to: Int, consumption: Int, toll: Int, time: 
 // each stop, however much is bought.
 pub data Station { price: Amount, fee: Amount, stop_time: Amount = 0, unit_time: Amount = 0 }
 
+// What each unit costs at a station, with the time that it takes.
+internal fn Station.full_price(self, time_price: Amount) -> i128 {
+  claim result == @price + time_price * @unit_time
+
+  i128(@price) + i128(time_price) * @unit_time
+}
+
+// What each stop costs at a station, with the time that it takes.
+internal fn Station.full_fee(self, time_price: Amount) -> i128 {
+  claim result == @fee + time_price * @stop_time
+
+  i128(@fee) + i128(time_price) * @stop_time
+}
+
 // Nodes are numbered from 0, and each list has an item for every node.
 pub type Network {
   outgoing: List<List<Road>>,

@@ -6,12 +6,11 @@
 import ./forecast { Ending, Forecast, forecast_holds }
 import ./frontier { Frontier, is_covered }
 import ./label { Label }
-import ./network { Station }
 import ./position { Position, covers }
 import ./query { Query }
 import ./rules {
-  can_finish, can_take, is_no_worse, is_valid_plan, is_within_limit, level_change, stop_count,
-  total_consumption,
+  can_finish, can_take, is_no_worse, is_valid_plan, is_within_limit, level_change, step_cost,
+  stop_count, total_consumption,
 }
 import ./trail { Link }
 import ./trip { Step }
@@ -40,8 +39,14 @@ pub spec fn after_step(rival: Position, step: Step, query: Query) -> Position {
   match step {
     :drive(road) => rival.after_driving(road, query.fee_of(road))
     :buy(purchase) => {
-      listed = Station { price: purchase.price, fee: purchase.fee }
-      bought = rival.after_buying(purchase.amount, listed)
+      paid = rival.paid + step_cost(step, query.trip.time_price)
+      bought = Position {
+        ..rival,
+        level: rival.level + purchase.amount,
+        stops: rival.stops + 1,
+        paid,
+      }
+
       match query.goal {
         :cheapest_plan => bought
         :any_plan => Position { ..bought, paid: rival.paid }

@@ -23,6 +23,7 @@ pub proof fn purchases_are_listed(network: Network, trip: Trip) {
       network.station(purchase.node) is some(station)
         and station.price == purchase.price
         and station.fee == purchase.fee
+        and station.stop_time + station.unit_time * purchase.amount == purchase.time
     }
   }
 
@@ -149,7 +150,10 @@ spec fn tolls_paid(steps: [Step]) -> Int {
 }
 
 spec fn time_taken(steps: [Step]) -> Int {
-  steps.sum(step => if step is :drive(road) { Int(road.time) } else { 0 })
+  steps.sum(step => match step {
+    :drive(road) => i128(road.time)
+    :buy(purchase) => i128(purchase.time)
+  })
 }
 
 proof fn levels_are_in_range(network: Network, trip: Trip, node: Int, level: Int, steps: [Step]) {

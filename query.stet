@@ -24,14 +24,17 @@ pub data Query {
   forecast: read Forecast? = none,
 }
 
-// A node's station, with the price and the fee that the search counts. It's none too if no Int can
-// hold that fee, since no plan that stops there could be returned.
+// A node's station, with the price and the fee that the search counts, which include its times.
+// It's none too if no Int can hold one of them, since no plan that buys there could be returned.
 pub fn Query.station(self, node: Size) -> Station? {
+  proved require @trip.time_price >= 0
+
   listed = try @network.station(node)
-  match @goal {
-    :cheapest_plan => listed
-    :any_plan => Station { price: 0, fee: 0 }
-    :surcharged(extra) => Station { ..listed, fee: try Amount.of(i128(listed.fee) + extra) }
+  if @goal is :any_plan { return Station { price: 0, fee: 0 } }
+  surcharge = if @goal is :surcharged(extra) { extra } else { 0 }
+  Station {
+    price: try Amount.of(listed.full_price(@trip.time_price)),
+    fee: try Amount.of(listed.full_fee(@trip.time_price) + surcharge),
   }
 }
 

@@ -37,6 +37,7 @@ pub spec fn is_listed(network: Network, step: Step) -> Bool {
     :buy(purchase) => network.station(purchase.node) is some(station)
       and station.price == purchase.price
       and station.fee == purchase.fee
+      and station.stop_time + station.unit_time * purchase.amount == purchase.time
   }
 }
 
@@ -59,7 +60,7 @@ pub spec fn step_cost(step: Step, time_price: Int) -> Int {
 
   match step {
     :drive(road) => road.toll + time_price * road.time
-    :buy(purchase) => purchase.price * purchase.amount + purchase.fee
+    :buy(purchase) => purchase.price * purchase.amount + purchase.fee + time_price * purchase.time
   }
 }
 

@@ -73,12 +73,14 @@ fn step_between(before: Label, after: Label, level: Amount, query: Query) -> (St
   }
 
   station = query.network.station(after.node) else never
+  amount = level - after.level
   purchase = Purchase {
     node: after.node,
     arrival_level: after.level,
-    amount: level - after.level,
+    amount,
     price: station.price,
     fee: station.fee,
+    time: i128(station.stop_time) + i128(station.unit_time) * amount,
   }
 
   (:buy(purchase), after.level)

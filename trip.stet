@@ -17,8 +17,19 @@ pub data Trip {
   time_price: Int = 0,
 }
 
-// One stop. The price and the fee are the station's.
-pub data Purchase { node: Size, arrival_level: Amount, amount: Amount, price: Amount, fee: Amount }
+// A slow station can take longer than an Int can hold, and this holds any stop's time exactly.
+pub type StopTime = i128 where it >= 0
+
+// One stop. The price and the fee are the station's, with no time mixed in.
+pub data Purchase {
+  node: Size,
+  arrival_level: Amount,
+  amount: Amount,
+  price: Amount,
+  fee: Amount,
+  // How long the whole stop takes.
+  time: StopTime = 0,
+}
 
 pub type Step = drive(Road) | buy(Purchase)
 

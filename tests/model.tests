@@ -3,7 +3,7 @@
 import fillup { Plan, Purchase, Trip }
 
 pub data Edge { from: Int, to: Int, consumption: Int, toll: Int = 0, time: Int = 0 }
-pub data Listing { price: Int, fee: Int }
+pub data Listing { price: Int, fee: Int, stop_time: Int = 0, unit_time: Int = 0 }
 pub data World { node_count: Size, edges: List<Edge>, listings: Map<Int, Listing> }
 
 pub data Score { total: Int, stops: Int }
@@ -64,7 +64,9 @@ fn moves(world: World, trip: Trip, state: State) -> List<(State, Int)> {
 
   if world.listings.get(state.node) is some(listing) and state.stops != trip.max_stops {
     for level in state.level + 1..=trip.tank {
-      cost = listing.fee + listing.price * (level - state.level)
+      amount = level - state.level
+      time = listing.stop_time + listing.unit_time * amount
+      cost = listing.fee + listing.price * amount + trip.time_price * time
       found.push((State { ..state, level, stops: state.stops + 1 }, cost))
     }
   }
@@ -107,10 +109,12 @@ pub fn broken_rule(world: World, trip: Trip, plan: Plan) -> Text? {
       }
       :buy(purchase) => {
         listing = world.listings.get(node) else return "bought where no price is listed"
-        if listing != Listing { price: purchase.price, fee: purchase.fee } { return "wrong price" }
+        if listing.price != purchase.price or listing.fee != purchase.fee { return "wrong price" }
         if purchase.node != node or purchase.arrival_level != level { return "wrong arrival" }
+        time = listing.stop_time + listing.unit_time * purchase.amount
+        if purchase.time != time { return "wrong time for a stop" }
         level += purchase.amount
-        total += listing.price * purchase.amount + listing.fee
+        total += listing.price * purchase.amount + listing.fee + trip.time_price * time
         purchases.push(purchase)
       }
     }

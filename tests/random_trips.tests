@@ -44,7 +44,10 @@ fn network_of(world: World) -> Network {
     network.add_one_way_road(edge.from, edge.to, edge.consumption, edge.toll, edge.time)
   }
 
-  for node, listing in world.listings { network.set_station(node, listing.price, listing.fee) }
+  for node, listing in world.listings {
+    network.set_station(node, listing.price, listing.fee, listing.stop_time, listing.unit_time)
+  }
+
   network
 }
 
@@ -179,6 +182,12 @@ fn with_tolls_and_times(edit rng: random.Rng, take world: World) -> World {
   for edit edge in world.edges {
     if rng.below(3) == 0 { edge.toll = rng.below(tolls) }
     edge.time = rng.below(times)
+  }
+
+  (stop_times, unit_times) = (1 + rng.below(4), 1 + rng.below(3))
+  for node in world.listings.keys() {
+    world.listings[node].stop_time = rng.below(stop_times)
+    world.listings[node].unit_time = rng.below(unit_times)
   }
 
   world

@@ -1,5 +1,5 @@
 // Worked examples of trips on which tolls and time count.
-import fillup { Network, Plan, Road, TotalTooLarge, Trip, plan_trip }
+import fillup { Network, Plan, Purchase, Road, TotalTooLarge, Trip, plan_trip }
 
 const most = Int.max_value()
 
@@ -67,6 +67,46 @@ test "a toll is paid each time that its road is driven" {
 
   direct = planned(side_road(toll: 400), past_side_road)
   expect amounts(direct) == [(1, 27)] and direct.total == 5130
+}
+
+fn slow_and_fast() -> Network {
+  var network = Network(3)
+  network.add_road(0, 1, 10, time: 10)
+  network.add_road(1, 2, 10, time: 10)
+  network.set_station(0, price: 1, unit_time: 5)
+  network.set_station(1, price: 4, stop_time: 2, unit_time: 1)
+  network
+}
+
+const from_empty = Trip { origin: 0, destination: 2, tank: 20, start_level: 0 }
+
+test "a slow, cheap station is one to buy just enough at, if time has a price" {
+  unhurried = planned(slow_and_fast(), from_empty)
+  expect amounts(unhurried) == [(0, 20)] and unhurried.total == 20
+
+  hurried = planned(slow_and_fast(), Trip { ..from_empty, time_price: 2 })
+  expect hurried.total == 214
+  expect hurried.purchases() == [
+    Purchase { node: 0, arrival_level: 0, amount: 10, price: 1, fee: 0, time: 50 },
+    Purchase { node: 1, arrival_level: 0, amount: 10, price: 4, fee: 0, time: 12 },
+  ]
+}
+
+test "a station that's listed again without times takes none" {
+  var network = slow_and_fast()
+  network.set_station(0, price: 1)
+  plan = planned(network, Trip { ..from_empty, time_price: 2 })
+  expect amounts(plan) == [(0, 20)] and plan.total == 60
+}
+
+test "a station whose time costs too much still makes the trip possible" {
+  var network = Network(3)
+  network.add_road(0, 2, 10)
+  (stop_time, unit_time) = each((most, 0), (0, most), (most, most))
+  network.set_station(0, price: 1, fee: 0, stop_time, unit_time)
+  trip = Trip { ..from_empty, time_price: each(2, most) }
+  expect plan_trip(network, trip) fails TotalTooLarge {}
+  expect plan_trip(network, Trip { ..trip, tank: 9 }) == :needs_tank(10)
 }
 
 test "of several roads between two nodes it takes the cheapest, and then the one that uses least" {
