@@ -41,3 +41,10 @@ pub data TotalTooLarge {}
 pub TotalTooLarge is Shown {
   fn text(self) -> Text { "the cheapest plan costs more than an Int can hold" }
 }
+
+// A plan takes longer than an Int can hold. The plan itself still stands.
+pub data DurationTooLarge {}
+
+pub DurationTooLarge is Shown {
+  fn text(self) -> Text { "the plan takes longer than an Int can hold" }
+}

@@ -17,3 +17,4 @@ test message {
 }
 
 expect "{TotalTooLarge {}}" == "the cheapest plan costs more than an Int can hold"
+expect "{DurationTooLarge {}}" == "the plan takes longer than an Int can hold"

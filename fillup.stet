@@ -13,8 +13,6 @@ import ./rules {
 }
 import ./trip as trips
 
-pub type StopTime = trips.StopTime
-
 pub type Amount = networks.Amount
 pub type Network = networks.Network
 pub type Road = networks.Road
@@ -23,8 +21,11 @@ pub type Trip = trips.Trip
 pub type Plan = trips.Plan
 pub type Step = trips.Step
 pub type Purchase = trips.Purchase
+pub type StopTime = trips.StopTime
+pub type Bill = trips.Bill
 pub type InvalidInput = errors.InvalidInput
 pub type TotalTooLarge = errors.TotalTooLarge
+pub type DurationTooLarge = errors.DurationTooLarge
 
 pub type Outcome =
   | planned(Plan)

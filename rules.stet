@@ -6,6 +6,7 @@ import ./trip { Plan, Purchase, Step, Trip }
 pub spec fn is_right_plan(network: Network, trip: Trip, plan: Plan) -> Bool {
   is_valid_plan(network, trip, plan.steps)
     and plan.origin == trip.origin
+    and plan.time_price == trip.time_price
     and plan.total == total_cost(plan.steps, trip.time_price)
     and has_no_odd_amounts(trip, plan.steps)
 }
@@ -74,6 +75,17 @@ pub spec fn total_fuel(steps: [Step]) -> Int {
 
 pub spec fn total_stop_fees(steps: [Step]) -> Int {
   steps.sum(step => if step is :buy(purchase) { Int(purchase.fee) } else { 0 })
+}
+
+pub spec fn total_tolls(steps: [Step]) -> Int {
+  steps.sum(step => if step is :drive(road) { Int(road.toll) } else { 0 })
+}
+
+pub spec fn total_time(steps: [Step]) -> Int {
+  steps.sum(step => match step {
+    :drive(road) => i128(road.time)
+    :buy(purchase) => i128(purchase.time)
+  })
 }
 
 pub spec fn total_consumption(steps: [Step]) -> Int {

@@ -22,6 +22,7 @@ pub fn best_plan(query: Query) -> Found? {
   claim if result is some(Found { plan, .. }) {
     is_valid_plan(query.network, query.trip, plan.steps)
       and plan.origin == query.trip.origin
+      and plan.time_price == query.trip.time_price
       and plan.total == query.cost_of(plan.steps)
       and plan.total <= query.budget
       and has_no_odd_amounts(query.trip, plan.steps)
@@ -74,7 +75,13 @@ pub fn best_plan(query: Query) -> Found? {
       }
 
       steps = steps_to(link, trail, query)
-      plan = Plan { origin: trip.origin, steps, total: link.label.cost }
+      plan = Plan {
+        origin: trip.origin,
+        steps,
+        total: link.label.cost,
+        time_price: trip.time_price,
+      }
+
       return Found { plan, labels: frontier.into_labels() }
     }
 

@@ -1,7 +1,10 @@
 // What a caller asks for, and the plan that it gets back.
-import ./errors { InvalidInput }
+import ./errors { DurationTooLarge, InvalidInput, TotalTooLarge }
 import ./network { Amount, Network, Road }
-import ./rules { nodes_reached, purchases_in, stop_count, total_fuel, total_stop_fees }
+import ./rules {
+  nodes_reached, purchases_in, stop_count, total_cost, total_fuel, total_stop_fees, total_time,
+  total_tolls,
+}
 
 pub data Trip {
   origin: Int,
@@ -33,8 +36,11 @@ pub data Purchase {
 
 pub type Step = drive(Road) | buy(Purchase)
 
-// The total is what the plan costs in fuel, stop fees, tolls and time.
-pub data Plan { origin: Size, steps: List<Step>, total: Amount }
+// The total is what the plan costs in fuel, stop fees, tolls and time, at its trip's time price.
+pub data Plan { origin: Size, steps: List<Step>, total: Amount, time_price: Amount = 0 }
+
+// The four parts of a plan's total. The last is the time price times the duration.
+pub data Bill { fuel: Amount, stop_fees: Amount, tolls: Amount, time: Amount }
 
 // The nodes that the plan passes, in order, from its origin to its destination.
 pub fn Plan.route(self) -> List<Size> {
@@ -62,6 +68,54 @@ pub fn Plan.purchases(self) -> List<Purchase> {
 
   purchases
 }
+
+// The time that the plan's roads and stops take together. It can only be too large if the time
+// price is 0, since the total would be too.
+pub fn Plan.duration(self) -> Amount fails DurationTooLarge {
+  claim succeeds == (total_time(@steps) <= Int.max_value())
+  claim if succeeds { result == total_time(@steps) }
+
+  var duration: Amount = 0
+  for step in @steps {
+    time = match step {
+      :drive(road) => road.time
+      :buy(purchase) => Amount.of(purchase.time) else fail DurationTooLarge {}
+    }
+
+    duration = Amount.of(i128(duration) + time) else fail DurationTooLarge {}
+  }
+
+  duration
+}
+
+// This never fails for a plan that came from plan_trip.
+pub fn Plan.bill(self) -> Bill fails TotalTooLarge {
+  claim if total_cost(@steps, @time_price) <= Int.max_value() { succeeds }
+  claim if succeeds {
+    result.fuel == total_fuel(@steps)
+      and result.stop_fees == total_stop_fees(@steps)
+      and result.tolls == total_tolls(@steps)
+      and result.time == @time_price * total_time(@steps)
+  }
+
+  var fuel: Amount = 0, stop_fees: Amount = 0, tolls: Amount = 0
+  for step in @steps {
+    match step {
+      :drive(road) => tolls = as_money(i128(tolls) + road.toll)
+      :buy(purchase) => {
+        fuel = as_money(fuel + i128(purchase.price) * purchase.amount)
+        stop_fees = as_money(i128(stop_fees) + purchase.fee)
+      }
+    }
+  }
+
+  // Time that's free costs nothing, however much of it there is.
+  if @time_price == 0 { return Bill { fuel, stop_fees, tolls, time: 0 } }
+  duration = @duration() catch _ { fail TotalTooLarge {} }
+  Bill { fuel, stop_fees, tolls, time: as_money(i128(@time_price) * duration) }
+}
+
+fn as_money(sum: i128) -> Amount fails TotalTooLarge { Amount.of(sum) else fail TotalTooLarge {} }
 
 pub spec fn Trip.makes_sense(self, network: Network) -> Bool {
   0 <= @origin < network.node_count()

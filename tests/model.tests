@@ -1,6 +1,6 @@
 // A slow planner, written from the spec's words. It tries every amount at every station, and uses
 // nothing of the package but its plain records. Below it is a check of the package's plans.
-import fillup { Plan, Purchase, Trip }
+import fillup { Bill, Plan, Purchase, Trip }
 
 pub data Edge { from: Int, to: Int, consumption: Int, toll: Int = 0, time: Int = 0 }
 pub data Listing { price: Int, fee: Int, stop_time: Int = 0, unit_time: Int = 0 }
@@ -89,7 +89,8 @@ pub fn distances_to(world: World, destination: Int) -> Map<Int, Int> {
 
 // Follows a plan step by step, and returns the first rule that it breaks.
 pub fn broken_rule(world: World, trip: Trip, plan: Plan) -> Text? {
-  var node = trip.origin, level = trip.start_level, total = 0
+  var node = trip.origin, level = trip.start_level
+  var fuel = 0, stop_fees = 0, tolls = 0, duration = 0
   var route: List<Int> = [node], purchases = List<Purchase>()
   for step in plan.steps {
     match step {
@@ -104,7 +105,8 @@ pub fn broken_rule(world: World, trip: Trip, plan: Plan) -> Text? {
 
         if road.from != node or not world.edges.has(edge) { return "no such road" }
         (node, level) = (edge.to, level - edge.consumption)
-        total += edge.toll + trip.time_price * edge.time
+        tolls += edge.toll
+        duration += edge.time
         route.push(node)
       }
       :buy(purchase) => {
@@ -114,7 +116,9 @@ pub fn broken_rule(world: World, trip: Trip, plan: Plan) -> Text? {
         time = listing.stop_time + listing.unit_time * purchase.amount
         if purchase.time != time { return "wrong time for a stop" }
         level += purchase.amount
-        total += listing.price * purchase.amount + listing.fee + trip.time_price * time
+        fuel += listing.price * purchase.amount
+        stop_fees += listing.fee
+        duration += time
         purchases.push(purchase)
       }
     }
@@ -124,7 +128,10 @@ pub fn broken_rule(world: World, trip: Trip, plan: Plan) -> Text? {
 
   if plan.origin != trip.origin or node != trip.destination { return "wrong ends" }
   if trip.max_stops is some(limit) and purchases.size > limit { return "too many stops" }
-  if plan.total != total { return "wrong total" }
+  time = trip.time_price * duration
+  if plan.total != fuel + stop_fees + tolls + time { return "wrong total" }
+  if plan.bill() != Bill { fuel, stop_fees, tolls, time } { return "wrong bill" }
+  if plan.duration() != duration { return "wrong duration" }
   if plan.route().map(passed => Int(passed)) != route { return "wrong route" }
   if plan.purchases() != purchases { return "wrong purchases" }
   none

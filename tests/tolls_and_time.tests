@@ -1,5 +1,7 @@
 // Worked examples of trips on which tolls and time count.
-import fillup { Network, Plan, Purchase, Road, TotalTooLarge, Trip, plan_trip }
+import fillup {
+  Bill, DurationTooLarge, Network, Plan, Purchase, Road, TotalTooLarge, Trip, plan_trip,
+}
 
 const most = Int.max_value()
 
@@ -26,6 +28,7 @@ test "it buys fuel to avoid a toll, unless that saves nothing or no stop is allo
   trip = Trip { origin: 0, destination: 2, tank: 20, start_level: 10 }
   around = planned(bypass(toll: 50), trip)
   expect around.route() == [0, 1, 2] and amounts(around) == [(1, 6)] and around.total == 23
+  expect around.bill() == Bill { fuel: 18, stop_fees: 5, tolls: 0, time: 0 }
 
   nonstop = planned(bypass(toll: 50), Trip { ..trip, max_stops: 0 })
   expect nonstop.route() == [0, 2] and nonstop.total == 50
@@ -56,17 +59,22 @@ const past_side_road = Trip {
 test "a detour for cheap fuel has to be worth its time" {
   detour = planned(side_road(toll: 0), Trip { ..past_side_road, time_price: 20 })
   expect detour.route() == [0, 1, 3, 1, 2] and amounts(detour) == [(3, 31)] and detour.total == 6040
+  expect detour.duration() == 80
+  expect detour.bill() == Bill { fuel: 4340, stop_fees: 100, tolls: 0, time: 1600 }
 
   direct = planned(side_road(toll: 0), Trip { ..past_side_road, time_price: 30 })
   expect direct.route() == [0, 1, 2] and amounts(direct) == [(1, 27)] and direct.total == 6630
+  expect direct.duration() == 50
 }
 
 test "a toll is paid each time that its road is driven" {
   detour = planned(side_road(toll: 300), past_side_road)
   expect amounts(detour) == [(3, 31)] and detour.total == 5040
+  expect detour.bill().tolls == 600 and detour.duration() == 80
 
   direct = planned(side_road(toll: 400), past_side_road)
   expect amounts(direct) == [(1, 27)] and direct.total == 5130
+  expect direct.bill().tolls == 0 and direct.duration() == 50
 }
 
 fn slow_and_fast() -> Network {
@@ -82,10 +90,11 @@ const from_empty = Trip { origin: 0, destination: 2, tank: 20, start_level: 0 }
 
 test "a slow, cheap station is one to buy just enough at, if time has a price" {
   unhurried = planned(slow_and_fast(), from_empty)
-  expect amounts(unhurried) == [(0, 20)] and unhurried.total == 20
+  expect amounts(unhurried) == [(0, 20)] and unhurried.total == 20 and unhurried.duration() == 120
 
   hurried = planned(slow_and_fast(), Trip { ..from_empty, time_price: 2 })
-  expect hurried.total == 214
+  expect hurried.total == 214 and hurried.duration() == 82
+  expect hurried.bill() == Bill { fuel: 50, stop_fees: 0, tolls: 0, time: 164 }
   expect hurried.purchases() == [
     Purchase { node: 0, arrival_level: 0, amount: 10, price: 1, fee: 0, time: 50 },
     Purchase { node: 1, arrival_level: 0, amount: 10, price: 4, fee: 0, time: 12 },
@@ -96,7 +105,7 @@ test "a station that's listed again without times takes none" {
   var network = slow_and_fast()
   network.set_station(0, price: 1)
   plan = planned(network, Trip { ..from_empty, time_price: 2 })
-  expect amounts(plan) == [(0, 20)] and plan.total == 60
+  expect amounts(plan) == [(0, 20)] and plan.total == 60 and plan.duration() == 20
 }
 
 test "a station whose time costs too much still makes the trip possible" {
@@ -136,7 +145,7 @@ test "the smallest tank takes no notice of tolls or times" {
   expect planned(network, Trip { ..trip, tank: 40 }).total == 20
 
   staying = planned(network, Trip { ..trip, destination: 0 })
-  expect staying.steps.is_empty() and staying.total == 0
+  expect staying.steps.is_empty() and staying.total == 0 and staying.duration() == 0
 }
 
 test "tolls and time may make a total too large, but only the cheapest plan's counts" {
@@ -151,4 +160,36 @@ test "tolls and time may make a total too large, but only the cheapest plan's co
   plan = planned(network, trip)
   expect plan.steps == [:drive(Road { from: 0, to: 1, consumption: 2, time: 3 })]
     and plan.total == 6
+}
+
+test "a duration that's too large is refused, and the plan is still given" {
+  var network = Network(3)
+  network.add_road(0, 1, 1, time: most)
+  network.add_road(1, 2, 1, toll: 7, time: 1)
+  trip = Trip { origin: 0, destination: 2, tank: 5, start_level: 5 }
+  expect planned(network, Trip { ..trip, destination: 1 }).duration() == most
+
+  plan = planned(network, trip)
+  expect plan.duration() fails DurationTooLarge {}
+  expect plan.total == 7 and plan.bill() == Bill { fuel: 0, stop_fees: 0, tolls: 7, time: 0 }
+  expect plan_trip(network, Trip { ..trip, time_price: 1 }) fails TotalTooLarge {}
+}
+
+test "a stop's time is exact, however long it is" {
+  var network = Network(4)
+  for node in 0..3 {
+    network.add_road(node, node + 1, most)
+    network.set_station(node, price: 0, stop_time: most, unit_time: most)
+  }
+
+  plan = planned(network, Trip { origin: 0, destination: 3, tank: most, start_level: 0 })
+  expect plan.purchases().size == 3 and plan.total == 0
+  expect plan.purchases().all(purchase => purchase.time == i128(most) * most + most)
+  expect plan.duration() fails DurationTooLarge {}
+}
+
+test "a plan that a caller has made up may be too dear to have a bill" {
+  road = Road { from: 0, to: 0, consumption: 0, toll: each(0, most), time: most }
+  plan = Plan { origin: 0, steps: [:drive(road), :drive(road)], total: 0, time_price: 1 }
+  expect plan.bill() fails TotalTooLarge {}
 }
