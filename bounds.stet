@@ -5,19 +5,77 @@ pub data Bounds {
   // The least consumption from each node to the destination. It's the largest Int where that's
   // more, or where no road leads there.
   distances: List<Amount>,
+  // The lowest price at any station, with the time that a unit takes there.
   lowest_price: Amount,
+  // It's none if no road has a fee, so that such a trip takes no longer to prepare.
+  road_costs: RoadCosts? = none,
+}
+
+// The least that the roads from each node to the destination cost. As with a distance, it's the
+// largest Int where that's more.
+pub data RoadCosts {
+  fees: List<Amount>,
+  // This counts their fuel too, at the lowest price. It's usually more than the fees and the
+  // distance would add up to, since no one route is best for both.
+  with_fuel: List<Amount>,
+}
+
+// What a road adds to the length of a route.
+pub type Measure = consumption | cost(Prices)
+
+pub data Prices { fuel: Amount, time: Amount }
+
+inline fn Measure.length(self, road: Road) -> i128 {
+  claim result == @length_of(road)
+
+  :cost(prices) = self else return road.consumption
+  road.fee(prices.time) + i128(prices.fuel) * road.consumption
+}
+
+spec fn Measure.length_of(self, road: Road) -> Int {
+  claim result >= 0
+
+  :cost(prices) = self else return road.consumption
+  road.toll + prices.time * road.time + prices.fuel * road.consumption
 }
 
 // Whether the bounds never overestimate, which is all that the answers rely on.
-pub spec fn Bounds.is_sound(self, network: Network, destination: Int) -> Bool {
-  are_lower_bounds(@distances, network, destination) and is_price_floor(@lowest_price, network)
+pub spec fn Bounds.is_sound(self, network: Network, destination: Int, time_price: Int) -> Bool {
+  time = Amount.of(time_price) else return false
+  are_lower_bounds(@distances, network, destination, :consumption)
+    and is_price_floor(@lowest_price, network, time)
+    and if @road_costs is some(costs) {
+      are_lower_bounds(costs.fees, network, destination, :cost(Prices { fuel: 0, time }))
+        and are_lower_bounds(costs.with_fuel, network, destination, :cost(Prices {
+          fuel: @lowest_price,
+          time,
+        }))
+    } else {
+      true
+    }
 }
 
-pub fn Bounds.new(network: Network, destination: Size) -> Bounds {
+pub fn Bounds.new(network: Network, destination: Size, time_price: Amount = 0) -> Bounds {
   proved require destination < network.node_count()
-  claim result.is_sound(network, destination)
+  claim result.is_sound(network, destination, time_price)
 
-  Bounds { distances: distances_to(network, destination), lowest_price: lowest_price(network) }
+  distances = distances_to(network, destination, :consumption)
+  fuel = lowest_price(network, time_price)
+  if not has_road_fees(network, time_price) { return Bounds { distances, lowest_price: fuel } }
+  road_costs = RoadCosts {
+    fees: distances_to(network, destination, :cost(Prices { fuel: 0, time: time_price })),
+    with_fuel: distances_to(network, destination, :cost(Prices { fuel, time: time_price })),
+  }
+
+  Bounds { distances, lowest_price: fuel, road_costs }
+}
+
+fn has_road_fees(network: Network, time_price: Amount) -> Bool {
+  for node in 0..network.node_count() {
+    if network.roads_from(node).any(road => road.fee(time_price) > 0) { return true }
+  }
+
+  false
 }
 
 data Visit { distance: Amount, node: Size }
@@ -25,10 +83,10 @@ data Visit { distance: Amount, node: Size }
 fn is_nearer(a: Visit, b: Visit) -> Bool { a.distance < b.distance }
 
 // Dijkstra's algorithm, backward along the roads.
-fn distances_to(network: Network, destination: Size) -> List<Amount> {
+fn distances_to(network: Network, destination: Size, measure: Measure) -> List<Amount> {
   proved require destination < network.node_count()
   claim terminates
-  claim are_lower_bounds(result, network, destination)
+  claim are_lower_bounds(result, network, destination, measure)
 
   var distances = List<Amount>.filled(network.node_count(), Int.max_value()), queue = Heap<Visit>()
   distances[destination] = 0
@@ -42,7 +100,9 @@ fn distances_to(network: Network, destination: Size) -> List<Amount> {
     }
 
     invariant every road: Road {
-      if network.has_road(road) { is_relaxed_or_queued(road, distances, queue.items()) }
+      if network.has_road(road) {
+        is_relaxed_or_queued(road, distances, queue.items(), measure)
+      }
     }
 
     if visit.distance > distances[visit.node] { continue }
@@ -54,13 +114,14 @@ fn distances_to(network: Network, destination: Size) -> List<Amount> {
 
       invariant every other: Road {
         if network.has_road(other) {
-          is_relaxed_or_queued(other, distances, queue.items())
+          is_relaxed_or_queued(other, distances, queue.items(), measure)
             or (other.to == visit.node and roads[at..].has(other))
         }
       }
 
-      if road.consumption < distances[road.from] - visit.distance {
-        distance = visit.distance + road.consumption
+      length = measure.length(road)
+      if length < distances[road.from] - visit.distance {
+        distance = visit.distance + Int(length)
         distances[road.from] = distance
         queue.push(Visit { distance, node: road.from }, is_nearer)
       }
@@ -70,39 +131,53 @@ fn distances_to(network: Network, destination: Size) -> List<Amount> {
   distances
 }
 
-// With no stations, it's the largest Int.
-fn lowest_price(network: Network) -> Amount {
-  claim is_price_floor(result, network)
+// It's the largest Int if that's more, or with no stations.
+fn lowest_price(network: Network, time_price: Amount) -> Amount {
+  claim is_price_floor(result, network, time_price)
 
   var lowest: Amount = Int.max_value()
   for node in 0..network.node_count() {
-    if network.station(node) is some(station) { lowest = min(lowest, station.price) }
+    if network.station(node) is some(station) and station.full_price(time_price) < lowest {
+      lowest = Int(station.full_price(time_price))
+    }
   }
 
   lowest
 }
 
-spec fn are_lower_bounds(distances: [Amount], network: Network, destination: Int) -> Bool {
+spec fn are_lower_bounds(
+  distances: [Amount],
+  network: Network,
+  destination: Int,
+  measure: Measure,
+) -> Bool {
   distances.size == network.node_count() and distances.get(destination) == 0 and every road: Road {
-    if network.has_road(road) { is_relaxed(road, distances) }
+    if network.has_road(road) { is_relaxed(road, distances, measure) }
   }
 }
 
 // Whether a road offers no shorter way from its start than the one that's known.
-spec fn is_relaxed(road: Road, distances: [Amount]) -> Bool {
+spec fn is_relaxed(road: Road, distances: [Amount], measure: Measure) -> Bool {
   road.from < distances.size
     and road.to < distances.size
-    and distances[road.from] <= road.consumption + distances[road.to]
+    and distances[road.from] <= measure.length_of(road) + distances[road.to]
 }
 
-spec fn is_relaxed_or_queued(road: Road, distances: [Amount], queue: [Visit]) -> Bool {
+spec fn is_relaxed_or_queued(
+  road: Road,
+  distances: [Amount],
+  queue: [Visit],
+  measure: Measure,
+) -> Bool {
   road.to < distances.size
-    and (is_relaxed(road, distances)
+    and (is_relaxed(road, distances, measure)
       or queue.has(Visit { distance: distances[road.to], node: road.to }))
 }
 
-spec fn is_price_floor(price: Amount, network: Network) -> Bool {
+spec fn is_price_floor(price: Amount, network: Network, time_price: Amount) -> Bool {
   every node in 0..network.node_count() {
-    if network.station(node) is some(station) { price <= station.price }
+    if network.station(node) is some(station) {
+      price <= station.price + time_price * station.unit_time
+    }
   }
 }

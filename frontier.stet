@@ -8,6 +8,7 @@ import ./trail { Link }
 // No plan that needs this link's label costs less than the estimate.
 data Entry { estimate: Amount, shortfall: Int, link: Link }
 
+// Each node's settled labels are in order of their top levels.
 pub type Frontier { queue: Heap<Entry>, pub readonly settled: List<List<Label>> }
   claim is_heap(@queue.items(), comes_first)
 
@@ -85,7 +86,8 @@ pub fn Frontier.settle_next(edit self, query: Query) -> Link? {
       continue
     }
 
-    @settled[label.node].push(label)
+    at = @settled[label.node].partition_point(other => other.top_level <= label.top_level)
+    @settled[label.node].insert(at, label)
     return entry.link
   }
 

@@ -88,21 +88,21 @@ pub fn Label.after_stopping(self, station: Station, trip: Trip) -> Label? {
 
 // Returns a level below which this label is no better than the others of its node, or none if it's
 // no better at any level. Each of them may cover a different stretch. Levels below `from` don't
-// count.
+// count. The others are in order of their top levels.
 pub fn Label.first_useful_level(self, from: Amount, others: [Label], trip: Trip) -> Amount? {
   proved require @level <= from <= @top_level
   claim if result is some(level) { from <= level <= @top_level }
   claim is_covered_between(self, from, result else @top_level + 1, others, trip)
   claim if (any other in others { other.outdoes(self) }) { result is none }
 
+  // A node can have hundreds of labels. Those below one that covers `from` have nothing to add.
+  start = @find_highest_cover(from, others, trip) else return from
   var level = from
-  for other in others {
+  for other in others[start..] {
     invariant from <= level <= @top_level and is_covered_between(self, from, level, others, trip)
 
-    top = min(other.top_level, @top_level)
-
-    // This cost is a straight line, and the other's only bends upward, so the two ends decide.
-    if level <= top and other.is_as_good(self, level, trip) and other.is_as_good(self, top, trip) {
+    if other.is_as_good_from(self, level, trip) {
+      top = min(other.top_level, @top_level)
       proof covers_stretch(other, self, level, top, trip)
       if top == @top_level { return none }
       level = top + 1
@@ -110,6 +110,24 @@ pub fn Label.first_useful_level(self, from: Amount, others: [Label], trip: Trip)
   }
 
   level
+}
+
+// The position of the last of the others that's as good as this label from a level up.
+inline fn Label.find_highest_cover(self, level: Amount, others: [Label], trip: Trip) -> Size? {
+  for at, other in reverse others {
+    if other.top_level < level { break }
+    if other.is_as_good_from(self, level, trip) { return at }
+  }
+
+  none
+}
+
+// Whether this label is as good as another from a level up to where one of them ends.
+inline fn Label.is_as_good_from(self, other: Label, level: Amount, trip: Trip) -> Bool {
+  top = min(@top_level, other.top_level)
+
+  // The other's cost is a straight line, and this one's only bends upward, so the two ends decide.
+  level <= top and @is_as_good(other, level, trip) and @is_as_good(other, top, trip)
 }
 
 // Of two labels that cost the same at a level, the one with fewer stops is better.

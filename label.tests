@@ -21,3 +21,11 @@ test "a label with fewer stops is kept if it ties, or if stops are limited" {
   expect label.first_useful_level(0, [cheaper], Trip { ..unlimited, max_stops: 5 }) == 0
   expect label.first_useful_level(0, [Label { ..label, stops: 2 }], unlimited) == 0
 }
+
+test "a higher label can cover the levels that a lower one leaves" {
+  label = offering(cost: 10, price: 3, top_level: 20)
+  dear = offering(cost: 50, price: 1, top_level: 5)
+  cheap = offering(cost: 0, price: 1, top_level: 12)
+  expect label.first_useful_level(0, [dear, cheap], unlimited) == 13
+  expect label.first_useful_level(13, [dear, cheap], unlimited) == 13
+}

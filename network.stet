@@ -8,7 +8,7 @@ pub type Amount = Int where it >= 0
 pub data Road { from: Size, to: Size, consumption: Amount, toll: Amount = 0, time: Amount = 0 }
 
 // What it costs to drive a road once, apart from the fuel.
-internal fn Road.fee(self, time_price: Amount) -> i128 {
+internal inline fn Road.fee(self, time_price: Amount) -> i128 {
   claim result == @toll + time_price * @time
 
   i128(@toll) + i128(time_price) * @time

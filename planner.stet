@@ -17,13 +17,13 @@ const many_spare_stops = 4
 // What a plan costs, without any surcharge, and its number of stops.
 data Score { total: Amount, stops: Size }
 
-// It's only for trips to the destination that it was made with.
+// It's only for trips with the destination and the time price that it was made with.
 pub type Planner { pub readonly network: read Network, bounds: Bounds }
 
-pub fn Planner.new(network: Network, destination: Size) -> Planner {
+pub fn Planner.new(network: Network, destination: Size, time_price: Amount = 0) -> Planner {
   proved require destination < network.node_count()
 
-  Planner { network, bounds: Bounds(network, destination) }
+  Planner { network, bounds: Bounds(network, destination, time_price) }
 }
 
 pub fn Planner.is_possible(self, trip: Trip) -> Bool {
@@ -144,7 +144,7 @@ fn Planner.query(self, trip: Trip, goal: Goal) -> Query {
 }
 
 pub spec fn Planner.serves(self, trip: Trip) -> Bool {
-  trip.makes_sense(@network) and @bounds.is_sound(@network, trip.destination)
+  trip.makes_sense(@network) and @bounds.is_sound(@network, trip.destination, trip.time_price)
 }
 
 spec fn is_cheapest_or_none(network: Network, trip: Trip, answer: Plan?) -> Bool {

@@ -40,7 +40,7 @@ pub fn Query.station(self, node: Size) -> Station? {
 
 // What the search counts for driving a road, apart from the fuel. It's none if no Int can hold
 // that, since no plan that takes the road could be returned.
-pub fn Query.road_fee(self, road: Road) -> Amount? {
+pub inline fn Query.road_fee(self, road: Road) -> Amount? {
   proved require @trip.time_price >= 0
   claim result == Amount.of(@fee_of(road))
 
@@ -60,8 +60,20 @@ pub fn Query.least_total(self, label: Label, level: Amount) -> Amount? {
 
   needed = i128(@bounds.distances[label.node]) + @trip.reserve
   if not @can_still_get(label, needed) { return none }
-  total = try Amount.of(label.cost_at(level) + max(needed - level, 0) * @lowest_price())
+  total = try Amount.of(label.cost_at(level) + @least_rest(label.node, level))
   if total <= @budget { total } else { none }
+}
+
+// The least that's still to pay, from a node with this level.
+inline fn Query.least_rest(self, node: Size, level: Amount) -> i128 {
+  proved require @is_sound() and node < @network.node_count() and level >= @trip.reserve
+  claim result == @least_rest_of(node, level)
+
+  spare = level - @trip.reserve
+  fuel = i128(@lowest_price()) * max(@bounds.distances[node] - spare, 0)
+  if @goal is :any_plan { return fuel }
+  costs = @bounds.road_costs else return fuel
+  max(fuel + costs.fees[node], costs.with_fuel[node] - i128(@lowest_price()) * spare)
 }
 
 // The lowest of a label's levels that the forecast doesn't rule out.
@@ -103,7 +115,7 @@ pub fn Query.lowest_price(self) -> Amount {
 
 pub spec fn Query.is_sound(self) -> Bool {
   @trip.makes_sense(@network)
-    and @bounds.is_sound(@network, @trip.destination)
+    and @bounds.is_sound(@network, @trip.destination, @trip.time_price)
     and if @forecast is some(forecast) {
       @goal is :cheapest_plan and forecast.is_sound(@network, @trip)
     } else {
@@ -146,12 +158,22 @@ pub spec fn Query.shortfall_of(self, label: Label) -> Int {
 }
 
 pub spec fn Query.estimate_of(self, label: Label, level: Int) -> Int {
-  label.exact_cost_at(level) + max(@level_needed(label.node) - level, 0) * @lowest_price()
+  label.exact_cost_at(level) + @least_rest_of(label.node, level)
+}
+
+pub spec fn Query.least_rest_of(self, node: Int, level: Int) -> Int {
+  fuel = max(@level_needed(node) - level, 0) * @lowest_price()
+  if @goal is :any_plan { return fuel }
+  costs = @bounds.road_costs else return fuel
+  max(
+    fuel + (costs.fees.get(node) else 0),
+    (costs.with_fuel.get(node) else 0) - (level - @trip.reserve) * @lowest_price(),
+  )
 }
 
 // However a rival goes on, its total is at least this.
 pub spec fn Query.least_total_of(self, rival: Position) -> Int {
-  rival.paid + max(@level_needed(rival.node) - rival.level, 0) * @lowest_price()
+  rival.paid + @least_rest_of(rival.node, rival.level)
 }
 
 // Whether a rival can't finish in the stops that it has left, or within the budget.

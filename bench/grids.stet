@@ -7,6 +7,14 @@ import random
 // every earlier station in range is then worth filling up at.
 pub type Prices = scattered | rising | falling
 
+fn Prices.markup(self, edit rng: random.Rng, way_gone: Int, whole_way: Int) -> Int {
+  match self {
+    :scattered => rng.below(500)
+    :rising => way_gone
+    :falling => whole_way - way_gone
+  }
+}
+
 pub data Grid { width: Size, height: Size, nodes_per_station: Size, prices: Prices, top_fee: Size }
 
 pub const region = Grid {
@@ -32,16 +40,53 @@ pub fn Grid.network(self) -> Network {
     if column + 1 < @width { network.add_road(node, node + 1, 50 + rng.below(100)) }
     if row + 1 < @height { network.add_road(node, node + @width, 50 + rng.below(100)) }
     if rng.below(@nodes_per_station) > 0 { continue }
-    markup = match @prices {
-      :scattered => rng.below(500)
-      :rising => column + row
-      :falling => @width + @height - column - row
-    }
-
+    markup = @prices.markup(edit rng, column + row, @width + @height)
     network.set_station(node, price: 1500 + markup, fee: rng.below(@top_fee + 1))
   }
 
   network
+}
+
+// 40,000 junctions and 400 stations. A road takes 100 times its consumption, give or take a third,
+// and one in twenty has a toll.
+pub data TollGrid {
+  prices: Prices = :scattered,
+  free_stations: Size = 0,
+  // An average road takes 10,000.
+  least_stop_time: Size = 0,
+}
+
+// At this time price, time costs about as much as fuel.
+pub const going_rate = 17
+
+pub fn TollGrid.network(self) -> Network {
+  side = 200
+  var rng = random.new(1), network = Network(side * side)
+  for node in 0..network.node_count() {
+    if node % side + 1 < side { add_timed_road(edit network, edit rng, node, node + 1) }
+    if node / side + 1 < side { add_timed_road(edit network, edit rng, node, node + side) }
+  }
+
+  for count in 0..400 {
+    var node = rng.below(side * side)
+    while network.station(node) is not none { node = rng.below(side * side) }
+    markup = @prices.markup(edit rng, node % side + node / side, 2 * side)
+    network.set_station(
+      node,
+      price: if count < @free_stations { 0 } else { 1500 + markup },
+      fee: rng.below(10_001),
+      stop_time: @least_stop_time + rng.below(20_001),
+      unit_time: rng.below(21),
+    )
+  }
+
+  network
+}
+
+fn add_timed_road(edit network: Network, edit rng: random.Rng, from: Size, to: Size) {
+  consumption = 50 + rng.below(100)
+  toll = if rng.below(20) == 0 { rng.below(500_001) } else { 0 }
+  network.add_road(from, to, consumption, toll, time: consumption * (67 + rng.below(67)))
 }
 
 // Every two nodes have a road, but short hops use least. So the way to each node improves many
@@ -56,13 +101,14 @@ pub fn tangle(node_count: Size) -> Network {
 }
 
 // Plans a trip from one corner to the other, starting with half a tank, and describes the outcome.
-pub fn cross(network: Network, tank: Int, max_stops: Int? = none) -> Text {
+pub fn cross(network: Network, tank: Int, max_stops: Int? = none, time_price: Int = 0) -> Text {
   trip = Trip {
     origin: 0,
     destination: network.node_count() - 1,
     tank,
     start_level: tank / 2,
     max_stops,
+    time_price,
   }
 
   match fillup.plan_trip(network, trip) {

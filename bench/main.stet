@@ -1,10 +1,18 @@
 // Times trips across large grids, from one corner to the other.
-import ./grids { Grid, cross, highway, region }
+import fillup { Network }
+import ./grids { Grid, TollGrid, cross, going_rate, highway, region }
 
 fn time_trip(name: Str, grid: Grid, tank: Int, max_stops: Int? = none) {
-  network = grid.network()
+  time_crossing(name, grid.network(), tank, max_stops, time_price: 0)
+}
+
+fn time_toll_trip(name: Str, grid: TollGrid, tank: Int, max_stops: Int? = none) {
+  time_crossing(name, grid.network(), tank, max_stops, going_rate)
+}
+
+fn time_crossing(name: Str, network: Network, tank: Int, max_stops: Int?, time_price: Int) {
   start = Clock.monotonic()
-  answer = cross(network, tank, max_stops)
+  answer = cross(network, tank, max_stops, time_price)
   Console.print("{name.pad_end(42)} {answer.pad_end(26)} {(Clock.monotonic() - start).ms()} ms")
 }
 
@@ -19,6 +27,18 @@ fn main() {
   time_trip("1,000 stations, rising prices, 14 stops", highway, 10_000, 14)
   time_trip("1,000 stations, rising prices, 50 stops", highway, 10_000, 50)
   time_trip("1,000 stations, rising prices, 200 stops", highway, 10_000, 200)
+
+  time_toll_trip("Tolls and time", TollGrid {}, 12_000)
+  time_toll_trip("Tolls and time, 3 stops", TollGrid {}, 12_000, 3)
+  time_toll_trip("Tolls and time, 2 stops", TollGrid {}, 12_000, 2)
+
+  some_free = TollGrid { free_stations: 20 }
+  time_toll_trip("Tolls and time, some free", some_free, 12_000)
+  time_toll_trip("Tolls and time, some free, 3 stops", some_free, 12_000, 3)
+
+  long_stops = TollGrid { least_stop_time: 300_000 }
+  time_toll_trip("Tolls and time, long stops", long_stops, 12_000)
+  time_toll_trip("Tolls and time, long stops, larger tank", long_stops, 20_000)
 
   country = Grid { ..region, width: 1000, height: 1000 }
   time_trip("1,000,000 nodes", country, 30_000)

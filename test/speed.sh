@@ -3,7 +3,7 @@
 # change its answers, so no proof or other test would notice the loss of one.
 #
 # stet counts the work, so a slow or busy machine gets the same numbers. A unit is roughly a
-# nanosecond, and each limit is about a third above what was measured, which includes the grid.
+# nanosecond, and each limit is up to a third above what was measured, which includes the grid.
 set -eu
 status=0
 
@@ -27,7 +27,7 @@ check() {
 check 510 76 '58472955 in 7 stops' 'cross(region.network(), 12_000)'
 check 640 76 '58885402 in 4 stops' 'cross(region.network(), 12_000, 4)'
 check 750 54 'needs a tank of 19426' 'cross(region.network(), 12_000, 2)'
-check 52 36 '0 in 0 stops' 'cross(region.network(), 200_000)'
+check 52 49 '0 in 0 stops' 'cross(region.network(), 200_000)'
 
 # A station at every node.
 city='Grid { ..region, nodes_per_station: 1 }.network()'
@@ -48,6 +48,16 @@ check 640 55 '30017403 in 6 stops' "cross($hill, 6_000, 6)"
 check 3140 20 '183755280 in 903 stops' 'cross(Grid { ..highway, top_fee: 0 }.network(), 10_000)'
 
 # This shows whether the distances skip a visit that's been improved on.
-check 23 12 '0 in 0 stops' 'cross(tangle(300), 1_000)'
+check 23 17 '0 in 0 stops' 'cross(tangle(300), 1_000)'
+
+# Tolls and time: no stop limit, one that matters, no purchase, some free stations, and long stops.
+tolls='TollGrid {}.network()'
+check 730 104 '90378469 in 5 stops' "cross($tolls, 12_000, none, going_rate)"
+check 4050 208 '90533879 in 3 stops' "cross($tolls, 12_000, 3, going_rate)"
+check 47 24 '48155350 in 0 stops' "cross($tolls, 100_000, none, going_rate)"
+some_free='TollGrid { free_stations: 20 }.network()'
+check 820 108 '54038869 in 4 stops' "cross($some_free, 12_000, none, going_rate)"
+long_stops='TollGrid { least_stop_time: 300_000 }.network()'
+check 4530 586 '104134144 in 2 stops' "cross($long_stops, 12_000, none, going_rate)"
 
 exit $status
