@@ -1,5 +1,5 @@
 // The labels that the search has yet to follow, and those that it has followed, which are settled.
-import ./label { Label }
+import ./label { Label, are_in_order }
 import ./network { Amount }
 import ./position { Position, can_get, covers }
 import ./query { Query, estimate_holds }
@@ -8,9 +8,9 @@ import ./trail { Link }
 // No plan that needs this link's label costs less than the estimate.
 data Entry { estimate: Amount, shortfall: Int, link: Link }
 
-// Each node's settled labels are in order of their top levels.
 pub type Frontier { queue: Heap<Entry>, pub readonly settled: List<List<Label>> }
   claim is_heap(@queue.items(), comes_first)
+  claim every labels in @settled { are_in_order(labels) }
 
 pub fn Frontier.new(node_count: Size) -> Frontier {
   claim result.settled.size == node_count
@@ -86,8 +86,7 @@ pub fn Frontier.settle_next(edit self, query: Query) -> Link? {
       continue
     }
 
-    at = @settled[label.node].partition_point(other => other.top_level <= label.top_level)
-    @settled[label.node].insert(at, label)
+    insert_in_order(edit @settled[label.node], label)
     return entry.link
   }
 
@@ -123,6 +122,15 @@ fn Frontier.estimate(self, label: Label, query: Query) -> Amount? {
   }
 
   query.least_total(label, level)
+}
+
+fn insert_in_order(edit labels: List<Label>, label: Label) {
+  proved require are_in_order(labels)
+  claim are_in_order(labels) and labels.has(label)
+  claim every other in old labels { labels.has(other) }
+  claim every other in labels { other == label or (old labels).has(other) }
+
+  labels.insert(labels.partition_point(other => other.top_level <= label.top_level), label)
 }
 
 fn comes_first(a: Entry, b: Entry) -> Bool { a.rank() < b.rank() }

@@ -88,9 +88,9 @@ pub fn Label.after_stopping(self, station: Station, trip: Trip) -> Label? {
 
 // Returns a level below which this label is no better than the others of its node, or none if it's
 // no better at any level. Each of them may cover a different stretch. Levels below `from` don't
-// count. The others are in order of their top levels.
+// count.
 pub fn Label.first_useful_level(self, from: Amount, others: [Label], trip: Trip) -> Amount? {
-  proved require @level <= from <= @top_level
+  proved require @level <= from <= @top_level and are_in_order(others)
   claim if result is some(level) { from <= level <= @top_level }
   claim is_covered_between(self, from, result else @top_level + 1, others, trip)
   claim if (any other in others { other.outdoes(self) }) { result is none }
@@ -98,9 +98,11 @@ pub fn Label.first_useful_level(self, from: Amount, others: [Label], trip: Trip)
   // A node can have hundreds of labels. Those below one that covers `from` have nothing to add.
   start = @find_highest_cover(from, others, trip) else return from
   var level = from
-  for other in others[start..] {
+  for at in start..others.size {
     invariant from <= level <= @top_level and is_covered_between(self, from, level, others, trip)
+    invariant at == start or others[start].top_level < @top_level
 
+    other = others[at]
     if other.is_as_good_from(self, level, trip) {
       top = min(other.top_level, @top_level)
       proof covers_stretch(other, self, level, top, trip)
@@ -114,6 +116,15 @@ pub fn Label.first_useful_level(self, from: Amount, others: [Label], trip: Trip)
 
 // The position of the last of the others that's as good as this label from a level up.
 inline fn Label.find_highest_cover(self, level: Amount, others: [Label], trip: Trip) -> Size? {
+  proved require are_in_order(others) and @level <= level <= @top_level
+  claim if result is some(at) {
+    at < others.size and others[at].is_as_good_from(self, level, trip)
+  }
+
+  claim if (any other in others { other.outdoes(self) }) {
+    result is some(at) and others[at].top_level >= @top_level
+  }
+
   for at, other in reverse others {
     if other.top_level < level { break }
     if other.is_as_good_from(self, level, trip) { return at }
@@ -138,6 +149,12 @@ fn Label.is_as_good(self, other: Label, level: Amount, trip: Trip) -> Bool {
 
   // Under a limit, a stop that's been saved may be worth any price later.
   trip.max_stops is none and @cost_at(level) < other.cost_at(level)
+}
+
+pub spec fn are_in_order(labels: [Label]) -> Bool {
+  every high in 0..labels.size {
+    every low in 0..high { labels[low].top_level <= labels[high].top_level }
+  }
 }
 
 // Whether this label has each level that another has, for no more money and in no more stops.

@@ -13,7 +13,7 @@ import ./rules {
   stop_count, total_consumption,
 }
 import ./trail { Link }
-import ./trip { Step }
+import ./trip { Purchase, Step }
 
 // Whether the search has gone on from everything that it has settled.
 pub spec fn is_closed(frontier: Frontier, query: Query) -> Bool {
@@ -51,6 +51,25 @@ pub spec fn after_step(rival: Position, step: Step, query: Query) -> Position {
         :cheapest_plan => bought
         :any_plan => Position { ..bought, paid: rival.paid }
         :surcharged(extra) => Position { ..bought, paid: bought.paid + extra }
+      }
+    }
+  }
+}
+
+// The station that the search counts charges a rival just what its purchase costs. If there's none,
+// the rival has bought nothing, or paid more than any budget.
+pub proof fn stations_count_time(query: Query, node: Size) {
+  require query.is_sound()
+  claim every rival: Position {
+    every purchase: Purchase {
+      if rival.node == node and may_take(rival, :buy(purchase), query) {
+        moved = after_step(rival, :buy(purchase), query)
+        if query.station(node) is some(station) {
+          moved == rival.after_buying(purchase.amount, station)
+        } else {
+          moved.paid >= rival.paid
+            and (purchase.amount == 0 or moved.paid - rival.paid > Int.max_value())
+        }
       }
     }
   }

@@ -53,6 +53,8 @@ pub proof fn buying_early_saves_nothing(
   require lowest_price >= 0 and (label.price >= lowest_price or label.level == label.top_level)
   claim label.exact_cost_at(level) + max(needed - level, 0) * lowest_price
     <= label.exact_cost_at(rival_level) + max(needed - rival_level, 0) * lowest_price
+  claim label.exact_cost_at(level) - level * lowest_price
+    <= label.exact_cost_at(rival_level) - rival_level * lowest_price
 }
 
 // Whether a level and the stops that are left add up to what's needed, at a whole tank for each.

@@ -43,6 +43,10 @@ pub proof fn the_bill_adds_up(network: Network, trip: Trip) {
           + trip.time_price * time_taken(plan.steps)
       and purchases.size <= (trip.max_stops else purchases.size)
   }
+
+  if plan_trip(network, trip) returns :planned(plan) {
+    rules.cost_has_four_parts(plan.steps, trip.time_price)
+  }
 }
 
 // No stop is for nothing. Each one fills the tank, or else the vehicle is down to its reserve when

@@ -175,3 +175,11 @@ pub spec fn is_smallest_tank(network: Network, trip: Trip, size: Int?) -> Bool {
     has_plan(network, Trip { ..trip, tank }) == (size is some(least) and tank >= least)
   }
 }
+
+pub proof fn cost_has_four_parts(steps: [Step], time_price: Int) {
+  claim total_cost(steps, time_price)
+    == total_fuel(steps)
+      + total_stop_fees(steps)
+      + total_tolls(steps)
+      + time_price * total_time(steps)
+}

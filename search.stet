@@ -4,7 +4,8 @@ import ./forecast { Forecast }
 import ./frontier { Frontier, is_covered }
 import ./label { Label }
 import ./optimality {
-  is_closed, labels_make_forecast, no_plan_beats, no_road_is_shorter, tracks_next_steps,
+  is_closed, labels_make_forecast, no_plan_beats, no_road_is_shorter, stations_count_time,
+  tracks_next_steps,
 }
 import ./position { Position }
 import ./query { Query }
@@ -127,6 +128,7 @@ fn offer_next_steps(edit frontier: Frontier, trail: [Link], query: Query) {
     }
   }
 
+  proof stations_count_time(query, label.node)
   station = query.station(label.node) else return
   if label.after_stopping(station, query.trip) is some(next) {
     frontier.offer(Link { label: next, previous: position }, query)

@@ -2,8 +2,8 @@
 import ./errors { DurationTooLarge, InvalidInput, TotalTooLarge }
 import ./network { Amount, Network, Road }
 import ./rules {
-  nodes_reached, purchases_in, stop_count, total_cost, total_fuel, total_stop_fees, total_time,
-  total_tolls,
+  cost_has_four_parts, nodes_reached, purchases_in, stop_count, total_cost, total_fuel,
+  total_stop_fees, total_time, total_tolls,
 }
 
 pub data Trip {
@@ -98,8 +98,13 @@ pub fn Plan.bill(self) -> Bill fails TotalTooLarge {
       and result.time == @time_price * total_time(@steps)
   }
 
+  proof cost_has_four_parts(@steps, @time_price)
   var fuel: Amount = 0, stop_fees: Amount = 0, tolls: Amount = 0
-  for step in @steps {
+  for at, step in @steps {
+    invariant fuel == total_fuel(@steps[..at])
+      and stop_fees == total_stop_fees(@steps[..at])
+      and tolls == total_tolls(@steps[..at])
+
     match step {
       :drive(road) => tolls = as_money(i128(tolls) + road.toll)
       :buy(purchase) => {
