@@ -1,6 +1,6 @@
 // What must never happen to a driver. These are worded without the rules in rules.stet, so that a
 // slip there would show. This file is only here for its proofs, and users can't import it.
-import ./fillup { Network, Plan, Purchase, Road, Step, Trip, plan_trip }
+import ./fillup { Amount, Network, Plan, Purchase, Road, Step, Trip, plan_trip }
 import ./rules
 
 // The tank never runs below its reserve or overflows, at any point of the trip.
@@ -46,6 +46,73 @@ pub proof fn the_bill_adds_up(network: Network, trip: Trip) {
 
   if plan_trip(network, trip) returns :planned(plan) {
     rules.cost_has_four_parts(plan.steps, trip.time_price)
+  }
+}
+
+// The driver is always given the four parts of the total, and each is what they really pay.
+pub proof fn the_parts_add_up(network: Network, trip: Trip) {
+  claim if plan_trip(network, trip) returns :planned(plan) {
+    plan.bill() returns bill
+      and bill.fuel == plan.purchases().sum(purchase => purchase.price * purchase.amount)
+      and bill.stop_fees == plan.purchases().sum(purchase => purchase.fee)
+      and bill.tolls == tolls_paid(plan.steps)
+      and bill.time == trip.time_price * time_taken(plan.steps)
+      and plan.total == bill.fuel + bill.stop_fees + bill.tolls + bill.time
+  }
+
+  if plan_trip(network, trip) returns :planned(plan) {
+    rules.cost_has_four_parts(plan.steps, trip.time_price)
+  }
+}
+
+// A duration is never cut short. It's only withheld if no Int can hold it, and time is free.
+pub proof fn the_duration_is_exact(network: Network, trip: Trip) {
+  claim if plan_trip(network, trip) returns :planned(plan) {
+    if plan.duration() returns duration {
+      duration == time_taken(plan.steps)
+    } else {
+      time_taken(plan.steps) > Int.max_value() and trip.time_price == 0
+    }
+  }
+
+  if plan_trip(network, trip) returns :planned(plan) {
+    rules.cost_has_four_parts(plan.steps, trip.time_price)
+  }
+}
+
+// A driver who is told that a trip needs a larger tank, or is impossible, would be told just the
+// same with any other tolls, times and prices.
+pub proof fn costs_never_change_the_tank(
+  network: Network,
+  other: Network,
+  trip: Trip,
+  time_price: Amount,
+) {
+  require trip.makes_sense(network) and network.node_count() == other.node_count()
+  require offers_all_of(other, network) and offers_all_of(network, other)
+  claim if plan_trip(network, trip) returns outcome and outcome is not :planned(_) {
+    plan_trip(other, Trip { ..trip, time_price }) returns same and same == outcome
+  }
+
+  spec repriced = Trip { ..trip, time_price }
+  prove every tank: Int {
+    rules.has_plan(network, Trip { ..trip, tank })
+      == rules.has_plan(other, Trip { ..repriced, tank })
+  } by {
+    plans_carry_over(network, other, Trip { ..trip, tank }, time_price)
+    plans_carry_over(other, network, Trip { ..repriced, tank }, trip.time_price)
+  }
+
+  prove rules.has_plan(network, Trip { ..trip, tank: trip.tank })
+    == rules.has_plan(other, Trip { ..repriced, tank: trip.tank })
+  if plan_trip(network, trip) returns :needs_tank(size) {
+    prove rules.has_plan(network, Trip { ..trip, tank: size })
+    prove rules.has_plan(other, Trip { ..repriced, tank: size })
+  }
+
+  if plan_trip(other, repriced) returns :needs_tank(size) {
+    prove rules.has_plan(other, Trip { ..repriced, tank: size })
+    prove rules.has_plan(network, Trip { ..trip, tank: size })
   }
 }
 
@@ -139,6 +206,37 @@ spec fn leaves_full_or_arrives_low(trip: Trip, purchases: [Purchase], last_level
 
 spec fn next_arrival(purchases: [Purchase], last_level: Int) -> Int {
   if purchases.first() is some(next) { next.arrival_level } else { last_level }
+}
+
+// Whether a network has a road like each of another's, and a station wherever that has one.
+spec fn offers_all_of(network: Network, other: Network) -> Bool {
+  (every road: Road {
+    if other.has_road(road) {
+      any twin: Road { network.has_road(twin) and are_alike(twin, road) }
+    }
+  })
+    and every node: Int {
+      if other.station(node) is not none { network.station(node) is not none }
+    }
+}
+
+spec fn are_alike(a: Road, b: Road) -> Bool {
+  a.from == b.from and a.to == b.to and a.consumption == b.consumption
+}
+
+// The same step, on the terms of a network that has one like it.
+spec fn on_terms_of(network: Network, step: Step) -> Step {
+  match step {
+    :drive(road) => {
+      if road.from >= network.node_count() { return step }
+      :drive(network.roads_from(road.from).first_where(twin => are_alike(twin, road)) else road)
+    }
+    :buy(purchase) => {
+      station = network.station(purchase.node) else return step
+      time = station.stop_time + station.unit_time * purchase.amount
+      :buy(Purchase { ..purchase, price: station.price, fee: station.fee, time })
+    }
+  }
 }
 
 // What was bought, less what was used.
@@ -264,4 +362,60 @@ proof fn paths_are_plans(network: Network, trip: Trip, node: Int, level: Int, ro
 
 proof fn gains_without_stops(steps: [Step]) {
   claim if rules.stop_count(steps) == 0 { gained(steps) == -rules.total_consumption(steps) }
+}
+
+proof fn plans_carry_over(network: Network, other: Network, trip: Trip, time_price: Int) {
+  require offers_all_of(other, network)
+  claim if rules.has_plan(network, trip) { rules.has_plan(other, Trip { ..trip, time_price }) }
+
+  prove every steps: List<Step> {
+    if rules.is_valid_plan(network, trip, steps) {
+      rules.has_plan(other, Trip { ..trip, time_price })
+    }
+  } by {
+    endings_carry_over(network, other, trip, time_price, trip.origin, trip.start_level, steps)
+    prove rules.is_valid_plan(
+      other,
+      Trip { ..trip, time_price },
+      steps.map(step => on_terms_of(other, step)),
+    )
+  }
+}
+
+proof fn endings_carry_over(
+  network: Network,
+  other: Network,
+  trip: Trip,
+  time_price: Int,
+  node: Int,
+  level: Int,
+  steps: [Step],
+) {
+  require offers_all_of(other, network) and rules.can_finish(network, trip, node, level, steps)
+
+  spec twins = steps.map(step => on_terms_of(other, step))
+  claim rules.can_finish(other, Trip { ..trip, time_price }, node, level, twins)
+  claim rules.stop_count(twins) == rules.stop_count(steps)
+
+  if steps.first() is some(step) {
+    steps_carry_over(network, other, node, level, step)
+    endings_carry_over(
+      network,
+      other,
+      trip,
+      time_price,
+      rules.node_after(step),
+      level + rules.level_change(step),
+      steps[1..],
+    )
+  }
+}
+
+proof fn steps_carry_over(network: Network, other: Network, node: Int, level: Int, step: Step) {
+  require offers_all_of(other, network) and rules.can_take(network, node, level, step)
+
+  spec twin = on_terms_of(other, step)
+  claim rules.can_take(other, node, level, twin) and (twin is :buy(_)) == (step is :buy(_))
+  claim rules.node_after(twin) == rules.node_after(step)
+    and rules.level_change(twin) == rules.level_change(step)
 }

@@ -57,8 +57,8 @@ pub fn Plan.route(self) -> List<Size> {
 pub fn Plan.purchases(self) -> List<Purchase> {
   claim result == purchases_in(@steps)
   claim result.size == stop_count(@steps)
-  claim result.sum(purchase => purchase.price * purchase.amount + purchase.fee)
-    == total_fuel(@steps) + total_stop_fees(@steps)
+  claim result.sum(purchase => purchase.price * purchase.amount) == total_fuel(@steps)
+  claim result.sum(purchase => purchase.fee) == total_stop_fees(@steps)
   claim every purchase in result { @steps.has(:buy(purchase)) }
 
   var purchases = List<Purchase>()
