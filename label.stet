@@ -99,6 +99,7 @@ pub fn Label.first_useful_level(self, from: Amount, others: [Label], trip: Trip)
   start = @find_highest_cover(from, others, trip) else return from
   var level = from
   for at in start..others.size {
+    // The levels that have been passed are covered.
     invariant from <= level <= @top_level and is_covered_between(self, from, level, others, trip)
     invariant at == start or others[start].top_level < @top_level
 

@@ -117,6 +117,8 @@ proof fn no_ending_beats(
     no_ending_beats(next, frontier, query, after_step(rival, steps[0], query), steps[1..])
   } else {
     bounds_hold(query, rival, steps)
+
+    // This rival can finish, so the forecast hasn't ruled it out.
     if query.forecast is some(forecast) {
       forecast_holds(forecast, query.network, query.trip, query.budget, rival, steps)
     }
@@ -195,6 +197,8 @@ proof fn no_ending_is_shorter(
     no_ending_is_shorter(next, frontier, query, after_step(rival, steps[0], query), steps[1..])
   } else {
     bounds_hold(query, rival, steps)
+
+    // This rival can finish, so the forecast hasn't ruled it out.
     if query.forecast is some(forecast) {
       forecast_holds(forecast, query.network, query.trip, query.budget, rival, steps)
     }

@@ -103,16 +103,12 @@ pub proof fn costs_never_change_the_tank(
     plans_carry_over(other, network, Trip { ..repriced, tank }, trip.time_price)
   }
 
-  prove rules.has_plan(network, Trip { ..trip, tank: trip.tank })
-    == rules.has_plan(other, Trip { ..repriced, tank: trip.tank })
   if plan_trip(network, trip) returns :needs_tank(size) {
     prove rules.has_plan(network, Trip { ..trip, tank: size })
-    prove rules.has_plan(other, Trip { ..repriced, tank: size })
   }
 
   if plan_trip(other, repriced) returns :needs_tank(size) {
     prove rules.has_plan(other, Trip { ..repriced, tank: size })
-    prove rules.has_plan(network, Trip { ..trip, tank: size })
   }
 }
 
@@ -374,11 +370,6 @@ proof fn plans_carry_over(network: Network, other: Network, trip: Trip, time_pri
     }
   } by {
     endings_carry_over(network, other, trip, time_price, trip.origin, trip.start_level, steps)
-    prove rules.is_valid_plan(
-      other,
-      Trip { ..trip, time_price },
-      steps.map(step => on_terms_of(other, step)),
-    )
   }
 }
 

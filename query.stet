@@ -208,8 +208,11 @@ pub proof fn estimate_holds(query: Query, label: Label, level: Int, rival: Posit
   claim query.is_hopeless(rival)
     or can_get(query.trip, label.top_level, label.stops, query.level_needed(label.node))
 
-  // The first lemma gives the first claim, and the second the second.
   needed = query.level_needed(label.node)
+
+  // This gives the first claim.
   buying_early_saves_nothing(label, level, rival.level, needed, query.lowest_price())
+
+  // This gives the second.
   being_ahead_gets_more(query.trip, label, rival, needed)
 }

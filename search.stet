@@ -50,6 +50,8 @@ pub fn best_plan(query: Query) -> Found? {
   loop {
     // ending.stet says what these numbers are.
     decreases open.size
+
+    // Each label that could still be settled has its number left.
     invariant has_open_labels(open, frontier)
 
     invariant trip.origin != trip.destination or trail.is_empty()
@@ -60,6 +62,8 @@ pub fn best_plan(query: Query) -> Found? {
 
     spec before = frontier
     next = frontier.settle_next(query)
+
+    // If this link is at the destination, it's the best. If there's none, there's no plan.
     proof no_plan_beats(next, before, query)
     link = try next
     proof settling_crosses_one_off(open, before, frontier, link.label)
