@@ -1,5 +1,5 @@
 # fillup
-A Stet package that plans a route together with how much to buy at each stop, when prices differ, the tank is limited and only so many stops are allowed. The cheapest trip may leave the shortest road to reach cheap fuel or charge.
+A Stet package that plans a route together with how much to buy at each stop, when prices differ, the tank is limited and only so many stops are allowed. The cheapest trip may leave the shortest road to reach cheap fuel or charge. Tolls and the driver's time count too, if you give them.
 
 Add it to your project with `stet add PATH_TO_THIS_FOLDER trips/fillup`, and then:
 
@@ -30,28 +30,63 @@ drive [0, 1, 3, 1, 2] for 4440
 buy 31 at 3
 ```
 
+With tolls and a price on time, the plan is the one that's cheapest once those are paid for:
+
+```stet
+import trips/fillup { Network, Trip }
+
+fn main() {
+  var network = Network(3)
+  network.add_road(0, 2, consumption: 10, toll: 50, time: 6)
+  network.add_road(0, 1, consumption: 8, time: 5)
+  network.add_road(1, 2, consumption: 8, time: 5)
+  network.set_station(1, price: 3, fee: 5, stop_time: 2, unit_time: 1)
+
+  for time_price in [1, 4] {
+    trip = Trip { origin: 0, destination: 2, tank: 20, start_level: 10, time_price }
+    :planned(plan) = fillup.plan_trip(network, trip) else continue
+    bill = plan.bill()
+    Console.print("drive {plan.route()} in {plan.duration()}, for {plan.total}")
+    Console.print("  fuel {bill.fuel}, fees {bill.stop_fees}, tolls {bill.tolls}, time {bill.time}")
+    for stop in plan.purchases() { Console.print("  buy {stop.amount}, which takes {stop.time}") }
+  }
+}
+```
+```text
+drive [0, 1, 2] in 18, for 41
+  fuel 18, fees 5, tolls 0, time 18
+  buy 6, which takes 8
+drive [0, 2] in 6, for 74
+  fuel 0, fees 0, tolls 50, time 24
+```
+
 demo/main.stet is a longer example, with named towns.
 
 ## Calls
-Everything is a whole number, so totals are exact. Choose units that are fine enough, such as watt-hours and thousandths of a cent. A price is for one unit of consumption, and fees and totals are in the same money. Finer units don't slow the search down.
+Everything is a whole number, so totals are exact. Choose units that are fine enough, such as watt-hours and thousandths of a cent. A price is for one unit of consumption, and a time price is for one unit of time. Fees, tolls and totals are in the same money. The search never goes through the levels one by one, so finer units cost it little.
 
 | Call | What it does |
 |-|-|
 | `Network(node_count)` | Makes a network whose nodes are numbered from 0. It can be used for any number of trips. |
-| `add_road(from, to, consumption)` | Adds a road in both directions. `add_one_way_road` adds just one. |
-| `set_station(node, price, fee = 0)` | Lists a price, and a fee for each stop. It replaces what the node had. |
-| `plan_trip(network, trip)` | Returns one of the three outcomes below. A `Trip` may leave out `reserve`, for 0, and `max_stops`, for no limit. |
+| `add_road(from, to, consumption, toll = 0, time = 0)` | Adds a road in both directions. `add_one_way_road` adds just one. The toll and the time count each time that it's driven. |
+| `set_station(node, price, fee = 0, stop_time = 0, unit_time = 0)` | Lists a price and a time for each unit bought, and a fee and a time for each stop. It replaces all that the node had. Passing without buying costs nothing, and takes no time. |
+| `plan_trip(network, trip)` | Returns one of the three outcomes below. A `Trip` may leave out `reserve` and `time_price`, for 0, and `max_stops`, for no limit. |
 
 - `:planned(plan)` is the cheapest plan, and of those that cost the same, one with the fewest stops. It has a `total`, a `route()` and `purchases()`. Its `steps` have the roads and the purchases together in order, which tells you which visit to buy on if a route passes a node twice.
+  - `bill()` gives the total's four parts: `fuel`, `stop_fees`, `tolls`, and `time`, which is the time price times the duration.
+  - `duration()` is the time of its roads and stops together, even if the time price is 0.
+  - Each road shows its `toll` and `time`. Each purchase shows the station's own `price` and `fee`, and the `time` that the whole stop takes, as an i128.
 - `:needs_tank(size)` is the smallest tank that makes the trip possible, with the same starting level, reserve and stop limit.
 - `:impossible` means that no tank is enough. No road leads there, or the vehicle can't get to a stop that it needs.
 
-Adding a road, setting a station or planning a trip fails with `InvalidInput`, and changes nothing, if it's given an unknown node, a negative number, or a starting level that isn't between the reserve and the tank's size. `plan_trip` fails with `TotalTooLarge` if even the cheapest plan costs more than an Int can hold.
+Adding a road, setting a station or planning a trip fails with `InvalidInput`, and changes nothing, if it's given an unknown node, a negative number, or a starting level that isn't between the reserve and the tank's size. `plan_trip` fails with `TotalTooLarge` if even the cheapest plan costs more than an Int can hold. If a plan takes longer than an Int can hold, which needs a time price of 0, you still get it, and only its `duration()` fails, with `DurationTooLarge`.
 
 Two mistakes panic in your own code instead, so check for them if the number comes from outside: a negative `node_count`, and an unknown node given to `roads_from(node)` or `roads_to(node)`, which list a node's roads.
 
 ## How it works
 It pays either to fill up, when the next stop is dearer, or to buy just enough to reach it. So an A* search leaves each purchase undecided until the next stop, and only considers those two arrival levels (label.stet). The smallest tank is found by bisection, with the same search.
+
+A station's priced times are added to its price and its fee, and a road's toll and priced time are a fee for driving it. The search is steered by the least that the roads ahead can cost (bounds.stet). To see whether a trip is possible, it takes all of these to be free.
 
 A stop limit needs separate labels for each count of stops. If it leaves many to spare, the planner first makes about ten searches with a surcharge on each stop in place of the limit. The last of those rules out most of the counts (forecast.stet).
 
@@ -60,35 +95,48 @@ bench/main.stet times trips from corner to corner of a grid, on one core.
 | Network | No stop limit | A limit that matters | Finding the smallest tank |
 |-|-|-|-|
 | 90,000 nodes, 900 stations | 0.3 s | 0.3 s | 0.2 s |
-| 1,000,000 nodes, 10,000 stations (about 0.5 GB) | 5 s | 8 s | 5 s |
-| One road with 1,000 stations, each dearer than the last | 0.3 s | 4 to 6 s, for 14, 50 or 200 stops | |
+| 1,000,000 nodes, 10,000 stations (about 0.7 GB) | 4 s | 7 s | 5 s |
+| One road with 1,000 stations, each dearer than the last | 0.3 s | 2 to 3 s, for 14, 50 or 200 stops | |
 
-Two kinds of trip can take minutes:
-- **Thousands of stations within one tank's range, with prices that rise steadily along the way.** A grid of 10,000 such stations takes 2 s, or 15 s with a stop limit. One station that's far cheaper than the rest, anywhere in the network, makes that 25 s, or up to 5 minutes with a limit.
-- **A limit of hundreds of stops, where many of them save exactly the same.** 1,000 evenly spaced stations, each 1 dearer than the last, take 3 minutes and 0.9 GB with a limit of 400.
+With tolls and time, it crosses 40,000 junctions with 400 stations. A road's time follows its consumption give or take a third, one road in twenty has a toll, and time costs about as much as fuel.
+
+| Stations | No stop limit | A limit that matters |
+|-|-|-|
+| Prices within a third of each other, and short stops | 0.3 s | 0.3 to 2 s |
+| The same, with one in twenty free | 0.3 s | 0.7 s |
+| Each stop takes as long as 30 roads (about 0.5 GB) | 2 to 3 s | |
+
+That network is slowest when the search has to keep many ways to each junction. Long stops, some free stations and a larger tank together took 6 s. Prices that double steadily along the way, with no fees and a limit that matters, took 12 to 18 s.
+
+Three kinds of trip can take minutes:
+- **Many choices between saving fuel and saving tolls or time, at about the same rate.** Each mix of them may then be the best, so the work can double with each choice. A row of 26 places, each with a toll road that's made to tie with a free one, takes 20 s. The 40,000 junctions didn't finish in 100 s when the roads that use least were made the slowest.
+- **Thousands of stations within one tank's range, with prices that rise steadily along the way.** A grid of 10,000 such stations can take 2 s, or 15 s with a stop limit. One station that's far cheaper than the rest, anywhere in the network, makes that 25 s, or up to 5 minutes with a limit.
+- **A limit of hundreds of stops, where many of them save exactly the same.** 1,000 evenly spaced stations, each 1 dearer than the last, can take 3 minutes and 0.9 GB with a limit of 400.
 
 ## What's proved
 These hold for every network and trip, as long as memory doesn't run out. The claims are on the package's calls and in proved.stet, and rules.stet defines their terms.
 - A plan's steps lead from the origin to the destination on roads that you added, within the stop limit.
 - `route()` is the origin and then the end of each of those roads, in order, so it passes every stop. `purchases()` is the plan's stops, in order.
 - The level never drops below the reserve or rises above the tank's size.
-- Nothing is bought where no price is listed, and each purchase has its station's price and fee.
-- The total is exactly the sum of the purchases and fees.
-- No plan within the stop limit costs less, whatever route it takes and whatever whole amounts it buys. None costs the same with fewer stops.
+- Nothing is bought where no price is listed, and each purchase has its station's price and fee. Its time is the station's time for a stop, plus its time for each unit bought.
+- The total is exactly the sum of fuel, stop fees, tolls and time, and `bill()` always gives those four.
+- `duration()` is exactly the time of the plan's roads and stops. It only fails if no Int can hold that.
+- No plan within the stop limit costs less, with all four counted, whatever route it takes and whatever whole amounts it buys. None costs the same with fewer stops.
 - Each stop buys something. It either fills the tank, or buys just enough to get to the next stop or the destination with only the reserve left.
-- If the starting level is enough for some route, the plan buys nothing, and no route uses less. A trip to its own origin has no steps.
+- If the plan has no stops, no other that ties with it uses less. So with no tolls or priced time, a starting level that's enough for some route means that nothing is bought, and no route uses less. A trip to its own origin has no steps, and costs nothing.
 - `:needs_tank(size)` means that your tank has no plan, that this size has one, and that no smaller size does. `:impossible` means that no size that an Int can hold has one.
+- If you're told one of those two, you'd be told just the same with any other tolls, times, prices and time price.
 - A call fails only for the reasons above. An `InvalidInput` names a fault that the input really has, and leaves the network as it was.
 - `plan_trip` always ends, and nothing panics but the two mistakes above. No rule rests on a check at run time.
 
 Where the proofs stop:
 - That `plan_trip` ends says nothing useful about how long it takes, or how much memory it needs.
-- Plans that have stops, and tie on both cost and stops, aren't ranked by what their roads use. So where fuel is free, the route can be much longer than it needs to be.
+- Plans that have stops, and tie on both cost and stops, aren't ranked further. So where fuel is free, the route can be much longer than it needs to be, unless you put a price on time.
 - stet won't let a file that says `must not panic` call `plan_trip`. Put `claim never panics` on your function instead.
 
 ## What's only tested
-- Speed and memory. test/speed.sh counts the work of twelve trips, on up to 90,000 nodes, and fails if one needs about a third more than it does now. test/stop_limits.sh tries 16 stop limits on each of twelve networks, and fails if one takes 50 times the work or 8 times the memory of no limit. Another test plans trips in units that are a trillion times finer. The times in the table, and the million nodes, are measured by hand.
-- The wording of each failure's message, and the defaults for a fee, a reserve and a stop limit.
-- That the example above prints what it shows, and that the proofs also pass in a project that adds the package (test/importer.sh).
+- Speed and memory. test/speed.sh counts the work of seventeen trips, five of them with tolls and time, on up to 90,000 nodes, and fails if one needs about a third more than it does now. test/stop_limits.sh tries 16 stop limits on each of twelve networks, and fails if one takes 50 times the work or 8 times the memory of no limit. Another test plans trips in units that are a trillion times finer. The times above, and the million nodes, are measured by hand.
+- The wording of each failure's message, and the defaults for a fee, a toll, each time, a reserve, a stop limit and a time price.
+- That the examples above print what they show, and that the proofs also pass in a project that adds the package (test/importer.sh).
 
-The tests also compare thousands of random trips with a slow planner that tries every amount at every station. `stet test --scripts` runs them all, with the three scripts.
+The tests also compare thousands of random trips, with and without tolls and times, with a slow planner that tries every amount at every station. `stet test --scripts` runs them all, with the three scripts.

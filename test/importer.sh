@@ -8,19 +8,22 @@ package=$PWD
 project=$(mktemp -d)
 trap 'rm -rf "$project"' EXIT
 
-# Prints the README's blocks in one language.
+# Takes a language and a number, and prints that one of the README's blocks in the language.
 block() {
-  awk -v fence='```'"$1" '/^```/ { inside = $0 == fence; next } inside' "$package/README.md"
+  awk -v fence='```'"$1" -v wanted="$2" \
+    '/^```/ { inside = $0 == fence && ++seen == wanted; next } inside' "$package/README.md"
 }
 
 cd "$project"
 stet new . tool empty > /dev/null
 stet add "$package" trips/fillup
-block stet > src/main.stet
-block text > expected.txt
-test -s expected.txt
-stet run src/main.stet > printed.txt
-diff expected.txt printed.txt
+for example in 1 2; do
+  block stet $example > src/main.stet
+  block text $example > expected.txt
+  test -s expected.txt
+  stet run src/main.stet > printed.txt
+  diff expected.txt printed.txt
+done
 
 # A claim of the user's own makes stet prove the package's again, as part of their program.
 cat >> src/main.stet <<'END'

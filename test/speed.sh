@@ -35,17 +35,17 @@ check 410 75 '56464775 in 5 stops' "cross($city, 12_000, 5)"
 
 # Rising prices, with a limit that doesn't matter, two of the slow kind, and one with no stop to spare.
 road='Grid { ..highway, width: 300 }.network()'
-check 39 3 '46082154 in 98 stops' "cross($road, 3_000, 1000)"
-check 320 3 '46091278 in 60 stops' "cross($road, 3_000, 60)"
-check 540 3 '46285810 in 14 stops' "cross($road, 3_000, 14)"
-check 46 3 '46406490 in 10 stops' "cross($road, 3_000, 10)"
+check 36 3 '46082154 in 98 stops' "cross($road, 3_000, 1000)"
+check 260 3 '46091278 in 60 stops' "cross($road, 3_000, 60)"
+check 330 3 '46285810 in 14 stops' "cross($road, 3_000, 14)"
+check 41 3 '46406490 in 10 stops' "cross($road, 3_000, 10)"
 
 # The slow kind again, with many ways between the stations.
 hill='Grid { ..region, width: 150, height: 150, nodes_per_station: 25, prices: :rising }.network()'
 check 640 55 '30017403 in 6 stops' "cross($hill, 6_000, 6)"
 
 # With no fees, memory shows whether a label waits again when its estimate has risen.
-check 3140 20 '183755280 in 903 stops' 'cross(Grid { ..highway, top_fee: 0 }.network(), 10_000)'
+check 2910 20 '183755280 in 903 stops' 'cross(Grid { ..highway, top_fee: 0 }.network(), 10_000)'
 
 # This shows whether the distances skip a visit that's been improved on.
 check 23 17 '0 in 0 stops' 'cross(tangle(300), 1_000)'
