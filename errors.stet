@@ -12,6 +12,7 @@ pub type InvalidInput =
   | negative_reserve(Int)
   | negative_stop_limit(Int)
   | negative_time_price(Int)
+  | negative_end_level(Int)
   | starts_below_reserve
   | starts_above_tank
 
@@ -29,6 +30,7 @@ pub InvalidInput is Shown {
       :negative_reserve(reserve) => "the reserve can't be negative, but is {reserve}"
       :negative_stop_limit(limit) => "the stop limit can't be negative, but is {limit}"
       :negative_time_price(price) => "the time price can't be negative, but is {price}"
+      :negative_end_level(level) => "the end level can't be negative, but is {level}"
       :starts_below_reserve => "the starting level is below the reserve"
       :starts_above_tank => "the starting level is more than the tank holds"
     }

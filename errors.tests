@@ -12,6 +12,7 @@ test message {
   :negative_reserve(-5)      => "the reserve can't be negative, but is -5"
   :negative_stop_limit(-6)   => "the stop limit can't be negative, but is -6"
   :negative_time_price(-12)  => "the time price can't be negative, but is -12"
+  :negative_end_level(-1)    => "the end level can't be negative, but is -1"
   :starts_below_reserve      => "the starting level is below the reserve"
   :starts_above_tank         => "the starting level is more than the tank holds"
 }

@@ -133,6 +133,7 @@ test "a trip that makes no sense is refused" {
   expect plan_trip(network, Trip { ..along_line, start_level: 11 }) fails :starts_above_tank
   expect plan_trip(network, Trip { ..along_line, max_stops: -1 }) fails :negative_stop_limit(-1)
   expect plan_trip(network, Trip { ..along_line, time_price: -1 }) fails :negative_time_price(-1)
+  expect plan_trip(network, Trip { ..along_line, end_level: -1 }) fails :negative_end_level(-1)
 }
 
 // Each station is cheaper than the last, so each stop that the limit takes away costs one unit

@@ -18,6 +18,8 @@ pub data Trip {
   max_stops: Int? = none,
   // What one unit of time costs.
   time_price: Int = 0,
+  // The least that the plan ends with, including the reserve. It doesn't hold along the way.
+  end_level: Int = 0,
 }
 
 // A slow station can take longer than an Int can hold, and this holds any stop's time exactly.
@@ -128,6 +130,7 @@ pub spec fn Trip.makes_sense(self, network: Network) -> Bool {
     and 0 <= @reserve <= @start_level <= @tank
     and (@max_stops else 0) >= 0
     and @time_price >= 0
+    and @end_level >= 0
 }
 
 // Whether a reason for refusing this trip is true of it. A trip may have several faults.
@@ -138,6 +141,7 @@ pub spec fn Trip.has_fault(self, network: Network, reason: InvalidInput) -> Bool
     :negative_reserve(reserve) => reserve == @reserve and reserve < 0
     :negative_stop_limit(limit) => limit == @max_stops and limit < 0
     :negative_time_price(price) => price == @time_price and price < 0
+    :negative_end_level(level) => level == @end_level and level < 0
     :starts_below_reserve => @start_level < @reserve
     :starts_above_tank => @start_level > @tank
     :negative_consumption(_) | :negative_toll(_) | :negative_driving_time(_) => false
@@ -156,6 +160,7 @@ internal fn Trip.check(self, network: Network) fails InvalidInput {
   if @start_level > @tank { fail :starts_above_tank }
   if @max_stops is some(limit) and limit < 0 { fail :negative_stop_limit(limit) }
   if @time_price < 0 { fail :negative_time_price(@time_price) }
+  if @end_level < 0 { fail :negative_end_level(@end_level) }
 }
 
 internal fn Trip.allows_stops(self, count: Size) -> Bool {
