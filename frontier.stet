@@ -93,6 +93,11 @@ pub fn Frontier.settle_next(edit self, query: Query) -> Link? {
   none
 }
 
+// Whether a label that's waiting may lead to a plan that ranks before this.
+pub fn Frontier.may_beat(self, rank: (Int, Int, Int)) -> Bool {
+  @queue.peek() is some(entry) and entry.rank() < rank
+}
+
 pub fn Frontier.into_labels(take self) -> List<List<Label>> { @settled }
 
 fn Frontier.estimate(self, label: Label, query: Query) -> Amount? {

@@ -85,7 +85,7 @@ fn Planner.best_plan(self, trip: Trip, goal: Goal) -> Plan? {
 fn Planner.could_get_there(self, trip: Trip, stops: Int) -> Bool {
   proved require @serves(trip)
 
-  most = trip.start_level - trip.reserve + i128(stops) * (trip.tank - trip.reserve)
+  most = trip.start_level - trip.last_level() + i128(stops) * (trip.tank - trip.reserve)
   stops >= 0 and most >= @bounds.distances[trip.origin]
 }
 

@@ -113,7 +113,8 @@ pub proof fn costs_never_change_the_tank(
 }
 
 // No stop is for nothing. Each one fills the tank, or else the vehicle is down to its reserve when
-// it gets to the next stop or to the destination.
+// it gets to the next stop. After the last, it ends with its end level, or its reserve if that's
+// more.
 pub proof fn each_stop_fills_up_or_buys_just_enough(network: Network, trip: Trip) {
   claim if plan_trip(network, trip) returns :planned(plan) {
     every purchase in plan.purchases() { purchase.amount > 0 }
@@ -129,14 +130,14 @@ pub proof fn each_stop_fills_up_or_buys_just_enough(network: Network, trip: Trip
   }
 }
 
-// A driver who could get there on what's in the tank is only made to stop, or sent a longer way,
-// if that saves money.
+// A driver who could get there with enough on what's in the tank is only made to stop, or sent a
+// longer way, if that saves money.
 pub proof fn no_needless_stop_or_detour(network: Network, trip: Trip, roads: [Road]) {
   spec left = trip.start_level - roads.sum(road => road.consumption)
   spec fees = roads.sum(road => road.toll + trip.time_price * road.time)
 
   require trip.makes_sense(network) and is_path(network, trip.origin, roads, trip.destination)
-  require left >= trip.reserve and fees <= Int.max_value()
+  require left >= trip.reserve and left >= trip.end_level and fees <= Int.max_value()
 
   claim plan_trip(network, trip) returns :planned(plan)
     and plan.total <= fees
@@ -155,9 +156,10 @@ pub proof fn no_needless_stop_or_detour(network: Network, trip: Trip, roads: [Ro
   if plan_trip(network, trip) returns :planned(plan) { gains_without_stops(plan.steps) }
 }
 
-// A driver who is already there is told to stay put.
+// A driver who is already there with enough is told to stay put.
 pub proof fn no_trip_in_a_circle(network: Network, trip: Trip) {
   require trip.makes_sense(network) and trip.origin == trip.destination
+  require trip.start_level >= trip.end_level
   claim plan_trip(network, trip) returns :planned(plan)
     and plan.steps.is_empty()
     and plan.total == 0
@@ -196,12 +198,14 @@ spec fn is_path(network: Network, from: Int, roads: [Road], to: Int) -> Bool {
 spec fn leaves_full_or_arrives_low(trip: Trip, purchases: [Purchase], last_level: Int) -> Bool {
   every at, purchase in purchases {
     purchase.arrival_level + purchase.amount == trip.tank
-      or next_arrival(purchases[at + 1..], last_level) == trip.reserve
+      or spare_at_next_stop(trip, purchases[at + 1..], last_level) == 0
   }
 }
 
-spec fn next_arrival(purchases: [Purchase], last_level: Int) -> Int {
-  if purchases.first() is some(next) { next.arrival_level } else { last_level }
+// With no more stops, this is what's to spare at the end.
+spec fn spare_at_next_stop(trip: Trip, purchases: [Purchase], last_level: Int) -> Int {
+  next = purchases.first() else return min(last_level - trip.end_level, last_level - trip.reserve)
+  next.arrival_level - trip.reserve
 }
 
 // Whether a network has a road like each of another's, and a station wherever that has one.
@@ -325,8 +329,8 @@ proof fn amounts_are_natural(network: Network, trip: Trip, node: Int, level: Int
     if step is :buy(purchase) { purchase.amount > 0 }
   }
 
-  claim next_arrival(rules.purchases_in(steps), level + gained(steps))
-    == level - rules.first_leg(steps)
+  claim spare_at_next_stop(trip, rules.purchases_in(steps), level + gained(steps))
+    == level - rules.just_enough(trip, steps)
   claim leaves_full_or_arrives_low(trip, rules.purchases_in(steps), level + gained(steps))
 
   if steps.first() is some(step) {
@@ -349,7 +353,9 @@ proof fn paths_are_plans(network: Network, trip: Trip, node: Int, level: Int, ro
     and rules.total_cost(steps, trip.time_price)
       == roads.sum(road => road.toll + trip.time_price * road.time)
     and rules.total_consumption(steps) == used
-  claim if level - used >= trip.reserve { rules.can_finish(network, trip, node, level, steps) }
+  claim if level - used >= max(trip.reserve, trip.end_level) {
+    rules.can_finish(network, trip, node, level, steps)
+  }
 
   if roads.first() is some(road) {
     paths_are_plans(network, trip, road.to, level - road.consumption, roads[1..])

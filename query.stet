@@ -58,9 +58,10 @@ pub fn Query.least_total(self, label: Label, level: Amount) -> Amount? {
       or not can_get(@trip, label.top_level, label.stops, @level_needed(label.node))
   }
 
-  needed = i128(@bounds.distances[label.node]) + @trip.reserve
+  needed = i128(@bounds.distances[label.node]) + @trip.last_level()
   if not @can_still_get(label, needed) { return none }
-  total = try Amount.of(label.cost_at(level) + @least_rest(label.node, level))
+  paid = try Amount.of(label.cost_at(level))
+  total = try Amount.of(paid + @least_rest(label.node, level))
   if total <= @budget { total } else { none }
 }
 
@@ -69,8 +70,8 @@ inline fn Query.least_rest(self, node: Size, level: Amount) -> i128 {
   proved require @is_sound() and node < @network.node_count() and level >= @trip.reserve
   claim result == @least_rest_of(node, level)
 
-  spare = level - @trip.reserve
-  fuel = i128(@lowest_price()) * max(@bounds.distances[node] - spare, 0)
+  spare = level - @trip.last_level()
+  fuel = @lowest_price() * max(i128(@bounds.distances[node]) - spare, 0)
   if @goal is :any_plan { return fuel }
   costs = @bounds.road_costs else return fuel
   max(fuel + costs.fees[node], costs.with_fuel[node] - i128(@lowest_price()) * spare)
@@ -148,13 +149,13 @@ pub spec fn Query.admits(self, label: Label) -> Bool {
     and (label.price >= @lowest_price() or label.level == label.top_level)
 }
 
+pub spec fn Query.distance_from(self, node: Int) -> Int { @bounds.distances.get(node) else 0 }
+
 // The level that it takes to finish from a node without another stop is at least this.
-pub spec fn Query.level_needed(self, node: Int) -> Int {
-  (@bounds.distances.get(node) else 0) + @trip.reserve
-}
+pub spec fn Query.level_needed(self, node: Int) -> Int { @distance_from(node) + @trip.last_level() }
 
 pub spec fn Query.shortfall_of(self, label: Label) -> Int {
-  @level_needed(label.node) - label.top_level
+  @distance_from(label.node) - (label.top_level - @trip.reserve)
 }
 
 pub spec fn Query.estimate_of(self, label: Label, level: Int) -> Int {
@@ -167,7 +168,7 @@ pub spec fn Query.least_rest_of(self, node: Int, level: Int) -> Int {
   costs = @bounds.road_costs else return fuel
   max(
     fuel + (costs.fees.get(node) else 0),
-    (costs.with_fuel.get(node) else 0) - (level - @trip.reserve) * @lowest_price(),
+    (costs.with_fuel.get(node) else 0) - (level - @trip.last_level()) * @lowest_price(),
   )
 }
 

@@ -16,10 +16,11 @@ pub spec fn is_valid_plan(network: Network, trip: Trip, steps: [Step]) -> Bool {
     and is_within_limit(trip, stop_count(steps))
 }
 
-// Whether a vehicle that's at this node, with this level, gets to the destination by these steps.
+// Whether a vehicle that's at this node, with this level, gets to the destination by these steps,
+// and ends with enough.
 pub spec fn can_finish(network: Network, trip: Trip, node: Int, level: Int, steps: [Step]) -> Bool {
   if not trip.reserve <= level <= trip.tank { return false }
-  step = steps.first() else return node == trip.destination
+  step = steps.first() else return node == trip.destination and level >= trip.end_level
   can_take(network, node, level, step)
     and can_finish(network, trip, node_after(step), level + level_change(step), steps[1..])
 }
@@ -114,17 +115,18 @@ pub spec fn has_no_odd_amounts(trip: Trip, steps: [Step]) -> Bool {
   has_no_odd_amounts(trip, steps[1..])
     and if step is :buy(purchase) {
       level = purchase.arrival_level + purchase.amount
-      purchase.amount == 0 or level == trip.tank or level == trip.reserve + first_leg(steps[1..])
+      purchase.amount == 0 or level == trip.tank or level == just_enough(trip, steps[1..])
     } else {
       true
     }
 }
 
-// What the roads use up to the first stop, or to the end if there's none.
-pub spec fn first_leg(steps: [Step]) -> Int {
-  claim result >= 0
+// The least that gets a vehicle to the first stop, or if there's none, to the end with enough.
+pub spec fn just_enough(trip: Trip, steps: [Step]) -> Int {
+  claim result >= trip.reserve
 
-  if steps.first() is some(:drive(road)) { road.consumption + first_leg(steps[1..]) } else { 0 }
+  step = steps.first() else return max(trip.end_level, trip.reserve)
+  if step is :drive(road) { road.consumption + just_enough(trip, steps[1..]) } else { trip.reserve }
 }
 
 // Plans are ranked by what they cost, and then by their number of stops.
@@ -146,16 +148,20 @@ pub spec fn is_best_plan(network: Network, trip: Trip, plan: Plan) -> Bool {
   }
 }
 
-// No valid plan that has no stops, and ties with this one, uses less. A trip to its own origin has
-// no steps, even where roads use nothing.
+// No valid plan that has no stops, and ties with this one, uses less. A trip that's done at its
+// start has no steps, even where roads use nothing.
 pub spec fn is_most_direct(network: Network, trip: Trip, plan: Plan) -> Bool {
-  (trip.origin != trip.destination or plan.steps.is_empty()) and every rival: List<Step> {
+  (not is_done_at_start(trip) or plan.steps.is_empty()) and every rival: List<Step> {
     if is_valid_plan(network, trip, rival)
         and stop_count(rival) == 0
         and total_cost(rival, trip.time_price) == plan.total {
       total_consumption(plan.steps) <= total_consumption(rival)
     }
   }
+}
+
+pub spec fn is_done_at_start(trip: Trip) -> Bool {
+  trip.origin == trip.destination and trip.start_level >= trip.end_level
 }
 
 pub spec fn has_plan(network: Network, trip: Trip) -> Bool {

@@ -1,5 +1,6 @@
 // Finds the best plan by an A* search, with several labels for each node.
 import ./ending { all_numbers, crossed_off, has_open_labels, settling_crosses_one_off }
+import ./finish { Finish }
 import ./forecast { Forecast }
 import ./frontier { Frontier, is_covered }
 import ./label { Label }
@@ -46,6 +47,7 @@ pub fn best_plan(query: Query) -> Found? {
   trip = query.trip
   var frontier = Frontier(query.network.node_count()), trail = List<Link>()
   frontier.offer(Link { label: Label.at_origin(trip), previous: none }, query)
+  var best: Finish? = none
   spec var open = all_numbers()
   loop {
     // ending.stet says what these numbers are.
@@ -54,45 +56,25 @@ pub fn best_plan(query: Query) -> Found? {
     // Each label that could still be settled has its number left.
     invariant has_open_labels(open, frontier)
 
-    invariant trip.origin != trip.destination or trail.is_empty()
     invariant is_true_trail(trail, query) and has_true_links(frontier, trail, query)
 
     // This is what the proof in optimality.stet rests on.
     invariant is_closed(frontier, query)
 
+    if best is some(leader) and not frontier.may_beat(leader.rank(query)) { break }
     spec before = frontier
-    next = frontier.settle_next(query)
-
-    // If this link is at the destination, it's the best. If there's none, there's no plan.
-    proof no_plan_beats(next, before, query)
-    link = try next
+    link = frontier.settle_next(query) else break
     proof settling_crosses_one_off(open, before, frontier, link.label)
     spec open = crossed_off(open, link.label)
-    if link.label.node == trip.destination {
-      proof no_road_is_shorter(link, before, query)
-      proof if query.is_unrestricted() and query.goal is :surcharged(surcharge) {
-        labels_make_forecast(
-          Forecast { surcharge, total: link.label.cost, labels: frontier.settled },
-          link,
-          before,
-          query,
-        )
-      }
-
-      steps = steps_to(link, trail, query)
-      plan = Plan {
-        origin: trip.origin,
-        steps,
-        total: link.label.cost,
-        time_price: trip.time_price,
-      }
-
-      return Found { plan, labels: frontier.into_labels() }
-    }
-
+    best = finish.better_of(best, link, query)
     trail.push(link)
     offer_next_steps(edit frontier, trail, query)
   }
+
+  Finish { link, total } = try best
+  steps = steps_to(link, trail, query)
+  plan = Plan { origin: trip.origin, steps, total, time_price: trip.time_price }
+  Found { plan, labels: frontier.into_labels() }
 }
 
 // Offers each label that one road or one stop leads to, from the last in the trail.

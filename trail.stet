@@ -3,7 +3,7 @@ import ./label { Label }
 import ./network { Amount, Road }
 import ./query { Query }
 import ./rules {
-  can_finish, can_take, first_leg, has_no_odd_amounts, is_valid_plan, level_change, node_after,
+  can_finish, can_take, has_no_odd_amounts, is_valid_plan, just_enough, level_change, node_after,
   stop_count, total_consumption,
 }
 import ./trip { Purchase, Step, Trip }
@@ -15,28 +15,30 @@ pub data Link { label: Label, previous: Size? }
 // supply just what the steps after it need.
 pub fn steps_to(last: Link, trail: [Link], query: Query) -> List<Step> {
   proved require query.is_sound() and last.label.node == query.trip.destination
+  proved require last.label.top_level >= query.trip.end_level
   proved require is_true_link(last, trail, query) and is_true_trail(trail, query)
+  spec total = last.label.exact_cost_at(query.trip.end_level)
   claim terminates
   claim if last.previous is none { result.is_empty() }
   claim is_valid_plan(query.network, query.trip, result) and has_no_odd_amounts(query.trip, result)
-  claim query.cost_of(result) == last.label.cost and stop_count(result) == last.label.stops
+  claim query.cost_of(result) == total and stop_count(result) == last.label.stops
   claim if last.label.stops == 0 {
     total_consumption(result) == query.trip.start_level - last.label.top_level
   }
 
-  var steps = List<Step>(), link = last, level = last.label.level
+  var steps = List<Step>(), link = last, level = max(last.label.level, query.trip.last_level())
   while link.previous is some(previous) {
     decreases link.previous else -1
     invariant is_true_link(link, trail, query) and link.label.level <= level <= link.label.top_level
     invariant can_finish(query.network, query.trip, link.label.node, level, steps.reversed())
-    invariant link.label.exact_cost_at(level) + query.cost_of(steps) == last.label.cost
+    invariant link.label.exact_cost_at(level) + query.cost_of(steps) == total
     invariant link.label.stops + stop_count(steps) == last.label.stops
     invariant if last.label.stops == 0 {
       total_consumption(steps) == link.label.top_level - last.label.top_level
     }
 
     invariant has_no_odd_amounts(query.trip, steps.reversed())
-    invariant is_natural_level(link.label, level, first_leg(steps.reversed()), query.trip)
+    invariant is_natural_level(link.label, level, just_enough(query.trip, steps.reversed()))
 
     (step, level_before) = step_between(trail[previous].label, link.label, level, query)
 
@@ -115,9 +117,8 @@ pub spec fn is_true_link(link: Link, trail: [Link], query: Query) -> Bool {
 }
 
 // Whether a level is a label's lowest, its highest, or just enough for the leg that's ahead.
-spec fn is_natural_level(label: Label, level: Int, leg: Int, trip: Trip) -> Bool {
-  level >= trip.reserve + leg
-    and (level == label.level or level == label.top_level or level == trip.reserve + leg)
+spec fn is_natural_level(label: Label, level: Int, needed: Int) -> Bool {
+  level >= needed and (level == label.level or level == label.top_level or level == needed)
 }
 
 spec fn is_start(label: Label, query: Query) -> Bool {

@@ -163,6 +163,9 @@ internal fn Trip.check(self, network: Network) fails InvalidInput {
   if @end_level < 0 { fail :negative_end_level(@end_level) }
 }
 
+// The least that a plan may end with.
+internal fn Trip.last_level(self) -> Int { max(@end_level, @reserve) }
+
 internal fn Trip.allows_stops(self, count: Size) -> Bool {
   if @max_stops is some(limit) { count <= limit } else { true }
 }

@@ -31,7 +31,10 @@ fn arrivals(world: World, trip: Trip) -> List<(State, Int)> {
   while not pending.is_empty() {
     state = pending.remove(0)
     so_far = paid[state]
-    if state.node == trip.destination { found.push((state, so_far)) }
+    if state.node == trip.destination and state.level >= trip.end_level {
+      found.push((state, so_far))
+    }
+
     for (next, cost) in moves(world, trip, state) {
       // A way that's no cheaper and has no fewer stops can't lead to a better plan.
       total = so_far + cost
@@ -127,6 +130,7 @@ pub fn broken_rule(world: World, trip: Trip, plan: Plan) -> Text? {
   }
 
   if plan.origin != trip.origin or node != trip.destination { return "wrong ends" }
+  if level < trip.end_level { return "ends with too little" }
   if trip.max_stops is some(limit) and purchases.size > limit { return "too many stops" }
   time = trip.time_price * duration
   if plan.total != fuel + stop_fees + tolls + time { return "wrong total" }

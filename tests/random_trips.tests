@@ -65,7 +65,7 @@ fn fills_up_or_buys_just_enough(plan: Plan, trip: Trip) -> Bool {
     }
   }
 
-  may_have_spare or level == trip.reserve
+  may_have_spare or level == max(trip.reserve, trip.end_level)
 }
 
 fn compare_with_model(world: World, trip: Trip) {
@@ -89,8 +89,8 @@ fn compare_with_model(world: World, trip: Trip) {
       expect model.best_score(world, Trip { ..trip, tank: tank - 1 }) is none
     }
     :impossible => {
-      // This tank holds enough to drive every road without another stop.
-      tank = trip.tank + world.edges.sum(edge => edge.consumption)
+      // This tank holds enough to drive every road without another stop, and end with enough.
+      tank = trip.tank + trip.end_level + world.edges.sum(edge => edge.consumption)
       expect best is none and model.best_score(world, Trip { ..trip, tank }) is none
     }
   }
@@ -230,5 +230,41 @@ test "it agrees with the model when there are tolls and times, and many stops to
     destination: 15,
     max_stops: each(6, 8, 10),
     time_price: 1,
+  })
+}
+
+// The end level may be below the reserve, or above the tank's size.
+fn try_random_end_level(seed: Int) {
+  var rng = random.new(u64.wrap(seed))
+  var world = random_world(edit rng)
+  if rng.below(2) == 0 { world = with_tolls_and_times(edit rng, world) }
+  trip = random_trip(edit rng, world)
+  compare_with_model(world, Trip {
+    ..trip,
+    destination: rng.below(world.node_count),
+    time_price: rng.below(3),
+    end_level: rng.below(trip.tank + 3),
+  })
+}
+
+test "it agrees with the model on a fixed set of trips with an end level" {
+  try_random_end_level(each(0..4000))
+}
+
+test "it agrees with the model on any trip with an end level" (seed: Int) {
+  try_random_end_level(seed)
+}
+
+test "it agrees with the model when there's an end level, and many stops to spare" {
+  var rng = random.new(u64(each(0..25)))
+  var world = random_slope(edit rng)
+  world.edges += world.edges.map(edge => Edge { ..edge, from: edge.to, to: edge.from })
+  if rng.below(2) == 0 { world = with_tolls_and_times(edit rng, world) }
+  compare_with_model(world, Trip {
+    ..along_ladder,
+    destination: 13 + rng.below(3),
+    max_stops: each(7, 8, 10),
+    time_price: 1,
+    end_level: each(5, 12),
   })
 }
