@@ -82,19 +82,33 @@ data Visit { distance: Amount, node: Size }
 
 fn is_nearer(a: Visit, b: Visit) -> Bool { a.distance < b.distance }
 
-// Dijkstra's algorithm, backward along the roads.
 fn distances_to(network: Network, destination: Size, measure: Measure) -> List<Amount> {
   proved require destination < network.node_count()
-  claim terminates
   claim are_lower_bounds(result, network, destination, measure)
 
-  var distances = List<Amount>.filled(network.node_count(), Int.max_value()), queue = Heap<Visit>()
+  var distances = List<Amount>.filled(network.node_count(), Int.max_value())
   distances[destination] = 0
-  queue.push(Visit { distance: 0, node: destination }, is_nearer)
+  shortened(network, distances, measure)
+}
+
+// Lowers each node's distance to the least of going by any other node. This is Dijkstra's
+// algorithm, backward along the roads.
+pub fn shortened(network: Network, take distances: List<Amount>, measure: Measure) -> List<Amount> {
+  proved require distances.size == network.node_count()
+  claim terminates
+  claim result.size == network.node_count() and are_all_relaxed(result, network, measure)
+  claim every node in 0..result.size { result[node] <= (old distances)[node] }
+
+  var queue = Heap<Visit>()
+  for node, distance in distances {
+    if distance < Int.max_value() { queue.push(Visit { distance, node }, is_nearer) }
+  }
+
   while queue.pop(is_nearer) is some(visit) {
     // A node is only queued when its distance falls.
     decreases distances.sum() + queue.size
-    invariant distances.size == network.node_count() and distances[destination] == 0
+    invariant distances.size == network.node_count()
+    invariant every node in 0..distances.size { distances[node] <= (old distances)[node] }
     invariant every waiting in queue.items() {
       waiting.node < distances.size and distances[waiting.node] <= waiting.distance
     }
@@ -151,7 +165,13 @@ spec fn are_lower_bounds(
   destination: Int,
   measure: Measure,
 ) -> Bool {
-  distances.size == network.node_count() and distances.get(destination) == 0 and every road: Road {
+  distances.size == network.node_count()
+    and distances.get(destination) == 0
+    and are_all_relaxed(distances, network, measure)
+}
+
+pub spec fn are_all_relaxed(distances: [Amount], network: Network, measure: Measure) -> Bool {
+  every road: Road {
     if network.has_road(road) { is_relaxed(road, distances, measure) }
   }
 }

@@ -56,7 +56,7 @@ pub fn plan_trip(network: Network, trip: Trip) -> Outcome fails InvalidInput | T
   }
 
   trip.check(network)
-  searches = Planner(network, trip.destination, trip.time_price)
+  searches = Planner(network, trip)
   if searches.is_possible(trip) {
     return :planned(searches.cheapest_plan(trip) else fail TotalTooLarge {})
   }

@@ -8,6 +8,7 @@ import ./rules {
   is_smallest_tank, is_valid_plan,
 }
 import ./search { Found }
+import ./stop_costs { StopCosts }
 import ./trip { Plan, Step, Trip }
 
 // A search's work grows with the square of the stops that the limit leaves to spare. From this
@@ -17,13 +18,16 @@ const many_spare_stops = 4
 // What a plan costs, without any surcharge, and its number of stops.
 data Score { total: Amount, stops: Size }
 
-// It's only for trips with the destination and the time price that it was made with.
-pub type Planner { pub readonly network: read Network, bounds: Bounds }
+// It's only for the trip that it was made with, under any stop limit. It can also say whether that
+// trip is possible with another tank.
+pub type Planner { pub readonly network: read Network, bounds: Bounds, stop_costs: StopCosts? }
 
-pub fn Planner.new(network: Network, destination: Size, time_price: Amount = 0) -> Planner {
-  proved require destination < network.node_count()
+pub fn Planner.new(network: Network, trip: Trip) -> Planner {
+  proved require trip.makes_sense(network)
 
-  Planner { network, bounds: Bounds(network, destination, time_price) }
+  bounds = Bounds(network, trip.destination, trip.time_price)
+  stop_costs = StopCosts.of(network, bounds, trip)
+  Planner { network, bounds, stop_costs }
 }
 
 pub fn Planner.is_possible(self, trip: Trip) -> Bool {
@@ -140,7 +144,12 @@ fn Planner.forecast(self, trip: Trip, surcharge: Amount) -> (Forecast, Score)? {
 }
 
 fn Planner.query(self, trip: Trip, goal: Goal) -> Query {
-  Query { network: @network, bounds: @bounds, trip, goal }
+  query = Query { network: @network, bounds: @bounds, trip, goal }
+  if goal is not :any_plan and @stop_costs is some(stop_costs) {
+    Query { ..query, stop_costs }
+  } else {
+    query
+  }
 }
 
 pub spec fn Planner.serves(self, trip: Trip) -> Bool {

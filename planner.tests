@@ -13,7 +13,7 @@ const two_stops = Trip { origin: 0, destination: 3, tank: 12, start_level: 0, ma
 
 test "a forecast keeps the best plan, and rules out the start if the budget is too small" {
   roads = falling_prices()
-  searches = Planner(roads, 3)
+  searches = Planner(roads, two_stops)
   (outlook, score) = searches.forecast(two_stops, 10) else panic("there should be a plan")
   expect outlook.total == 44 + 2 * 10 and score == Score { total: 44, stops: 2 }
 
@@ -24,7 +24,7 @@ test "a forecast keeps the best plan, and rules out the start if the budget is t
 
 test "the budget rises until there's a plan, however poor the forecast is" {
   roads = falling_prices()
-  searches = Planner(roads, 3)
+  searches = Planner(roads, two_stops)
   surcharge = each(0, 7, 17, 1_000_000, Int.max_value() - 60)
   (outlook, _) = searches.forecast(two_stops, surcharge) else panic("there should be a plan")
   expect searches.cheapest_plan_by(outlook, two_stops, 2)?.total == 44

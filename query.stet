@@ -5,6 +5,7 @@ import ./label { Label }
 import ./network { Amount, Network, Road, Station }
 import ./position { Position, being_ahead_gets_more, buying_early_saves_nothing, can_get, covers }
 import ./rules { is_no_worse, is_within_limit, stop_count, total_cost }
+import ./stop_costs { StopCosts }
 import ./trip { Step, Trip }
 
 pub type Goal =
@@ -22,6 +23,7 @@ pub data Query {
   // The search ignores plans that cost more than this. A forecast lets it drop them early.
   budget: Amount = Int.max_value(),
   forecast: read Forecast? = none,
+  stop_costs: read StopCosts? = none,
 }
 
 // A node's station, with the price and the fee that the search counts, which include its times.
@@ -61,8 +63,29 @@ pub fn Query.least_total(self, label: Label, level: Amount) -> Amount? {
   needed = i128(@bounds.distances[label.node]) + @trip.last_level()
   if not @can_still_get(label, needed) { return none }
   paid = try Amount.of(label.cost_at(level))
-  total = try Amount.of(paid + @least_rest(label.node, level))
+  var total = try Amount.of(paid + @least_rest(label.node, level))
+  if @stop_costs is some(costs) and level < needed {
+    total = try Amount.of(max(@least_total_if_short(label, level, costs), total))
+  }
+
   if total <= @budget { total } else { none }
+}
+
+// A label that's short at this level has to stop again, or buy more at its last stop. What that
+// adds only bends downward as the level rises, so the two ends decide.
+fn Query.least_total_if_short(self, label: Label, level: Amount, costs: StopCosts) -> i128 {
+  needed = i128(@bounds.distances[label.node]) + @trip.last_level()
+  top = Int(min(label.top_level, needed))
+  by_stopping =
+    min(@least_total_by_stop(label, level, costs), @least_total_by_stop(label, top, costs))
+  if top < needed { return by_stopping }
+  min(by_stopping, label.cost_at(top) + @least_rest(label.node, top))
+}
+
+fn Query.least_total_by_stop(self, label: Label, level: Amount, costs: StopCosts) -> i128 {
+  spare = level - @trip.last_level()
+  shortage = i128(@bounds.distances[label.node]) - spare
+  label.cost_at(level) + costs.cost_from(label.node, shortage) - i128(@bounds.lowest_price) * spare
 }
 
 // The least that's still to pay, from a node with this level.

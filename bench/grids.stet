@@ -101,7 +101,13 @@ pub fn tangle(node_count: Size) -> Network {
 }
 
 // Plans a trip from one corner to the other, starting with half a tank, and describes the outcome.
-pub fn cross(network: Network, tank: Int, max_stops: Int? = none, time_price: Int = 0) -> Text {
+pub fn cross(
+  network: Network,
+  tank: Int,
+  max_stops: Int? = none,
+  time_price: Int = 0,
+  end_level: Int = 0,
+) -> Text {
   trip = Trip {
     origin: 0,
     destination: network.node_count() - 1,
@@ -109,6 +115,7 @@ pub fn cross(network: Network, tank: Int, max_stops: Int? = none, time_price: In
     start_level: tank / 2,
     max_stops,
     time_price,
+    end_level,
   }
 
   match fillup.plan_trip(network, trip) {

@@ -3,16 +3,32 @@ import fillup { Network }
 import ./grids { Grid, TollGrid, cross, going_rate, highway, region }
 
 fn time_trip(name: Str, grid: Grid, tank: Int, max_stops: Int? = none) {
-  time_crossing(name, grid.network(), tank, max_stops, time_price: 0)
+  time_crossing(name, grid.network(), tank, max_stops, time_price: 0, end_level: 0)
 }
 
 fn time_toll_trip(name: Str, grid: TollGrid, tank: Int, max_stops: Int? = none) {
-  time_crossing(name, grid.network(), tank, max_stops, going_rate)
+  time_crossing(name, grid.network(), tank, max_stops, going_rate, end_level: 0)
 }
 
-fn time_crossing(name: Str, network: Network, tank: Int, max_stops: Int?, time_price: Int) {
+fn time_end_levels(name: Str, network: Network, time_price: Int) {
+  time_crossing("{name}, end half full", network, 12_000, none, time_price, 6_000)
+  time_crossing("{name}, end half full, 4 stops", network, 12_000, 4, time_price, 6_000)
+  time_crossing("{name}, end nearly full", network, 12_000, none, time_price, 10_500)
+  time_crossing("{name}, end nearly full, 4 stops", network, 12_000, 4, time_price, 10_500)
+  time_crossing("{name}, end full", network, 12_000, none, time_price, 12_000)
+  time_crossing("{name}, stop just for the end", network, 60_000, none, time_price, 30_000)
+}
+
+fn time_crossing(
+  name: Str,
+  network: Network,
+  tank: Int,
+  max_stops: Int?,
+  time_price: Int,
+  end_level: Int,
+) {
   start = Clock.monotonic()
-  answer = cross(network, tank, max_stops, time_price)
+  answer = cross(network, tank, max_stops, time_price, end_level)
   Console.print("{name.pad_end(42)} {answer.pad_end(26)} {(Clock.monotonic() - start).ms()} ms")
 }
 
@@ -39,6 +55,11 @@ fn main() {
   long_stops = TollGrid { least_stop_time: 300_000 }
   time_toll_trip("Tolls and time, long stops", long_stops, 12_000)
   time_toll_trip("Tolls and time, long stops, larger tank", long_stops, 20_000)
+
+  time_end_levels("No tolls", Grid { ..region, width: 200, height: 200 }.network(), time_price: 0)
+  time_end_levels("Tolls", TollGrid {}.network(), going_rate)
+  time_end_levels("Some free", some_free.network(), going_rate)
+  time_end_levels("Long stops", long_stops.network(), going_rate)
 
   country = Grid { ..region, width: 1000, height: 1000 }
   time_trip("1,000,000 nodes", country, 30_000)

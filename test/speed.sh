@@ -60,4 +60,14 @@ check 820 108 '54038869 in 4 stops' "cross($some_free, 12_000, none, going_rate)
 long_stops='TollGrid { least_stop_time: 300_000 }.network()'
 check 4530 586 '104134144 in 2 stops' "cross($long_stops, 12_000, none, going_rate)"
 
+# An end level: no tolls, the smallest tank, tolls and time, a stop limit, and two trips that only
+# stop for the end level.
+county='Grid { ..region, width: 200, height: 200 }.network()'
+check 200 34 '45041337 in 5 stops' "cross($county, 12_000, end_level: 6_000)"
+check 2090 40 'needs a tank of 13230' "cross($county, 12_000, end_level: 12_000)"
+check 580 70 '99702469 in 5 stops' "cross($tolls, 12_000, none, going_rate, 6_000)"
+check 1850 178 '100720858 in 3 stops' "cross($tolls, 12_000, 3, going_rate, 6_000)"
+check 155 33 '96368779 in 1 stops' "cross($tolls, 60_000, none, going_rate, 30_000)"
+check 153 33 '70388779 in 1 stops' "cross($long_stops, 60_000, none, going_rate, 10_000)"
+
 exit $status
