@@ -101,6 +101,15 @@ pub fn shortened(network: Network, take distances: List<Amount>, measure: Measur
 
   var queue = Heap<Visit>()
   for node, distance in distances {
+    invariant every waiting in queue.items() {
+      waiting.node < distances.size and distances[waiting.node] <= waiting.distance
+    }
+
+    invariant every done in 0..node {
+      distances[done] == Int.max_value()
+        or queue.items().has(Visit { distance: distances[done], node: done })
+    }
+
     if distance < Int.max_value() { queue.push(Visit { distance, node }, is_nearer) }
   }
 
@@ -194,7 +203,7 @@ spec fn is_relaxed_or_queued(
       or queue.has(Visit { distance: distances[road.to], node: road.to }))
 }
 
-spec fn is_price_floor(price: Amount, network: Network, time_price: Amount) -> Bool {
+pub spec fn is_price_floor(price: Amount, network: Network, time_price: Amount) -> Bool {
   every node in 0..network.node_count() {
     if network.station(node) is some(station) {
       price <= station.price + time_price * station.unit_time

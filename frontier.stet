@@ -1,4 +1,5 @@
 // The labels that the search has yet to follow, and those that it has followed, which are settled.
+import ./finish { Finish, beats }
 import ./label { Label, are_in_order }
 import ./network { Amount }
 import ./position { Position, can_get, covers }
@@ -44,11 +45,9 @@ pub fn Frontier.settle_next(edit self, query: Query) -> Link? {
 
   claim terminates
   claim @serves(query)
-  claim if result is some(link) {
-    @has_gained(link.label, old self) and link.label.cost <= query.budget
-  }
+  claim if result is some(link) { @has_gained(link.label, old self) }
 
-  claim (old self).is_led_by(result, query)
+  claim if result is none { @is_led_by(none, query) }
   claim every rival: Position {
     if (old self).tracks(rival, query) { @tracks(rival, query) }
   }
@@ -93,18 +92,19 @@ pub fn Frontier.settle_next(edit self, query: Query) -> Link? {
   none
 }
 
-// Whether a label that's waiting may lead to a plan that ranks before this.
-pub fn Frontier.may_beat(self, rank: (Int, Int, Int)) -> Bool {
-  @queue.peek() is some(entry) and entry.rank() < rank
+// Whether a label that's waiting may lead to a better plan than this finish does.
+pub fn Frontier.may_beat(self, best: Finish, query: Query) -> Bool {
+  proved require @serves(query) and query.admits(best.link.label)
+  claim result or @is_led_by(best, query)
+
+  @queue.peek() is some(entry) and entry.rank() < best.rank(query)
 }
 
 pub fn Frontier.into_labels(take self) -> List<List<Label>> { @settled }
 
 fn Frontier.estimate(self, label: Label, query: Query) -> Amount? {
   proved require @serves(query) and query.admits(label)
-  claim if result is some(total) {
-    label.cost <= total <= query.budget and not @rules_out(label)
-  }
+  claim if result is not none { not @rules_out(label) }
 
   claim every rival: Position {
     if is_covered(rival, label, query) {
@@ -175,14 +175,11 @@ pub spec fn Frontier.tracks(self, rival: Position, query: Query) -> Bool {
   }
 }
 
-// Whether no rival that's waiting in the queue can beat this link. With none, no rival is waiting.
-pub spec fn Frontier.is_led_by(self, next: Link?, query: Query) -> Bool {
+// Whether no rival that's waiting in the queue can beat this finish. With none, no rival is
+// waiting.
+pub spec fn Frontier.is_led_by(self, best: Finish?, query: Query) -> Bool {
   every rival: Position {
-    if @tracks(rival, query) and not @is_settled(rival, query) and not query.is_hopeless(rival) {
-      next is some(link)
-        and query.is_ahead_of(rival, link.label.cost, link.label.stops)
-        and query.wins_tie(link.label, rival)
-    }
+    if @tracks(rival, query) and not @is_settled(rival, query) { beats(best, rival, query) }
   }
 }
 

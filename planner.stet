@@ -24,6 +24,7 @@ pub type Planner { pub readonly network: read Network, bounds: Bounds, stop_cost
 
 pub fn Planner.new(network: Network, trip: Trip) -> Planner {
   proved require trip.makes_sense(network)
+  claim result.serves(trip) and identical(result.network, network)
 
   bounds = Bounds(network, trip.destination, trip.time_price)
   stop_costs = StopCosts.of(network, bounds, trip)
@@ -31,7 +32,7 @@ pub fn Planner.new(network: Network, trip: Trip) -> Planner {
 }
 
 pub fn Planner.is_possible(self, trip: Trip) -> Bool {
-  proved require @serves(trip)
+  proved require @has_bounds_for(trip)
   claim result == has_plan(@network, trip)
 
   @best_plan(trip, :any_plan) is not none
@@ -79,7 +80,7 @@ pub fn Planner.smallest_tank(self, trip: Trip) -> Amount? {
 }
 
 fn Planner.best_plan(self, trip: Trip, goal: Goal) -> Plan? {
-  proved require @serves(trip)
+  proved require if goal is :any_plan { @has_bounds_for(trip) } else { @serves(trip) }
 
   found = try search.best_plan(@query(trip, goal))
   found.plan
@@ -153,6 +154,11 @@ fn Planner.query(self, trip: Trip, goal: Goal) -> Query {
 }
 
 pub spec fn Planner.serves(self, trip: Trip) -> Bool {
+  @has_bounds_for(trip)
+    and if @stop_costs is some(costs) { costs.is_sound(@network, @bounds, trip) } else { true }
+}
+
+pub spec fn Planner.has_bounds_for(self, trip: Trip) -> Bool {
   trip.makes_sense(@network) and @bounds.is_sound(@network, trip.destination, trip.time_price)
 }
 

@@ -16,6 +16,17 @@ pub proof fn the_level_stays_in_range(network: Network, trip: Trip) {
   }
 }
 
+// A driver never ends with less than they asked for.
+pub proof fn it_ends_with_enough(network: Network, trip: Trip) {
+  claim if plan_trip(network, trip) returns :planned(plan) {
+    trip.start_level + gained(plan.steps) >= trip.end_level
+  }
+
+  if plan_trip(network, trip) returns :planned(plan) {
+    levels_are_in_range(network, trip, trip.origin, trip.start_level, plan.steps)
+  }
+}
+
 // Nothing is bought where no price is listed, or on other terms than the station's.
 pub proof fn purchases_are_listed(network: Network, trip: Trip) {
   claim if plan_trip(network, trip) returns :planned(plan) {
@@ -261,6 +272,7 @@ spec fn time_taken(steps: [Step]) -> Int {
 proof fn levels_are_in_range(network: Network, trip: Trip, node: Int, level: Int, steps: [Step]) {
   require rules.can_finish(network, trip, node, level, steps)
   claim every done in 0..=steps.size { trip.reserve <= level + gained(steps[..done]) <= trip.tank }
+  claim level + gained(steps) >= trip.end_level
 }
 
 proof fn steps_are_listed(network: Network, trip: Trip, node: Int, level: Int, steps: [Step]) {

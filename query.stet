@@ -54,7 +54,7 @@ pub inline fn Query.road_fee(self, road: Road) -> Amount? {
 pub fn Query.least_total(self, label: Label, level: Amount) -> Amount? {
   proved require @is_sound() and @admits(label) and label.level <= level <= label.top_level
   claim if result is some(total) {
-    total == @estimate_of(label, level) and label.cost <= total <= @budget
+    total == @estimate_of(label, level)
   } else {
     @estimate_of(label, level) > @budget
       or not can_get(@trip, label.top_level, label.stops, @level_needed(label.node))
@@ -71,9 +71,13 @@ pub fn Query.least_total(self, label: Label, level: Amount) -> Amount? {
   if total <= @budget { total } else { none }
 }
 
-// A label that's short at this level has to stop again, or buy more at its last stop. What that
-// adds only bends downward as the level rises, so the two ends decide.
+// A label that's short at this level has to stop again, or buy more at its last stop. The total for
+// a mix of those only bends downward as the level rises, so the two ends decide.
 fn Query.least_total_if_short(self, label: Label, level: Amount, costs: StopCosts) -> i128 {
+  proved require @is_sound() and @admits(label) and costs.fits(@network)
+  proved require label.level <= level <= label.top_level and level < @level_needed(label.node)
+  claim result == @estimate_if_short(label, level, costs)
+
   needed = i128(@bounds.distances[label.node]) + @trip.last_level()
   top = Int(min(label.top_level, needed))
   by_stopping =
@@ -83,6 +87,10 @@ fn Query.least_total_if_short(self, label: Label, level: Amount, costs: StopCost
 }
 
 fn Query.least_total_by_stop(self, label: Label, level: Amount, costs: StopCosts) -> i128 {
+  proved require @is_sound() and @admits(label) and costs.fits(@network)
+  proved require level <= @level_needed(label.node)
+  claim result == label.exact_cost_at(level) + @rest_by_stop(label.node, level, costs)
+
   spare = level - @trip.last_level()
   shortage = i128(@bounds.distances[label.node]) - spare
   label.cost_at(level) + costs.cost_from(label.node, shortage) - i128(@bounds.lowest_price) * spare
@@ -145,6 +153,11 @@ pub spec fn Query.is_sound(self) -> Bool {
     } else {
       true
     }
+    and if @stop_costs is some(costs) {
+      @goal is not :any_plan and costs.is_sound(@network, @bounds, @trip)
+    } else {
+      true
+    }
 }
 
 pub spec fn Query.is_unrestricted(self) -> Bool {
@@ -170,6 +183,7 @@ pub spec fn Query.admits(self, label: Label) -> Bool {
     and @trip.reserve <= label.level <= label.top_level <= @trip.tank
     and is_within_limit(@trip, label.stops)
     and (label.price >= @lowest_price() or label.level == label.top_level)
+    and (label.stops > 0 or label.top_level <= @trip.start_level)
 }
 
 pub spec fn Query.distance_from(self, node: Int) -> Int { @bounds.distances.get(node) else 0 }
@@ -182,7 +196,28 @@ pub spec fn Query.shortfall_of(self, label: Label) -> Int {
 }
 
 pub spec fn Query.estimate_of(self, label: Label, level: Int) -> Int {
-  label.exact_cost_at(level) + @least_rest_of(label.node, level)
+  total = label.exact_cost_at(level) + @least_rest_of(label.node, level)
+  if @stop_costs is some(costs) and level < @level_needed(label.node) {
+    max(total, @estimate_if_short(label, level, costs))
+  } else {
+    total
+  }
+}
+
+spec fn Query.estimate_if_short(self, label: Label, level: Int, costs: StopCosts) -> Int {
+  top = min(label.top_level, @level_needed(label.node))
+  by_stopping = min(
+    label.exact_cost_at(level) + @rest_by_stop(label.node, level, costs),
+    label.exact_cost_at(top) + @rest_by_stop(label.node, top, costs),
+  )
+
+  if top < @level_needed(label.node) { return by_stopping }
+  min(by_stopping, label.exact_cost_at(top) + @least_rest_of(label.node, top))
+}
+
+spec fn Query.rest_by_stop(self, node: Int, level: Int, costs: StopCosts) -> Int {
+  costs.exact_cost_from(node, @level_needed(node) - level)
+    - @bounds.lowest_price * (level - @trip.last_level())
 }
 
 pub spec fn Query.least_rest_of(self, node: Int, level: Int) -> Int {
@@ -197,7 +232,12 @@ pub spec fn Query.least_rest_of(self, node: Int, level: Int) -> Int {
 
 // However a rival goes on, its total is at least this.
 pub spec fn Query.least_total_of(self, rival: Position) -> Int {
-  rival.paid + @least_rest_of(rival.node, rival.level)
+  rest = @least_rest_of(rival.node, rival.level)
+  if @stop_costs is some(costs) and rival.level < @level_needed(rival.node) {
+    rival.paid + max(rest, @rest_by_stop(rival.node, rival.level, costs))
+  } else {
+    rival.paid + rest
+  }
 }
 
 // Whether a rival can't finish in the stops that it has left, or within the budget.
@@ -213,11 +253,11 @@ pub spec fn Query.is_ahead_of(self, rival: Position, total: Int, stops: Int) -> 
   is_no_worse(total, stops, @least_total_of(rival), rival.stops)
 }
 
-// Whether a label is no further short of the destination than a rival that may yet tie with it, and
-// need no stop.
-pub spec fn Query.wins_tie(self, label: Label, rival: Position) -> Bool {
-  if rival.stops == 0 and @least_total_of(rival) <= label.cost {
-    @shortfall_of(label) <= @level_needed(rival.node) - rival.level
+// Whether a label is no further short of the destination than a rival that may yet tie with this
+// total, and need no stop.
+pub spec fn Query.wins_tie(self, label: Label, total: Int, rival: Position) -> Bool {
+  if rival.stops == 0 and @least_total_of(rival) <= total {
+    @shortfall_of(label) <= @distance_from(rival.node) - (rival.level - @trip.reserve)
   } else {
     true
   }
@@ -236,7 +276,53 @@ pub proof fn estimate_holds(query: Query, label: Label, level: Int, rival: Posit
 
   // This gives the first claim.
   buying_early_saves_nothing(label, level, rival.level, needed, query.lowest_price())
+  if query.stop_costs is some(costs) and level < needed {
+    estimate_holds_if_short(query, label, level, rival, costs)
+  }
 
   // This gives the second.
   being_ahead_gets_more(query.trip, label, rival, needed)
+}
+
+proof fn estimate_holds_if_short(
+  query: Query,
+  label: Label,
+  level: Int,
+  rival: Position,
+  costs: StopCosts,
+) {
+  require query.is_sound() and query.admits(label) and query.stop_costs == costs
+  require rival.node == label.node and rival.level <= label.top_level
+  require label.level <= level <= max(rival.level, label.level)
+    and level < query.level_needed(label.node)
+  claim query.estimate_if_short(label, level, costs) + rival.paid - label.exact_cost_at(rival.level)
+    <= query.least_total_of(rival)
+
+  needed = query.level_needed(label.node)
+  if rival.level >= needed {
+    buying_early_saves_nothing(label, needed, rival.level, needed, query.lowest_price())
+  } else if rival.level >= level {
+    least_is_at_an_end(
+      label.price - query.bounds.lowest_price,
+      costs.markups[label.node],
+      costs.shortage,
+      needed - min(label.top_level, needed),
+      needed - rival.level,
+      needed - level,
+    )
+  }
+}
+
+// A shortage costs a markup up to some size, and saves what the last stop would have charged.
+proof fn least_is_at_an_end(
+  saving: Int,
+  markup: Int,
+  size: Int,
+  low: Int,
+  shortage: Int,
+  high: Int,
+) {
+  require markup >= 0 and low <= shortage <= high
+  claim markup * min(shortage, size) - saving * shortage
+    >= min(markup * min(low, size) - saving * low, markup * min(high, size) - saving * high)
 }

@@ -10,7 +10,9 @@ import ./optimality {
 }
 import ./position { Position }
 import ./query { Query }
-import ./rules { has_no_odd_amounts, is_most_direct, is_no_worse, is_valid_plan, stop_count }
+import ./rules {
+  has_no_odd_amounts, is_done_at_start, is_most_direct, is_no_worse, is_valid_plan, stop_count,
+}
 import ./trail { Link, is_true_link, is_true_trail, steps_to }
 import ./trip { Plan, Step }
 
@@ -58,10 +60,18 @@ pub fn best_plan(query: Query) -> Found? {
 
     invariant is_true_trail(trail, query) and has_true_links(frontier, trail, query)
 
-    // This is what the proof in optimality.stet rests on.
-    invariant is_closed(frontier, query)
+    invariant if best is some(leader) {
+      leader.is_true(query) and is_true_link(leader.link, trail, query)
+    }
 
-    if best is some(leader) and not frontier.may_beat(leader.rank(query)) { break }
+    invariant if is_done_at_start(trip) and trail.size > 0 {
+      best is some(leader) and leader.link.previous is none
+    }
+
+    // This is what the proof in optimality.stet rests on.
+    invariant is_closed(frontier, best, query)
+
+    if best is some(leader) and not frontier.may_beat(leader, query) { break }
     spec before = frontier
     link = frontier.settle_next(query) else break
     proof settling_crosses_one_off(open, before, frontier, link.label)
@@ -71,9 +81,20 @@ pub fn best_plan(query: Query) -> Found? {
     offer_next_steps(edit frontier, trail, query)
   }
 
-  Finish { link, total } = try best
-  steps = steps_to(link, trail, query)
-  plan = Plan { origin: trip.origin, steps, total, time_price: trip.time_price }
+  proof no_plan_beats(best, frontier, query)
+  last = try best
+  proof no_road_is_shorter(last, frontier, query)
+  proof if query.is_unrestricted() and query.goal is :surcharged(surcharge) {
+    labels_make_forecast(
+      Forecast { surcharge, total: last.total, labels: frontier.settled },
+      last,
+      frontier,
+      query,
+    )
+  }
+
+  steps = steps_to(last.link, trail, query)
+  plan = Plan { origin: trip.origin, steps, total: last.total, time_price: trip.time_price }
   Found { plan, labels: frontier.into_labels() }
 }
 

@@ -71,6 +71,7 @@ fn step_between(before: Label, after: Label, level: Amount, query: Query) -> (St
     // A link doesn't name its road, which keeps the queue small.
     roads = query.network.roads_from(before.node)
     road = roads.first_where(road => leads_to(road, before, after, query)) else never
+    proof driving_adds_its_fee(road, before, after, level, query)
     return (:drive(road), level + road.consumption)
   }
 
@@ -156,6 +157,12 @@ spec fn is_stop(before: Label, after: Label, query: Query) -> Bool {
     and (after.level == before.level or after.level == before.top_level)
     and after.top_level == query.trip.tank
     and after.cost == before.exact_cost_at(after.level) + station.fee
+}
+
+proof fn driving_adds_its_fee(road: Road, before: Label, after: Label, level: Int, query: Query) {
+  require is_drive_on(road, before, after, query) and after.level <= level
+  claim before.exact_cost_at(level + road.consumption) + query.cost_of([:drive(road)])
+    == after.exact_cost_at(level)
 }
 
 proof fn one_more_step(steps: [Step], step: Step, query: Query) {
