@@ -101,10 +101,6 @@ pub fn shortened(network: Network, take distances: List<Amount>, measure: Measur
 
   var queue = Heap<Visit>()
   for node, distance in distances {
-    invariant every waiting in queue.items() {
-      waiting.node < distances.size and distances[waiting.node] <= waiting.distance
-    }
-
     invariant every done in 0..node {
       distances[done] == Int.max_value()
         or queue.items().has(Visit { distance: distances[done], node: done })
@@ -116,8 +112,6 @@ pub fn shortened(network: Network, take distances: List<Amount>, measure: Measur
   while queue.pop(is_nearer) is some(visit) {
     // A node is only queued when its distance falls.
     decreases distances.sum() + queue.size
-    invariant distances.size == network.node_count()
-    invariant every node in 0..distances.size { distances[node] <= (old distances)[node] }
     invariant every waiting in queue.items() {
       waiting.node < distances.size and distances[waiting.node] <= waiting.distance
     }

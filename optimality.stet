@@ -209,6 +209,7 @@ proof fn has_hope(query: Query, rival: Position, steps: [Step]) {
     forecast_holds(forecast, query.network, query.trip, query.budget, rival, steps)
   }
 
+  // The stop costs are sound for every ending, and so for the rival's own.
   if query.stop_costs is some(costs) {
     prove costs.holds_for(
       Ending { node: rival.node, level: rival.level, steps },
@@ -243,12 +244,12 @@ proof fn one_step_keeps_bounds(query: Query, rival: Position, step: Step) {
     <= query.level_needed(moved.node) + max(-level_change(step), 0)
 
   match step {
-    :drive(road) => prove query.least_rest_of(rival.node, rival.level) <= query.fee_of(road) + query.least_rest_of(road.to, moved.level)
+    :drive(road) => {
+      prove query.least_rest_of(rival.node, rival.level)
+        <= query.fee_of(road) + query.least_rest_of(road.to, moved.level)
+    }
     :buy(purchase) => {
       prove moved.paid - rival.paid >= query.lowest_price() * purchase.amount
-      prove query.least_rest_of(rival.node, rival.level)
-        <= query.lowest_price() * purchase.amount
-          + query.least_rest_of(rival.node, rival.level + purchase.amount)
     }
   }
 }

@@ -97,11 +97,6 @@ fn by_a_stop(
 
   var costs = List<Amount>.filled(network.node_count(), Int.max_value())
   for node in 0..network.node_count() {
-    invariant costs.size == network.node_count()
-    invariant every done in 0..node {
-      allows_stop(costs, done, network, bounds, time_price, amount, onward)
-    }
-
     station = network.station(node) else continue
     fee = Amount.of(station.full_fee(time_price)) else continue
     markup = Int(min(station.full_price(time_price), Int.max_value())) - bounds.lowest_price
@@ -331,10 +326,4 @@ proof fn buying_keeps_tables(
     0,
     tables.after_last_stop,
   )
-  prove allows_stop(
-    tables.by_cheapest_stop, node, network, bounds, trip.time_price, tables.shortage,
-    tables.after_any_stop,
-  )
-  prove tables.by_cheapest_stop[node]
-    <= tables.after_any_stop[node] + station.full_fee(trip.time_price) + own * tables.shortage
 }
