@@ -1,7 +1,7 @@
 # Notes
 
 ## Open questions
-None.
+- A trip with an end level across 40,000 junctions should take "seconds at most". Nearly all that were tried do. But with tolls or time, a stop limit that matters and a dear ending, some take 10 to 50 s, as README.md shows. Is that acceptable? A cure would probably need a second search, backward from the destination.
 
 ## Rules that must always hold
 1. I never run low or overfill: the level stays between my reserve and my tank's size.

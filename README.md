@@ -1,5 +1,5 @@
 # fillup
-A Stet package that plans a route together with how much to buy at each stop, when prices differ, the tank is limited and only so many stops are allowed. The cheapest trip may leave the shortest road to reach cheap fuel or charge. Tolls and the driver's time count too, if you give them.
+A Stet package that plans a route together with how much to buy at each stop, when prices differ, the tank is limited and only so many stops are allowed. The cheapest trip may leave the shortest road to reach cheap fuel or charge. Tolls and the driver's time count too, if you give them, and you can say how much to end with.
 
 Add it to your project with `stet add PATH_TO_THIS_FOLDER trips/fillup`, and then:
 
@@ -60,6 +60,39 @@ drive [0, 2] in 6, for 74
   fuel 0, fees 0, tolls 50, time 24
 ```
 
+If you have to drive on afterward, give an `end_level`. Unlike the reserve, it only has to hold at the end, so the whole tank is still there for the way:
+
+```stet
+import trips/fillup { Network, Trip }
+
+fn main() {
+  var network = Network(3)
+  network.add_road(0, 1, consumption: 10)
+  network.add_road(1, 2, consumption: 3)
+  network.set_station(2, price: 2)
+
+  for end_level in [4, 9, 18] {
+    trip = Trip { origin: 0, destination: 1, tank: 20, start_level: 14, end_level }
+    match fillup.plan_trip(network, trip) {
+      :planned(plan) => Console.print("to end with {end_level}, drive {plan.route()} for {plan.total}")
+      :needs_tank(size) => Console.print("to end with {end_level}, you need a tank of {size}")
+      :impossible => Console.print("no tank is enough")
+    }
+  }
+}
+```
+```text
+to end with 4, drive [0, 1] for 0
+to end with 9, drive [0, 1, 2, 1] for 22
+to end with 18, you need a tank of 21
+```
+
+- The plan is the cheapest of those that end with at least that level. Anything more is worth nothing. Its last stop fills the tank, or else buys just enough to end with exactly that level.
+- The end level includes the reserve, so one at or below the reserve changes nothing.
+- The plan may buy at the destination, which is a stop like any other. It may also pass the destination, buy beyond it and come back.
+- A trip to its own origin has no steps if it starts with enough. Otherwise it buys there, or goes out and comes back.
+- An end level that's too high for your tank, even one above its size, gets `:needs_tank` or `:impossible`.
+
 demo/main.stet is a longer example, with named towns.
 
 ## Calls
@@ -70,13 +103,13 @@ Everything is a whole number, so totals are exact. Choose units that are fine en
 | `Network(node_count)` | Makes a network whose nodes are numbered from 0. It can be used for any number of trips. |
 | `add_road(from, to, consumption, toll = 0, time = 0)` | Adds a road in both directions. `add_one_way_road` adds just one. The toll and the time count each time that it's driven. |
 | `set_station(node, price, fee = 0, stop_time = 0, unit_time = 0)` | Lists a price and a time for each unit bought, and a fee and a time for each stop. It replaces all that the node had. Passing without buying costs nothing, and takes no time. |
-| `plan_trip(network, trip)` | Returns one of the three outcomes below. A `Trip` may leave out `reserve` and `time_price`, for 0, and `max_stops`, for no limit. |
+| `plan_trip(network, trip)` | Returns one of the three outcomes below. A `Trip` may leave out `reserve`, `time_price` and `end_level`, for 0, and `max_stops`, for no limit. |
 
 - `:planned(plan)` is the cheapest plan, and of those that cost the same, one with the fewest stops. It has a `total`, a `route()` and `purchases()`. Its `steps` have the roads and the purchases together in order, which tells you which visit to buy on if a route passes a node twice.
   - `bill()` gives the total's four parts: `fuel`, `stop_fees`, `tolls`, and `time`, which is the time price times the duration.
   - `duration()` is the time of its roads and stops together, even if the time price is 0.
   - Each road shows its `toll` and `time`. Each purchase shows the station's own `price` and `fee`, and the `time` that the whole stop takes, as an i128.
-- `:needs_tank(size)` is the smallest tank that makes the trip possible, with the same starting level, reserve and stop limit.
+- `:needs_tank(size)` is the smallest tank that makes the trip possible, with the same starting level, reserve, end level and stop limit.
 - `:impossible` means that no tank is enough. No road leads there, or the vehicle can't get to a stop that it needs.
 
 Adding a road, setting a station or planning a trip fails with `InvalidInput`, and changes nothing, if it's given an unknown node, a negative number, or a starting level that isn't between the reserve and the tank's size. `plan_trip` fails with `TotalTooLarge` if even the cheapest plan costs more than an Int can hold. If a plan takes longer than an Int can hold, which needs a time price of 0, you still get it, and only its `duration()` fails, with `DurationTooLarge`.
@@ -87,6 +120,8 @@ Two mistakes panic in your own code instead, so check for them if the number com
 It pays either to fill up, when the next stop is dearer, or to buy just enough to reach it. So an A* search leaves each purchase undecided until the next stop, and only considers those two arrival levels (label.stet). The smallest tank is found by bisection, with the same search.
 
 A station's priced times are added to its price and its fee, and a road's toll and priced time are a fee for driving it. The search is steered by the least that the roads ahead can cost (bounds.stet). To see whether a trip is possible, it takes all of these to be free.
+
+With an end level, the first way to the destination may not be the best, so the search goes on until nothing can beat the best that it has (finish.stet). If roads have fees, it's also steered by the least that another stop can cost (stop_costs.stet).
 
 A stop limit needs separate labels for each count of stops. If it leaves many to spare, the planner first makes about ten searches with a surcharge on each stop in place of the limit. The last of those rules out most of the counts (forecast.stet).
 
@@ -108,6 +143,17 @@ With tolls and time, it crosses 40,000 junctions with 400 stations. A road's tim
 
 That network is slowest when the search has to keep many ways to each junction. Long stops, some free stations and a larger tank together took 6 s. Prices that double steadily along the way, with no fees and a limit that matters, took 12 to 18 s.
 
+With an end level, the same 40,000 junctions take as follows. These were timed on a busy machine, on which the trips above took nearly twice as long as is shown.
+
+| Network | Ending half full | The same, with 4 stops | Ending nearly full | The same, with 4 stops | Finding the smallest tank |
+|-|-|-|-|-|-|
+| No tolls or time | 0.1 s | 0.2 s | 0.1 s | 0.2 s | 1 s |
+| Tolls and time | 0.5 s | 3 s | 1 s | 8 s | 1 s |
+| The same, with long stops | 4 s | 4 s | 8 s | 8 s | 1 s |
+| The same, with short stops and some free stations | 2 s | 13 s | 5 s | 24 s | 1 s |
+
+A trip that could get there on its starting level, and makes one stop for its end level, takes 0.1 s on each of them. The slow ones have tolls or time, and an ending that's dear, since the search then tries each mix of roads that costs less extra. The slowest that was found takes 30 to 50 s and 0.9 GB: some free stations, a limit that matters, and a full tank at a destination whose own station is dear. With an end level, the million nodes take 8 s, or 50 s to find the smallest tank.
+
 Three kinds of trip can take minutes:
 - **Many choices between saving fuel and saving tolls or time, at about the same rate.** Each mix of them may then be the best, so the work can double with each choice. A row of 26 places, each with a toll road that's made to tie with a free one, takes 20 s. The 40,000 junctions didn't finish in 100 s when the roads that use least were made the slowest.
 - **Thousands of stations within one tank's range, with prices that rise steadily along the way.** A grid of 10,000 such stations can take 2 s, or 15 s with a stop limit. One station that's far cheaper than the rest, anywhere in the network, makes that 25 s, or up to 5 minutes with a limit.
@@ -118,12 +164,13 @@ These hold for every network and trip, as long as memory doesn't run out. The cl
 - A plan's steps lead from the origin to the destination on roads that you added, within the stop limit.
 - `route()` is the origin and then the end of each of those roads, in order, so it passes every stop. `purchases()` is the plan's stops, in order.
 - The level never drops below the reserve or rises above the tank's size.
+- A plan never ends with less than the end level.
 - Nothing is bought where no price is listed, and each purchase has its station's price and fee. Its time is the station's time for a stop, plus its time for each unit bought.
 - The total is exactly the sum of fuel, stop fees, tolls and time, and `bill()` always gives those four.
 - `duration()` is exactly the time of the plan's roads and stops. It only fails if no Int can hold that.
-- No plan within the stop limit costs less, with all four counted, whatever route it takes and whatever whole amounts it buys. None costs the same with fewer stops.
-- Each stop buys something. It either fills the tank, or buys just enough to get to the next stop or the destination with only the reserve left.
-- If the plan has no stops, no other that ties with it uses less. So with no tolls or priced time, a starting level that's enough for some route means that nothing is bought, and no route uses less. A trip to its own origin has no steps, and costs nothing.
+- No plan within the stop limit that ends with enough costs less, with all four counted, whatever route it takes and whatever whole amounts it buys. None costs the same with fewer stops.
+- Each stop buys something. It either fills the tank, or buys just enough to get to the next stop with only the reserve left. For the last stop, just enough leaves exactly the end level, or the reserve if that's more.
+- If the plan has no stops, no other that ties with it uses less. So with no tolls or priced time, a starting level that covers some route and the end level means that nothing is bought, and no route uses less. A trip to its own origin that starts with enough has no steps, and costs nothing.
 - `:needs_tank(size)` means that your tank has no plan, that this size has one, and that no smaller size does. `:impossible` means that no size that an Int can hold has one.
 - If you're told one of those two, you'd be told just the same with any other tolls, times, prices and time price.
 - A call fails only for the reasons above. An `InvalidInput` names a fault that the input really has, and leaves the network as it was.
@@ -135,8 +182,8 @@ Where the proofs stop:
 - stet won't let a file that says `must not panic` call `plan_trip`. Put `claim never panics` on your function instead.
 
 ## What's only tested
-- Speed and memory. test/speed.sh counts the work of seventeen trips, five of them with tolls and time, on up to 90,000 nodes, and fails if one needs about a third more than it does now. test/stop_limits.sh tries 16 stop limits on each of twelve networks, and fails if one takes 50 times the work or 8 times the memory of no limit. Another test plans trips in units that are a trillion times finer. The times above, and the million nodes, are measured by hand.
-- The wording of each failure's message, and the defaults for a fee, a toll, each time, a reserve, a stop limit and a time price.
+- Speed and memory. test/speed.sh counts the work of 23 trips, nine of them with tolls and time and six with an end level, on up to 90,000 nodes, and fails if one needs about a third more than it does now. test/stop_limits.sh tries 16 stop limits on each of twelve networks, and fails if one takes 50 times the work or 8 times the memory of no limit. Another test plans trips in units that are a trillion times finer. The times above, and the million nodes, are measured by hand.
+- The wording of each failure's message, and the defaults for a fee, a toll, each time, a reserve, a stop limit, a time price and an end level.
 - That the examples above print what they show, and that the proofs also pass in a project that adds the package (test/importer.sh).
 
-The tests also compare thousands of random trips, with and without tolls and times, with a slow planner that tries every amount at every station. `stet test --scripts` runs them all, with the three scripts.
+The tests also compare thousands of random trips, with and without tolls, times and end levels, with a slow planner that tries every amount at every station. `stet test --scripts` runs them all, with the three scripts.

@@ -17,7 +17,7 @@ block() {
 cd "$project"
 stet new . tool empty > /dev/null
 stet add "$package" trips/fillup
-for example in 1 2; do
+for example in 1 2 3; do
   block stet $example > src/main.stet
   block text $example > expected.txt
   test -s expected.txt
