@@ -170,11 +170,13 @@ These hold for every network and trip, as long as memory doesn't run out. The cl
 - `duration()` is exactly the time of the plan's roads and stops. It only fails if no Int can hold that.
 - No plan within the stop limit that ends with enough costs less, with all four counted, whatever route it takes and whatever whole amounts it buys. None costs the same with fewer stops.
 - Each stop buys something. It either fills the tank, or buys just enough to get to the next stop with only the reserve left. For the last stop, just enough leaves exactly the end level, or the reserve if that's more.
-- If the plan has no stops, no other that ties with it uses less. So with no tolls or priced time, a starting level that covers some route and the end level means that nothing is bought, and no route uses less. A trip to its own origin that starts with enough has no steps, and costs nothing.
-- `:needs_tank(size)` means that your tank has no plan, that this size has one, and that no smaller size does. `:impossible` means that no size that an Int can hold has one.
-- If you're told one of those two, you'd be told just the same with any other tolls, times, prices and time price.
-- A call fails only for the reasons above. An `InvalidInput` names a fault that the input really has, and leaves the network as it was.
-- `plan_trip` always ends, and nothing panics but the two mistakes above. No rule rests on a check at run time.
+- If the plan has no stops, it uses least of all the plans with no stops and the same total.
+- If you can get there on your starting level, and keep your reserve and end level, you only stop if that saves money. So with no tolls or priced time, you buy nothing and take the route that uses least.
+- A trip to its own origin that starts with enough has no steps, and costs nothing.
+- `:needs_tank(size)` means that your tank has no plan, that this size has one, and that no smaller size does. `:impossible` means that no size that an Int can hold has one. Both are for the same starting level and stop limit, so an impossible trip may work if you start with more or allow more stops.
+- Tolls, times, prices and the time price never change a `:needs_tank` or an `:impossible`.
+- A call fails only for the reasons under Calls. An `InvalidInput` names a fault that the input really has, and leaves the network as it was.
+- `plan_trip` always ends. Nothing panics but the two mistakes under Calls: a negative `node_count`, and an unknown node given to `roads_from` or `roads_to`. No rule rests on a check at run time.
 
 Where the proofs stop:
 - That `plan_trip` ends says nothing useful about how long it takes, or how much memory it needs.
