@@ -41,3 +41,42 @@ These gaps are already named, but each could hurt a user.
 3. **Finer units can cost a lot on such a trip,** though README.md says that they cost little. A row of 22 places, each with a toll road that ties with a free one, took 1 ms with roads that use about 50. It took 15 s and 1 GB with roads that use about 50 million.
 4. **Free fuel can double the route** if time has no price. With one station in twenty free, a plan drove 105 roads where the route that uses least has 45. The owner has settled this one.
 5. **A car that starts full is told `:impossible`** where a larger full tank would do, as with 50 in the tank and a road that uses 60. The owner has settled this one too.
+
+## 2027-01-09, second review, at c40a6a0
+No wrong answer was found. There's one more bug, also in speed. The code hasn't changed since the review above, so its bug and its questions still stand, and weren't tried again.
+
+### What was tried
+- About 900 timed trips on up to 90,000 nodes, looking at speed. They had a start that's just short or just enough, long and narrow networks, 0 to 40,000 stations, one cheap station at home or far away, eight patterns of prices, time prices up to 10^13, and short or round trips in the middle of a network. With no tolls or time, 240 mixed trips took 5 s at most.
+- An uneven road map with three classes of road and three speeds of charger.
+- The gap that the review above left: 10,000 stations with rising prices. They took 1 to 45 s, which is within what README.md says.
+- Using the package from a new project, by `stet run`, `stet test` and `stet release`. That covered four trips at once on one network, changing a copy of a network, replacing a station, a repeated road, a road from a node to itself, and networks of 0 and 1 nodes. All were right.
+
+Times are from `stet build`. In the table and the question below, one trip ran at a time.
+
+### Bug: a trip with one stop can take over a minute, unless it has an end level
+**Input.** The README's own 40,000 junctions with long stops, from bench/grids.stet. The car starts full, and is a little short of getting there. There's no stop limit and no end level.
+
+```stet
+network = TollGrid { least_stop_time: 300_000 }.network()
+trip = Trip { origin: 199, destination: 39_800, tank: 28_000, start_level: 28_000, time_price: 17 }
+fillup.plan_trip(network, trip)
+fillup.plan_trip(network, Trip { ..trip, end_level: 1 })  // To compare.
+```
+
+For the narrow network, have `TollGrid.network()` make 40 rows of 1,000 junctions, in place of 200 of 200, and change nothing else. It still has 40,000 junctions and 400 stations. Go from 0 to 39,999, with the same time price.
+
+**The right answer** is these plans within a few seconds. README.md gives 2 to 3 s for long stops with no limit, and names no tank or start. Its own trip took 3 s here. NOTES.md says that the sizes in its tables have to stay that quick, and these roads aren't made to trade fuel against time, as its slow kind is. The trips aren't hard in themselves either. With an end level of 1, the package plans each in a quarter of a second or less, and in the first that's the same stop with one more unit bought.
+
+**What it did.** Asking for less took up to 500 times as long:
+
+| Network | Trip | Answer | Time and memory | With `end_level: 1` |
+|-|-|-|-|-|
+| Narrow, long stops | A full tank of 80,000 | 180943842 in 1 stop | **86 s, 2.1 GB** | 0.2 s, 53 MB |
+| Square, long stops | The one above | 56912731 in 1 stop | **15 to 17 s, 0.7 GB** | 0.1 s, 31 MB |
+| Narrow, short stops (`TollGrid {}`) | A full tank of 80,000 | 175843842 in 1 stop | 8 s, 0.4 GB | 0.2 s, 53 MB |
+| Square, long stops | The one above, with a tank of 30,000, a start of 29,100 and `max_stops: 0` | 51477700 in 0 stops | 7 s, 0.3 GB | 0.05 s, for the same total |
+
+It isn't only these exact numbers. With four running at once, the square network with long stops took 10 to 25 s for every start that was tried from 22,000 to 28,900. A smaller tank is quicker: the narrow network with long stops takes 1.4 s with a tank of 12,000, half full, for 8 stops.
+
+### For the owner to decide
+1. **A tight stop limit can take over 10 s on an ordinary road map,** with no end level. This is a mild case of the trade between fuel and time that README.md names, but any map whose faster roads use more has it. The map had 40,000 junctions, 400 chargers, and roads of 40 to 120 km/h that use 120 to 220 Wh a km. A trip with a 60 kWh battery took 1 s and 4 stops with no limit, and 13 s and 0.6 GB with a limit of 2. README.md's table gives 0.3 to 2 s for a limit that matters, on its own network.
