@@ -47,9 +47,11 @@ pub fn Grid.network(self) -> Network {
   network
 }
 
-// 40,000 junctions and 400 stations. A road takes 100 times its consumption, give or take a third,
-// and one in twenty has a toll.
+// 40,000 junctions by default, and 400 stations. A road takes 100 times its consumption, give or
+// take a third, and one in twenty has a toll.
 pub data TollGrid {
+  width: Size = 200,
+  height: Size = 200,
   prices: Prices = :scattered,
   free_stations: Size = 0,
   // An average road takes 10,000.
@@ -59,18 +61,21 @@ pub data TollGrid {
 // At this time price, time costs about as much as fuel.
 pub const going_rate = 17
 
+pub const long_stops = TollGrid { least_stop_time: 300_000 }
+pub const narrow = TollGrid { width: 1000, height: 40 }
+pub const narrow_long_stops = TollGrid { ..long_stops, width: 1000, height: 40 }
+
 pub fn TollGrid.network(self) -> Network {
-  side = 200
-  var rng = random.new(1), network = Network(side * side)
+  var rng = random.new(1), network = Network(@width * @height)
   for node in 0..network.node_count() {
-    if node % side + 1 < side { add_timed_road(edit network, edit rng, node, node + 1) }
-    if node / side + 1 < side { add_timed_road(edit network, edit rng, node, node + side) }
+    if node % @width + 1 < @width { add_timed_road(edit network, edit rng, node, node + 1) }
+    if node / @width + 1 < @height { add_timed_road(edit network, edit rng, node, node + @width) }
   }
 
   for count in 0..400 {
-    var node = rng.below(side * side)
-    while network.station(node) is not none { node = rng.below(side * side) }
-    markup = @prices.markup(edit rng, node % side + node / side, 2 * side)
+    var node = rng.below(@width * @height)
+    while network.station(node) is not none { node = rng.below(@width * @height) }
+    markup = @prices.markup(edit rng, node % @width + node / @width, @width + @height)
     network.set_station(
       node,
       price: if count < @free_stations { 0 } else { 1500 + markup },
@@ -108,7 +113,7 @@ pub fn cross(
   time_price: Int = 0,
   end_level: Int = 0,
 ) -> Text {
-  trip = Trip {
+  describe(network, Trip {
     origin: 0,
     destination: network.node_count() - 1,
     tank,
@@ -116,8 +121,18 @@ pub fn cross(
     max_stops,
     time_price,
     end_level,
-  }
+  })
+}
 
+// The trip between a square TollGrid's other two corners, starting full.
+pub fn other_way(tank: Int) -> Trip {
+  Trip { origin: 199, destination: 39_800, tank, start_level: tank, time_price: going_rate }
+}
+
+// The trip from one end of a narrow TollGrid to the other, starting full.
+pub fn lengthwise(tank: Int) -> Trip { Trip { ..other_way(tank), origin: 0, destination: 39_999 } }
+
+pub fn describe(network: Network, trip: Trip) -> Text {
   match fillup.plan_trip(network, trip) {
     :planned(plan) => "{plan.total} in {plan.purchases().size} stops"
     :needs_tank(size) => "needs a tank of {size}"

@@ -1,6 +1,6 @@
 // Times trips across large grids, from one corner to the other.
 import fillup { Network }
-import ./grids { Grid, TollGrid, cross, going_rate, highway, region }
+import ./grids { Grid, TollGrid, cross, going_rate, highway, long_stops, region }
 
 fn time_trip(name: Str, grid: Grid, tank: Int, max_stops: Int? = none) {
   time_crossing(name, grid.network(), tank, max_stops, time_price: 0, end_level: 0)
@@ -52,7 +52,6 @@ fn main() {
   time_toll_trip("Tolls and time, some free", some_free, 12_000)
   time_toll_trip("Tolls and time, some free, 3 stops", some_free, 12_000, 3)
 
-  long_stops = TollGrid { least_stop_time: 300_000 }
   time_toll_trip("Tolls and time, long stops", long_stops, 12_000)
   time_toll_trip("Tolls and time, long stops, larger tank", long_stops, 20_000)
 

@@ -70,4 +70,14 @@ check 1850 178 '100720858 in 3 stops' "cross($tolls, 12_000, 3, going_rate, 6_00
 check 155 33 '96368779 in 1 stops' "cross($tolls, 60_000, none, going_rate, 30_000)"
 check 153 33 '70388779 in 1 stops' "cross($long_stops, 60_000, none, going_rate, 10_000)"
 
+# A car that's a little short of getting there, or has only just enough.
+check 160 36 '56912731 in 1 stops' "describe($long_stops, other_way(28_000))"
+check 160 36 '56914349 in 1 stops' "describe($long_stops, Trip { ..other_way(28_000), end_level: 1 })"
+check 160 36 '66430635 in 1 stops' "describe($long_stops, Trip { ..other_way(28_000), start_level: 22_000 })"
+nonstop='..other_way(30_000), start_level: 29_100, max_stops: 0'
+check 160 36 '51477700 in 0 stops' "describe($long_stops, Trip { $nonstop })"
+check 160 36 '51477700 in 0 stops' "describe($long_stops, Trip { $nonstop, end_level: 1 })"
+check 400 70 '180943842 in 1 stops' 'describe(narrow_long_stops.network(), lengthwise(80_000))'
+check 400 70 '175843842 in 1 stops' 'describe(narrow.network(), lengthwise(80_000))'
+
 exit $status

@@ -1,6 +1,6 @@
 // Worked examples of trips on which tolls and time count.
 import fillup {
-  Bill, DurationTooLarge, Network, Plan, Purchase, Road, TotalTooLarge, Trip, plan_trip,
+  Bill, DurationTooLarge, Network, Plan, Purchase, Road, Step, TotalTooLarge, Trip, plan_trip,
 }
 
 const most = Int.max_value()
@@ -192,4 +192,27 @@ test "a plan that a caller has made up may be too dear to have a bill" {
   road = Road { from: 0, to: 0, consumption: 0, toll: each(0, most), time: most }
   plan = Plan { origin: 0, steps: [:drive(road), :drive(road)], total: 0, time_price: 1 }
   expect plan.bill() fails TotalTooLarge {}
+}
+
+test "a car that's a little short pays a toll to use less, or stops, whichever is cheaper" {
+  var network = Network(3)
+  network.add_road(0, 2, 10, time: 10)
+  network.add_road(0, 2, 8, toll: 30, time: 10)
+  network.add_road(0, 1, 4, time: 5)
+  network.add_road(1, 2, 6, time: 5)
+  network.set_station(1, price: 2, stop_time: 20)
+  trip = Trip { origin: 0, destination: 2, tank: 9, start_level: 9, time_price: 1 }
+  by_toll_road = [Step.drive(Road { from: 0, to: 2, consumption: 8, toll: 30, time: 10 })]
+
+  stopping = planned(network, trip)
+  expect stopping.route() == [0, 1, 2] and amounts(stopping) == [(1, 1)] and stopping.total == 32
+
+  nonstop = planned(network, Trip { ..trip, max_stops: 0 })
+  expect nonstop.steps == by_toll_road and nonstop.total == 40
+
+  hurried = planned(network, Trip { ..trip, time_price: 2 })
+  expect hurried.steps == by_toll_road and hurried.total == 50
+
+  with_spare = planned(network, Trip { ..trip, time_price: 2, end_level: 2 })
+  expect amounts(with_spare) == [(1, 3)] and with_spare.total == 66
 }
