@@ -1,9 +1,10 @@
 // The labels that the search has yet to follow, and those that it has followed, which are settled.
 import ./finish { Finish, beats }
+import ./hints { Hints }
 import ./label { Label, are_in_order }
 import ./network { Amount }
-import ./position { Position, can_get, covers }
-import ./query { Query, estimate_holds }
+import ./position { Position, covers }
+import ./query { Query }
 import ./trail { Link }
 
 // No plan that needs this link's label costs less than the estimate.
@@ -22,8 +23,8 @@ pub fn Frontier.new(node_count: Size) -> Frontier {
 }
 
 // Queues a link, unless no best plan can need its label.
-pub fn Frontier.offer(edit self, link: Link, query: Query) {
-  proved require @serves(query) and query.admits(link.label)
+pub fn Frontier.offer(edit self, link: Link, query: Query, hints: Hints) {
+  proved require @serves(query) and hints.suit(query) and query.admits(link.label)
   claim @serves(query) and @extends(old self, query)
   claim every rival: Position {
     if is_covered(rival, link.label, query) { @tracks(rival, query) }
@@ -33,13 +34,13 @@ pub fn Frontier.offer(edit self, link: Link, query: Query) {
     if @holds(other) { other == link or (old self).holds(other) }
   }
 
-  estimate = @estimate(link.label, query) else return
+  estimate = @estimate(link.label, query, hints) else return
   @queue.push(Entry { estimate, shortfall: query.shortfall(link.label), link }, comes_first)
 }
 
 // Settles the most promising label, and returns its link.
-pub fn Frontier.settle_next(edit self, query: Query) -> Link? {
-  proved require @serves(query) and every link: Link {
+pub fn Frontier.settle_next(edit self, query: Query, hints: Hints) -> Link? {
+  proved require @serves(query) and hints.suit(query) and every link: Link {
     if @holds(link) { query.admits(link.label) }
   }
 
@@ -76,10 +77,10 @@ pub fn Frontier.settle_next(edit self, query: Query) -> Link? {
     }
 
     label = entry.link.label
-    estimate = @estimate(label, query) else continue
+    estimate = @estimate(label, query, hints) else continue
 
-    // Labels that were settled while this one waited may have taken over its cheapest levels. It
-    // then waits again, since the next few often take over the rest.
+    // Labels that were settled while this one waited may have taken over its cheapest levels, or
+    // the hints may be better. It then waits again, since the next few often take over the rest.
     if estimate > entry.estimate {
       @queue.push(Entry { ..entry, estimate }, comes_first)
       continue
@@ -102,8 +103,8 @@ pub fn Frontier.may_beat(self, best: Finish, query: Query) -> Bool {
 
 pub fn Frontier.into_labels(take self) -> List<List<Label>> { @settled }
 
-fn Frontier.estimate(self, label: Label, query: Query) -> Amount? {
-  proved require @serves(query) and query.admits(label)
+fn Frontier.estimate(self, label: Label, query: Query, hints: Hints) -> Amount? {
+  proved require @serves(query) and hints.suit(query) and query.admits(label)
   claim if result is not none { not @rules_out(label) }
 
   claim every rival: Position {
@@ -114,19 +115,9 @@ fn Frontier.estimate(self, label: Label, query: Query) -> Amount? {
     }
   }
 
-  hopeful = try query.first_hopeful_level(label)
+  hopeful = try hints.first_hopeful_level(label, query)
   level = try label.first_useful_level(hopeful, @settled[label.node], query.trip)
-  prove every rival: Position {
-    if is_covered(rival, label, query) and level <= max(rival.level, label.level) {
-      query.is_ahead_of(rival, query.estimate_of(label, level), label.stops)
-        and (query.is_hopeless(rival)
-          or can_get(query.trip, label.top_level, label.stops, query.level_needed(label.node)))
-    }
-  } by {
-    estimate_holds(query, label, level, rival)
-  }
-
-  query.least_total(label, level)
+  hints.least_total(label, level, query)
 }
 
 fn insert_in_order(edit labels: List<Label>, label: Label) {

@@ -4,7 +4,7 @@
 // rival, it tracks the rival's next step too. So either the rival is settled all the way, and its
 // finish has been tried, or somewhere it's waiting in the queue, behind the best finish.
 import ./finish { Finish, beats, has_arrived }
-import ./forecast { Ending, Forecast, forecast_holds }
+import ./forecast { Ending, Forecast }
 import ./frontier { Frontier }
 import ./label { Label }
 import ./position { Position }
@@ -17,12 +17,13 @@ import ./trip { Purchase, Step }
 
 // Whether the search has gone on from everything that it has settled.
 pub spec fn is_closed(frontier: Frontier, best: Finish?, query: Query) -> Bool {
-  frontier.tracks(start_of(query), query) and every rival: Position {
-    if frontier.is_settled(rival, query) {
-      tracks_next_steps(frontier, rival, query)
-        and (not has_arrived(rival, query) or beats(best, rival, query))
+  (every rest: List<Step> { frontier.tracks(start_of(query, rest), query) })
+    and every rival: Position {
+      if frontier.is_settled(rival, query) {
+        tracks_next_steps(frontier, rival, query)
+          and (not has_arrived(rival, query) or beats(best, rival, query))
+      }
     }
-  }
 }
 
 pub spec fn tracks_next_steps(frontier: Frontier, rival: Position, query: Query) -> Bool {
@@ -76,8 +77,8 @@ pub proof fn stations_count_time(query: Query, node: Size) {
   }
 }
 
-spec fn start_of(query: Query) -> Position {
-  Position { node: query.trip.origin, level: query.trip.start_level, stops: 0, paid: 0 }
+spec fn start_of(query: Query, rest: [Step]) -> Position {
+  Position { node: query.trip.origin, level: query.trip.start_level, stops: 0, paid: 0, rest }
 }
 
 // A finish that leads the queue is the best. If there's none, there's no plan.
@@ -89,7 +90,7 @@ pub proof fn no_plan_beats(best: Finish?, frontier: Frontier, query: Query) {
         and is_no_worse(total, link.label.stops, query.cost_of(steps), stop_count(steps))
     }
   } by {
-    no_ending_beats(best, frontier, query, start_of(query), steps)
+    no_ending_beats(best, frontier, query, start_of(query, steps), steps)
   }
 }
 
@@ -101,7 +102,7 @@ proof fn no_ending_beats(
   steps: [Step],
 ) {
   require query.is_sound() and is_closed(frontier, best, query) and frontier.is_led_by(best, query)
-  require frontier.tracks(rival, query)
+  require frontier.tracks(rival, query) and rival.rest == steps
   require can_finish(query.network, query.trip, rival.node, rival.level, steps)
   require is_within_limit(query.trip, rival.stops + stop_count(steps))
   require rival.paid + query.cost_of(steps) <= query.budget
@@ -115,7 +116,13 @@ proof fn no_ending_beats(
   decreases steps.size
 
   if frontier.is_settled(rival, query) and not steps.is_empty() {
-    no_ending_beats(best, frontier, query, after_step(rival, steps[0], query), steps[1..])
+    no_ending_beats(
+      best,
+      frontier,
+      query,
+      after_step(Position { ..rival, rest: steps[1..] }, steps[0], query),
+      steps[1..],
+    )
   } else {
     has_hope(query, rival, steps)
   }
@@ -147,7 +154,14 @@ pub proof fn labels_make_forecast(
     }
   } by {
     spec paid = label.exact_cost_at(ending.level)
-    spec rival = Position { node: ending.node, level: ending.level, stops: label.stops, paid }
+    spec rival = Position {
+      node: ending.node,
+      level: ending.level,
+      stops: label.stops,
+      paid,
+      rest: ending.steps,
+    }
+
     if paid + query.cost_of(ending.steps) <= query.budget {
       no_ending_beats(best, frontier, query, rival, ending.steps)
     }
@@ -167,7 +181,7 @@ pub proof fn no_road_is_shorter(best: Finish, frontier: Frontier, query: Query) 
           <= query.trip.reserve + total_consumption(steps) - query.trip.start_level
     }
   } by {
-    no_ending_is_shorter(best, frontier, query, start_of(query), steps)
+    no_ending_is_shorter(best, frontier, query, start_of(query, steps), steps)
   }
 }
 
@@ -179,7 +193,7 @@ proof fn no_ending_is_shorter(
   steps: [Step],
 ) {
   require query.is_sound() and is_closed(frontier, best, query) and frontier.is_led_by(best, query)
-  require frontier.tracks(rival, query)
+  require frontier.tracks(rival, query) and rival.rest == steps
   require can_finish(query.network, query.trip, rival.node, rival.level, steps)
   require rival.stops == 0 and stop_count(steps) == 0
   require rival.paid + query.cost_of(steps) == best.total <= query.budget
@@ -189,34 +203,28 @@ proof fn no_ending_is_shorter(
   decreases steps.size
 
   if frontier.is_settled(rival, query) and not steps.is_empty() {
-    no_ending_is_shorter(best, frontier, query, after_step(rival, steps[0], query), steps[1..])
+    no_ending_is_shorter(
+      best,
+      frontier,
+      query,
+      after_step(Position { ..rival, rest: steps[1..] }, steps[0], query),
+      steps[1..],
+    )
   } else {
     has_hope(query, rival, steps)
   }
 }
 
-// No estimate or forecast rules out a rival that can finish within the budget and the stop limit.
+// No estimate rules out a rival that can finish within the budget and the stop limit.
 proof fn has_hope(query: Query, rival: Position, steps: [Step]) {
   require query.is_sound() and can_finish(query.network, query.trip, rival.node, rival.level, steps)
   require is_within_limit(query.trip, rival.stops + stop_count(steps))
-  require rival.paid + query.cost_of(steps) <= query.budget
+  require rival.rest == steps and rival.paid + query.cost_of(steps) <= query.budget
   claim not query.is_hopeless(rival)
     and query.least_total_of(rival) <= rival.paid + query.cost_of(steps)
   claim total_consumption(steps) >= query.distance_from(rival.node)
 
   bounds_hold(query, rival, steps)
-  if query.forecast is some(forecast) {
-    forecast_holds(forecast, query.network, query.trip, query.budget, rival, steps)
-  }
-
-  // The stop costs are sound for every ending, and so for the rival's own.
-  if query.stop_costs is some(costs) {
-    prove costs.holds_for(
-      Ending { node: rival.node, level: rival.level, steps },
-      query.bounds,
-      query.trip,
-    )
-  }
 }
 
 // Any way of finishing costs as much as the estimate, and has enough stops to cover the distance.

@@ -1,13 +1,14 @@
 // Answers each question about a trip by one or more searches.
 import ./bounds { Bounds }
 import ./forecast { Forecast }
+import ./hints { Hints }
 import ./network { Amount, Network }
 import ./query { Goal, Query }
 import ./rules {
   can_finish, has_plan, is_best_plan, is_every_total_too_large, is_most_direct, is_right_plan,
   is_smallest_tank, is_valid_plan,
 }
-import ./search { Found }
+import ./search { Found, Search, is_answer }
 import ./stop_costs { StopCosts }
 import ./trip { Plan, Step, Trip }
 
@@ -82,7 +83,7 @@ pub fn Planner.smallest_tank(self, trip: Trip) -> Amount? {
 fn Planner.best_plan(self, trip: Trip, goal: Goal) -> Plan? {
   proved require if goal is :any_plan { @has_bounds_for(trip) } else { @serves(trip) }
 
-  found = try search.best_plan(@query(trip, goal))
+  found = try @search(@query(trip, goal))
   found.plan
 }
 
@@ -105,8 +106,8 @@ fn Planner.cheapest_plan_by(self, forecast: Forecast, trip: Trip, limit: Amount)
   loop {
     decreases Int.max_value() - budget
 
-    query = Query { ..@query(trip, :cheapest_plan), budget, forecast }
-    if search.best_plan(query) is some(found) { return found.plan }
+    query = Query { ..@query(trip, :cheapest_plan), budget }
+    if @search(query, Hints { forecast }) is some(found) { return found.plan }
     if budget == Int.max_value() { return none }
     budget = budget.saturating_add(raise)
     raise = raise.saturating_mul(4)
@@ -138,19 +139,27 @@ fn Planner.forecast(self, trip: Trip, surcharge: Amount) -> (Forecast, Score)? {
   claim if result is some((forecast, _)) { forecast.is_sound(@network, trip) }
 
   unlimited = Trip { ..trip, max_stops: none }
-  Found { plan, labels } = try search.best_plan(@query(unlimited, :surcharged(surcharge)))
+  Found { plan, labels } = try @search(@query(unlimited, :surcharged(surcharge)))
   forecast = Forecast { surcharge, total: plan.total, labels }
   stops = plan.purchases().size
   (forecast, Score { total: plan.total - surcharge * stops, stops })
 }
 
 fn Planner.query(self, trip: Trip, goal: Goal) -> Query {
-  query = Query { network: @network, bounds: @bounds, trip, goal }
-  if goal is not :any_plan and @stop_costs is some(stop_costs) {
-    Query { ..query, stop_costs }
+  Query { network: @network, bounds: @bounds, trip, goal }
+}
+
+fn Planner.search(self, query: Query, given: Hints = Hints {}) -> Found? {
+  claim is_answer(result, query)
+
+  var search = Search(query)
+  if query.goal is not :any_plan and @stop_costs is some(stop_costs) {
+    _ = search.advance(query, Hints { ..given, stop_costs })
   } else {
-    query
+    _ = search.advance(query, given)
   }
+
+  search.into_found(query)
 }
 
 pub spec fn Planner.serves(self, trip: Trip) -> Bool {

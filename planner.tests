@@ -17,8 +17,8 @@ test "a forecast keeps the best plan, and rules out the start if the budget is t
   (outlook, score) = searches.forecast(two_stops, 10) else panic("there should be a plan")
   expect outlook.total == 44 + 2 * 10 and score == Score { total: 44, stops: 2 }
 
-  enough = Query { ..searches.query(two_stops, :cheapest_plan), budget: 44, forecast: outlook }
-  expect search.best_plan(enough)?.plan.total == 44
+  enough = Query { ..searches.query(two_stops, :cheapest_plan), budget: 44 }
+  expect searches.search(enough, Hints { forecast: outlook })?.plan.total == 44
   expect outlook.first_hopeful_level(outlook.labels[0][0], two_stops, budget: 43) is none
 }
 

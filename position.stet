@@ -3,10 +3,10 @@
 import ./label { Label }
 import ./network { Road, Station }
 import ./rules { is_no_worse }
-import ./trip { Trip }
+import ./trip { Step, Trip }
 
-// Where a rival plan has got to.
-pub spec data Position { node: Int, level: Int, stops: Int, paid: Int }
+// Where a rival plan has got to, and the steps by which it means to finish.
+pub spec data Position { node: Int, level: Int, stops: Int, paid: Int, rest: List<Step> }
 
 pub spec fn Position.after_driving(self, road: Road, fee: Int) -> Position {
   Position { ..self, node: road.to, level: @level - road.consumption, paid: @paid + fee }
@@ -14,7 +14,7 @@ pub spec fn Position.after_driving(self, road: Road, fee: Int) -> Position {
 
 pub spec fn Position.after_buying(self, amount: Int, station: Station) -> Position {
   paid = @paid + station.price * amount + station.fee
-  Position { node: @node, level: @level + amount, stops: @stops + 1, paid }
+  Position { ..self, level: @level + amount, stops: @stops + 1, paid }
 }
 
 // Whether a label of the position's node is doing at least as well as it is.

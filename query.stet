@@ -1,11 +1,9 @@
 // What one run of the search looks for.
 import ./bounds { Bounds }
-import ./forecast { Forecast }
 import ./label { Label }
 import ./network { Amount, Network, Road, Station }
 import ./position { Position, being_ahead_gets_more, buying_early_saves_nothing, can_get, covers }
-import ./rules { is_no_worse, is_within_limit, stop_count, total_cost }
-import ./stop_costs { StopCosts }
+import ./rules { can_finish, is_no_worse, is_within_limit, stop_count, total_cost }
 import ./trip { Step, Trip }
 
 pub type Goal =
@@ -22,8 +20,8 @@ pub data Query {
   goal: Goal,
   // The search ignores plans that cost more than this. A forecast lets it drop them early.
   budget: Amount = Int.max_value(),
-  forecast: read Forecast? = none,
-  stop_costs: read StopCosts? = none,
+  // With none, the search's estimates come from the bounds alone.
+  takes_hints: Bool = true,
 }
 
 // A node's station, with the price and the fee that the search counts, which include its times.
@@ -49,55 +47,33 @@ pub inline fn Query.road_fee(self, road: Road) -> Amount? {
   if @goal is :any_plan { 0 } else { Amount.of(road.fee(@trip.time_price)) }
 }
 
-// The least that a plan can cost if it's at a label's node with this level or more. It's none if
-// there's no such plan, or none within the budget.
-pub fn Query.least_total(self, label: Label, level: Amount) -> Amount? {
+// The least that the bounds allow a plan to cost, if it's at a label's node with this level or
+// more. It's none if there's no such plan, or none whose total an Int can hold.
+pub inline fn Query.least_total(self, label: Label, level: Amount) -> Amount? {
   proved require @is_sound() and @admits(label) and label.level <= level <= label.top_level
-  claim if result is some(total) {
-    total == @estimate_of(label, level)
-  } else {
-    @estimate_of(label, level) > @budget
-      or not can_get(@trip, label.top_level, label.stops, @level_needed(label.node))
+  claim every rival: Position {
+    if @has_rival(label, level, rival) {
+      result is some(total) and @is_ahead_of(rival, total, label.stops)
+    }
+  } by {
+    estimate_holds(self, label, level, rival)
   }
 
-  needed = i128(@bounds.distances[label.node]) + @trip.last_level()
-  if not @can_still_get(label, needed) { return none }
+  if not @can_still_get(label, @level_to_finish(label.node)) { return none }
   paid = try Amount.of(label.cost_at(level))
-  var total = try Amount.of(paid + @least_rest(label.node, level))
-  if @stop_costs is some(costs) and level < needed {
-    total = try Amount.of(max(@least_total_if_short(label, level, costs), total))
-  }
-
-  if total <= @budget { total } else { none }
+  Amount.of(paid + @least_rest(label.node, level))
 }
 
-// A label that's short at this level has to stop again, or buy more at its last stop. The total for
-// a mix of those only bends downward as the level rises, so the two ends decide.
-fn Query.least_total_if_short(self, label: Label, level: Amount, costs: StopCosts) -> i128 {
-  proved require @is_sound() and @admits(label) and costs.fits(@network)
-  proved require label.level <= level <= label.top_level and level < @level_needed(label.node)
-  claim result == @estimate_if_short(label, level, costs)
+// It takes at least this level to finish from a node without another stop.
+pub inline fn Query.level_to_finish(self, node: Size) -> i128 {
+  proved require @is_sound() and node < @network.node_count()
+  claim result == @level_needed(node)
 
-  needed = i128(@bounds.distances[label.node]) + @trip.last_level()
-  top = Int(min(label.top_level, needed))
-  by_stopping =
-    min(@least_total_by_stop(label, level, costs), @least_total_by_stop(label, top, costs))
-  if top < needed { return by_stopping }
-  min(by_stopping, label.cost_at(top) + @least_rest(label.node, top))
-}
-
-fn Query.least_total_by_stop(self, label: Label, level: Amount, costs: StopCosts) -> i128 {
-  proved require @is_sound() and @admits(label) and costs.fits(@network)
-  proved require level <= @level_needed(label.node)
-  claim result == label.exact_cost_at(level) + @rest_by_stop(label.node, level, costs)
-
-  spare = level - @trip.last_level()
-  shortage = i128(@bounds.distances[label.node]) - spare
-  label.cost_at(level) + costs.cost_from(label.node, shortage) - i128(@bounds.lowest_price) * spare
+  i128(@bounds.distances[node]) + @trip.last_level()
 }
 
 // The least that's still to pay, from a node with this level.
-inline fn Query.least_rest(self, node: Size, level: Amount) -> i128 {
+pub inline fn Query.least_rest(self, node: Size, level: Amount) -> i128 {
   proved require @is_sound() and node < @network.node_count() and level >= @trip.reserve
   claim result == @least_rest_of(node, level)
 
@@ -106,20 +82,6 @@ inline fn Query.least_rest(self, node: Size, level: Amount) -> i128 {
   if @goal is :any_plan { return fuel }
   costs = @bounds.road_costs else return fuel
   max(fuel + costs.fees[node], costs.with_fuel[node] - i128(@lowest_price()) * spare)
-}
-
-// The lowest of a label's levels that the forecast doesn't rule out.
-pub fn Query.first_hopeful_level(self, label: Label) -> Amount? {
-  proved require @is_sound() and @admits(label)
-  claim if result is some(level) { label.level <= level <= label.top_level }
-  claim every rival: Position {
-    if rival.node == label.node and covers(label, rival, @trip) {
-      @is_hopeless(rival) or (result is some(level) and level <= max(rival.level, label.level))
-    }
-  }
-
-  forecast = @forecast else return label.level
-  forecast.first_hopeful_level(label, @trip, @budget)
 }
 
 // Whether a label would get this much in all, if it bought a whole tank at each stop that it has
@@ -146,18 +108,7 @@ pub fn Query.lowest_price(self) -> Amount {
 }
 
 pub spec fn Query.is_sound(self) -> Bool {
-  @trip.makes_sense(@network)
-    and @bounds.is_sound(@network, @trip.destination, @trip.time_price)
-    and if @forecast is some(forecast) {
-      @goal is :cheapest_plan and forecast.is_sound(@network, @trip)
-    } else {
-      true
-    }
-    and if @stop_costs is some(costs) {
-      @goal is not :any_plan and costs.is_sound(@network, @bounds, @trip)
-    } else {
-      true
-    }
+  @trip.makes_sense(@network) and @bounds.is_sound(@network, @trip.destination, @trip.time_price)
 }
 
 pub spec fn Query.is_unrestricted(self) -> Bool {
@@ -188,36 +139,10 @@ pub spec fn Query.admits(self, label: Label) -> Bool {
 
 pub spec fn Query.distance_from(self, node: Int) -> Int { @bounds.distances.get(node) else 0 }
 
-// The level that it takes to finish from a node without another stop is at least this.
 pub spec fn Query.level_needed(self, node: Int) -> Int { @distance_from(node) + @trip.last_level() }
 
 pub spec fn Query.shortfall_of(self, label: Label) -> Int {
   @distance_from(label.node) - (label.top_level - @trip.reserve)
-}
-
-pub spec fn Query.estimate_of(self, label: Label, level: Int) -> Int {
-  total = label.exact_cost_at(level) + @least_rest_of(label.node, level)
-  if @stop_costs is some(costs) and level < @level_needed(label.node) {
-    max(total, @estimate_if_short(label, level, costs))
-  } else {
-    total
-  }
-}
-
-spec fn Query.estimate_if_short(self, label: Label, level: Int, costs: StopCosts) -> Int {
-  top = min(label.top_level, @level_needed(label.node))
-  by_stopping = min(
-    label.exact_cost_at(level) + @rest_by_stop(label.node, level, costs),
-    label.exact_cost_at(top) + @rest_by_stop(label.node, top, costs),
-  )
-
-  if top < @level_needed(label.node) { return by_stopping }
-  min(by_stopping, label.exact_cost_at(top) + @least_rest_of(label.node, top))
-}
-
-spec fn Query.rest_by_stop(self, node: Int, level: Int, costs: StopCosts) -> Int {
-  costs.exact_cost_from(node, @level_needed(node) - level)
-    - @bounds.lowest_price * (level - @trip.last_level())
 }
 
 pub spec fn Query.least_rest_of(self, node: Int, level: Int) -> Int {
@@ -230,22 +155,36 @@ pub spec fn Query.least_rest_of(self, node: Int, level: Int) -> Int {
   )
 }
 
-// However a rival goes on, its total is at least this.
+// A rival's total is at least this. Any true hint keeps to it.
 pub spec fn Query.least_total_of(self, rival: Position) -> Int {
   rest = @least_rest_of(rival.node, rival.level)
-  if @stop_costs is some(costs) and rival.level < @level_needed(rival.node) {
-    rival.paid + max(rest, @rest_by_stop(rival.node, rival.level, costs))
-  } else {
-    rival.paid + rest
-  }
+  rival.paid + if @takes_hints { max(rest, @cost_of(rival.rest)) } else { rest }
 }
 
 // Whether a rival can't finish in the stops that it has left, or within the budget.
 pub spec fn Query.is_hopeless(self, rival: Position) -> Bool {
   @least_total_of(rival) > @budget
-    or (@forecast is some(forecast) and forecast.rules_out(rival, @trip, @budget))
+    or (@takes_hints and not @gets_there(rival))
     or not is_within_limit(@trip, rival.stops)
     or not can_get(@trip, rival.level, rival.stops, @level_needed(rival.node))
+}
+
+pub spec fn Query.gets_there(self, rival: Position) -> Bool {
+  can_finish(@network, @trip, rival.node, rival.level, rival.rest)
+    and is_within_limit(@trip, rival.stops + stop_count(rival.rest))
+}
+
+// Whether a rival has hope, and a label covers it from this level up.
+pub spec fn Query.has_rival(self, label: Label, level: Int, rival: Position) -> Bool {
+  rival.node == label.node
+    and covers(label, rival, @trip)
+    and level <= max(rival.level, label.level)
+    and not @is_hopeless(rival)
+}
+
+// Whether a label would pay at least this total, if it went on as a rival does.
+pub spec fn Query.is_floor(self, total: Int, label: Label, rival: Position) -> Bool {
+  total <= label.exact_cost_at(rival.level) + @cost_of(rival.rest)
 }
 
 // Whether a rival can't go on to beat a plan with this total and this many stops.
@@ -264,65 +203,19 @@ pub spec fn Query.wins_tie(self, label: Label, total: Int, rival: Position) -> B
 }
 
 // What's worked out for one of a label's levels holds for the rivals that it covers from there up.
-pub proof fn estimate_holds(query: Query, label: Label, level: Int, rival: Position) {
-  require query.is_sound() and query.admits(label)
-  require rival.node == label.node and covers(label, rival, query.trip)
-  require label.level <= level <= max(rival.level, label.level)
-  claim query.is_ahead_of(rival, query.estimate_of(label, level), label.stops)
-  claim query.is_hopeless(rival)
-    or can_get(query.trip, label.top_level, label.stops, query.level_needed(label.node))
+proof fn estimate_holds(query: Query, label: Label, level: Int, rival: Position) {
+  spec needed = query.level_needed(label.node)
+  spec total = label.exact_cost_at(level) + query.least_rest_of(label.node, level)
 
-  needed = query.level_needed(label.node)
+  require query.is_sound() and query.admits(label) and label.level <= level
 
-  // This gives the first claim.
-  buying_early_saves_nothing(label, level, rival.level, needed, query.lowest_price())
-  if query.stop_costs is some(costs) and level < needed {
-    estimate_holds_if_short(query, label, level, rival, costs)
+  claim if query.has_rival(label, level, rival) {
+    query.is_ahead_of(rival, total, label.stops)
+      and can_get(query.trip, label.top_level, label.stops, needed)
   }
 
-  // This gives the second.
-  being_ahead_gets_more(query.trip, label, rival, needed)
-}
-
-proof fn estimate_holds_if_short(
-  query: Query,
-  label: Label,
-  level: Int,
-  rival: Position,
-  costs: StopCosts,
-) {
-  require query.is_sound() and query.admits(label) and query.stop_costs == costs
-  require rival.node == label.node and rival.level <= label.top_level
-  require label.level <= level <= max(rival.level, label.level)
-    and level < query.level_needed(label.node)
-  claim query.estimate_if_short(label, level, costs) + rival.paid - label.exact_cost_at(rival.level)
-    <= query.least_total_of(rival)
-
-  needed = query.level_needed(label.node)
-  if rival.level >= needed {
-    buying_early_saves_nothing(label, needed, rival.level, needed, query.lowest_price())
-  } else if rival.level >= level {
-    least_is_at_an_end(
-      label.price - query.bounds.lowest_price,
-      costs.markups[label.node],
-      costs.shortage,
-      needed - min(label.top_level, needed),
-      needed - rival.level,
-      needed - level,
-    )
+  if query.has_rival(label, level, rival) {
+    buying_early_saves_nothing(label, level, rival.level, needed, query.lowest_price())
+    being_ahead_gets_more(query.trip, label, rival, needed)
   }
-}
-
-// A shortage costs a markup up to some size, and saves what the last stop would have charged.
-proof fn least_is_at_an_end(
-  saving: Int,
-  markup: Int,
-  size: Int,
-  low: Int,
-  shortage: Int,
-  high: Int,
-) {
-  require markup >= 0 and low <= shortage <= high
-  claim markup * min(shortage, size) - saving * shortage
-    >= min(markup * min(low, size) - saving * low, markup * min(high, size) - saving * high)
 }

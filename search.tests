@@ -19,8 +19,11 @@ const unlimited = Trip { origin: 0, destination: 3, tank: 12, start_level: 0 }
 // The best plan's total and its number of stops.
 fn score(goal: Goal, budget: Amount = Int.max_value()) -> (Int, Int)? {
   roads = falling_prices()
-  Found { plan, .. } =
-    try best_plan(Query { network: roads, bounds: Bounds(roads, 3), trip: unlimited, goal, budget })
+  bounds = Bounds(roads, 3)
+  query = Query { network: roads, bounds, trip: unlimited, goal, budget }
+  var search = Search(query)
+  expect search.advance(query, Hints {})
+  Found { plan, .. } = try search.into_found(query)
   (Int(plan.total), Int(plan.purchases().size))
 }
 
@@ -34,4 +37,15 @@ test "a surcharge drops each stop that saves no more than that" {
 test "a plan is only found if it's within the budget" {
   expect score(:cheapest_plan, budget: 36) == (36, 3)
   expect score(:cheapest_plan, budget: 35) is none
+}
+
+test "a search can pause after any number of labels, and go on to the same plan" {
+  roads = falling_prices()
+  bounds = Bounds(roads, 3)
+  query = Query { network: roads, bounds, trip: unlimited, goal: :cheapest_plan }
+  work = each(0..=6)
+  var search = Search(query)
+  expect not search.advance(query, Hints {}, work) and search.trail.size == work
+  expect search.advance(query, Hints {})
+  expect search.into_found(query)?.plan.total == 36
 }
