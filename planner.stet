@@ -1,15 +1,14 @@
 // Answers each question about a trip by one or more searches.
 import ./bounds { Bounds }
 import ./forecast { Forecast }
-import ./hints { Hints }
 import ./network { Amount, Network }
 import ./query { Goal, Query }
 import ./rules {
   can_finish, has_plan, is_best_plan, is_every_total_too_large, is_most_direct, is_right_plan,
   is_smallest_tank, is_valid_plan,
 }
-import ./search { Found, Search, is_answer }
-import ./stop_costs { StopCosts }
+import ./search { Found }
+import ./steering
 import ./trip { Plan, Step, Trip }
 
 // A search's work grows with the square of the stops that the limit leaves to spare. From this
@@ -19,21 +18,18 @@ const many_spare_stops = 4
 // What a plan costs, without any surcharge, and its number of stops.
 data Score { total: Amount, stops: Size }
 
-// It's only for the trip that it was made with, under any stop limit. It can also say whether that
-// trip is possible with another tank.
-pub type Planner { pub readonly network: read Network, bounds: Bounds, stop_costs: StopCosts? }
+// It's for the destination and the time price of the trip that it was made with.
+pub type Planner { pub readonly network: read Network, bounds: Bounds }
 
 pub fn Planner.new(network: Network, trip: Trip) -> Planner {
   proved require trip.makes_sense(network)
   claim result.serves(trip) and identical(result.network, network)
 
-  bounds = Bounds(network, trip.destination, trip.time_price)
-  stop_costs = StopCosts.of(network, bounds, trip)
-  Planner { network, bounds, stop_costs }
+  Planner { network, bounds: Bounds(network, trip.destination, trip.time_price) }
 }
 
 pub fn Planner.is_possible(self, trip: Trip) -> Bool {
-  proved require @has_bounds_for(trip)
+  proved require @serves(trip)
   claim result == has_plan(@network, trip)
 
   @best_plan(trip, :any_plan) is not none
@@ -81,9 +77,9 @@ pub fn Planner.smallest_tank(self, trip: Trip) -> Amount? {
 }
 
 fn Planner.best_plan(self, trip: Trip, goal: Goal) -> Plan? {
-  proved require if goal is :any_plan { @has_bounds_for(trip) } else { @serves(trip) }
+  proved require @serves(trip)
 
-  found = try @search(@query(trip, goal))
+  found = try steering.best_plan(@query(trip, goal))
   found.plan
 }
 
@@ -107,7 +103,7 @@ fn Planner.cheapest_plan_by(self, forecast: Forecast, trip: Trip, limit: Amount)
     decreases Int.max_value() - budget
 
     query = Query { ..@query(trip, :cheapest_plan), budget }
-    if @search(query, Hints { forecast }) is some(found) { return found.plan }
+    if steering.best_plan(query, forecast) is some(found) { return found.plan }
     if budget == Int.max_value() { return none }
     budget = budget.saturating_add(raise)
     raise = raise.saturating_mul(4)
@@ -139,7 +135,7 @@ fn Planner.forecast(self, trip: Trip, surcharge: Amount) -> (Forecast, Score)? {
   claim if result is some((forecast, _)) { forecast.is_sound(@network, trip) }
 
   unlimited = Trip { ..trip, max_stops: none }
-  Found { plan, labels } = try @search(@query(unlimited, :surcharged(surcharge)))
+  Found { plan, labels } = try steering.best_plan(@query(unlimited, :surcharged(surcharge)))
   forecast = Forecast { surcharge, total: plan.total, labels }
   stops = plan.purchases().size
   (forecast, Score { total: plan.total - surcharge * stops, stops })
@@ -149,25 +145,7 @@ fn Planner.query(self, trip: Trip, goal: Goal) -> Query {
   Query { network: @network, bounds: @bounds, trip, goal }
 }
 
-fn Planner.search(self, query: Query, given: Hints = Hints {}) -> Found? {
-  claim is_answer(result, query)
-
-  var search = Search(query)
-  if query.goal is not :any_plan and @stop_costs is some(stop_costs) {
-    _ = search.advance(query, Hints { ..given, stop_costs })
-  } else {
-    _ = search.advance(query, given)
-  }
-
-  search.into_found(query)
-}
-
 pub spec fn Planner.serves(self, trip: Trip) -> Bool {
-  @has_bounds_for(trip)
-    and if @stop_costs is some(costs) { costs.is_sound(@network, @bounds, trip) } else { true }
-}
-
-pub spec fn Planner.has_bounds_for(self, trip: Trip) -> Bool {
   trip.makes_sense(@network) and @bounds.is_sound(@network, trip.destination, trip.time_price)
 }
 

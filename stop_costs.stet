@@ -1,7 +1,7 @@
 // What it costs to have to stop again, which bounds.stet leaves out.
 //
-// An end level often forces a stop that's near the destination, or far from cheap fuel. A search
-// that only found that out at the end would first try each mix of roads that costs less extra.
+// A stop may be dear, or far from the best roads. A search that only found that out when it ran
+// short would first try each mix of roads that costs less extra.
 import ./bounds { Bounds, Measure, Prices, are_all_relaxed, is_price_floor, shortened }
 import ./forecast { Ending }
 import ./network { Amount, Network, Road, Station }
@@ -19,16 +19,15 @@ pub data StopCosts {
   shortage: Amount,
 }
 
-// Returns none for a trip with no end level or no road fees, so that it takes no longer to prepare.
+// Returns none for a trip with no road fees, which has no mixes of roads to try.
 pub fn StopCosts.of(network: Network, bounds: Bounds, trip: Trip) -> StopCosts? {
   proved require trip.makes_sense(network)
   proved require bounds.is_sound(network, trip.destination, trip.time_price)
   claim if result is some(costs) { costs.is_sound(network, bounds, trip) }
 
-  if trip.end_level <= trip.reserve { return none }
   roads = try bounds.road_costs
   after_last_stop = List<Amount>.filled_by(network.node_count(), node => {
-    if bounds.distances[node] <= trip.tank - trip.end_level {
+    if bounds.distances[node] <= trip.tank - trip.last_level() {
       roads.with_fuel[node]
     } else {
       Int.max_value()
@@ -39,7 +38,8 @@ pub fn StopCosts.of(network: Network, bounds: Bounds, trip: Trip) -> StopCosts? 
 
   // No plan pays less than if it bought its whole shortage at the cheapest of its stops. Any size
   // of shortage gives true markups, and the one at the origin gives the most useful.
-  shortage = max(bounds.distances[trip.origin].saturating_add(trip.end_level - trip.start_level), 1)
+  shortage =
+    max(bounds.distances[trip.origin].saturating_add(trip.last_level() - trip.start_level), 1)
   after_any_stop = List<Amount>.filled_by(
     network.node_count(),
     node => min(after_last_stop[node], by_last_stop[node]),

@@ -25,7 +25,12 @@ test "the last stop is near enough to leave the end level, and the cheapest may 
   expect costs.cost_from(1, 4) == 6 + 3 * 4 and costs.cost_from(1, 25) == 6 + 3 * 10
 }
 
-test "a trip with no end level above its reserve, or no road fees, has none to work out" {
-  expect costs_of(toll: 3, Trip { ..to_end_high, reserve: 20 }) is none
+test "a reserve counts as an end level does, and a trip with neither has stop costs too" {
+  by_reserve = Trip { ..to_end_high, reserve: 20, end_level: 0 }
+  by_neither = Trip { ..to_end_high, tank: 10, start_level: 2, end_level: 0 }
+  expect costs_of(toll: 3, each(by_reserve, by_neither)) == costs_of(toll: 3, to_end_high)
+}
+
+test "a trip with no road fees has none to work out" {
   expect costs_of(toll: 0, to_end_high) is none
 }

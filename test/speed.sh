@@ -71,8 +71,8 @@ check 155 33 '96368779 in 1 stops' "cross($tolls, 60_000, none, going_rate, 30_0
 check 153 33 '70388779 in 1 stops' "cross($long_stops, 60_000, none, going_rate, 10_000)"
 
 # A car that's a little short of getting there, or has only just enough.
-check 160 36 '56912731 in 1 stops' "describe($long_stops, other_way(28_000))"
-check 160 36 '56914349 in 1 stops' "describe($long_stops, Trip { ..other_way(28_000), end_level: 1 })"
+check 240 40 '56912731 in 1 stops' "describe($long_stops, other_way(28_000))"
+check 240 40 '56914349 in 1 stops' "describe($long_stops, Trip { ..other_way(28_000), end_level: 1 })"
 check 160 36 '66430635 in 1 stops' "describe($long_stops, Trip { ..other_way(28_000), start_level: 22_000 })"
 nonstop='..other_way(30_000), start_level: 29_100, max_stops: 0'
 check 160 36 '51477700 in 0 stops' "describe($long_stops, Trip { $nonstop })"

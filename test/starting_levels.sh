@@ -35,7 +35,7 @@ for grid in long_stops 'TollGrid {}'; do
 done
 
 for grid in narrow_long_stops narrow; do
-  check "$grid" 'lengthwise(100_000)' '60_000, 88_000, 91_000, 91_500, 92_000, 93_000, 98_000' none
+  check "$grid" 'lengthwise(100_000)' '60_000, 88_000, 91_000, 91_500, 92_000, 93_000, 98_000' 'none, 1'
 done
 
 exit $status
