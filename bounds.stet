@@ -82,7 +82,7 @@ data Visit { distance: Amount, node: Size }
 
 fn is_nearer(a: Visit, b: Visit) -> Bool { a.distance < b.distance }
 
-fn distances_to(network: Network, destination: Size, measure: Measure) -> List<Amount> {
+pub fn distances_to(network: Network, destination: Size, measure: Measure) -> List<Amount> {
   proved require destination < network.node_count()
   claim are_lower_bounds(result, network, destination, measure)
 
@@ -162,7 +162,7 @@ fn lowest_price(network: Network, time_price: Amount) -> Amount {
   lowest
 }
 
-spec fn are_lower_bounds(
+pub spec fn are_lower_bounds(
   distances: [Amount],
   network: Network,
   destination: Int,

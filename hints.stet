@@ -39,11 +39,28 @@ pub fn Hints.least_total(self, label: Label, level: Amount, query: Query) -> Amo
   }
 
   var total = try query.least_total(label, level)
-  if @stop_costs is some(costs) and level < query.level_to_finish(label.node) {
-    total = try Amount.of(max(least_total_if_short(label, level, costs, query), total))
+  if @stop_costs is some(costs) {
+    if label.level == label.top_level {
+      total = try Amount.of(max(least_total_at_one_level(label, costs, query), total))
+    } else if level < query.level_to_finish(label.node) {
+      total = try Amount.of(max(least_total_if_short(label, level, costs, query), total))
+    }
   }
 
   if total <= query.budget { total } else { none }
+}
+
+// Until its first stop, a label has only one level.
+fn least_total_at_one_level(label: Label, costs: StopCosts, query: Query) -> i128 {
+  proved require query.is_sound() and query.admits(label) and are_for(costs, query)
+  proved require label.level == label.top_level
+  claim every rival: Position {
+    if query.has_rival(label, label.level, rival) { query.is_floor(result, label, rival) }
+  }
+
+  spare = label.level - query.trip.last_level()
+  rest = costs.cost_with(label.node, spare, query.level_to_finish(label.node) - label.level)
+  rest - i128(query.bounds.lowest_price) * spare + label.cost
 }
 
 // A label that's short at this level has to stop again, or buy more at its last stop. The total for

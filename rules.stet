@@ -93,6 +93,10 @@ pub spec fn total_consumption(steps: [Step]) -> Int {
   steps.sum(step => if step is :drive(road) { Int(road.consumption) } else { 0 })
 }
 
+pub spec fn total_bought(steps: [Step]) -> Int {
+  steps.sum(step => if step is :buy(purchase) { Int(purchase.amount) } else { 0 })
+}
+
 pub spec fn stop_count(steps: [Step]) -> Int { steps.count(step => step is :buy(_)) }
 
 // The end of each road that's driven, in order.

@@ -2,13 +2,14 @@
 //
 // A stop may be dear, or far from the best roads. A search that only found that out when it ran
 // short would first try each mix of roads that costs less extra.
-import ./bounds { Bounds, Measure, Prices, are_all_relaxed, is_price_floor, shortened }
+import ./bounds { Bounds, Measure, Prices, are_all_relaxed, shortened }
 import ./forecast { Ending }
 import ./network { Amount, Network, Road, Station }
-import ./rules { can_finish, level_change, total_cost }
+import ./rules { can_finish, level_change, total_bought, total_cost }
+import ./tradeoff { Tradeoff }
 import ./trip { Step, Trip }
 
-// A vehicle's shortage is how much more it needs to end with enough, by the route that uses least.
+// A vehicle's shortage is how much it has to buy to end with enough.
 pub data StopCosts {
   // The least that the roads from each node cost, with their fuel at the lowest price, if they pass
   // a station that can be the last stop. It includes that stop's fee.
@@ -17,6 +18,7 @@ pub data StopCosts {
   markups: List<Amount>,
   // The markups hold for this many units.
   shortage: Amount,
+  tradeoff: Tradeoff,
 }
 
 // Returns none for a trip with no road fees, which has no mixes of roads to try.
@@ -34,22 +36,28 @@ pub fn StopCosts.of(network: Network, bounds: Bounds, trip: Trip) -> StopCosts? 
     }
   })
 
-  by_last_stop = by_a_stop(network, bounds, trip.time_price, 0, after_last_stop)
+  prices = Prices { fuel: bounds.lowest_price, time: trip.time_price }
+  by_last_stop = by_a_stop(network, prices, 0, after_last_stop)
+
+  // Half of what it costs to drive one unit is about the rate at which good routes trade.
+  (cost, distance) = (roads.with_fuel[trip.origin], bounds.distances[trip.origin])
+  tradeoff = Tradeoff(network, bounds, trip, cost / max(distance, 1) / 2)
+  likely_use = max((tradeoff.direct[trip.origin] - cost) / max(tradeoff.extra, 1), distance)
 
   // No plan pays less than if it bought its whole shortage at the cheapest of its stops. Any size
   // of shortage gives true markups, and the one at the origin gives the most useful.
-  shortage =
-    max(bounds.distances[trip.origin].saturating_add(trip.last_level() - trip.start_level), 1)
+  shortage = max(likely_use.saturating_add(trip.last_level() - trip.start_level), 1)
   after_any_stop = List<Amount>.filled_by(
     network.node_count(),
     node => min(after_last_stop[node], by_last_stop[node]),
   )
-  by_cheapest_stop = by_a_stop(network, bounds, trip.time_price, shortage, after_any_stop)
+  by_cheapest_stop = by_a_stop(network, prices, shortage, after_any_stop)
   markups = List<Amount>.filled_by(network.node_count(), node => {
     max(by_cheapest_stop[node] - by_last_stop[node], 0) / shortage
   })
 
   spec tables = Tables {
+    prices,
     direct: roads.with_fuel,
     after_last_stop,
     by_last_stop,
@@ -58,13 +66,13 @@ pub fn StopCosts.of(network: Network, bounds: Bounds, trip: Trip) -> StopCosts? 
     shortage,
   }
 
-  costs = StopCosts { by_last_stop, markups, shortage }
+  costs = StopCosts { by_last_stop, markups, shortage, tradeoff }
   prove every ending: Ending {
     if can_finish(network, trip, ending.node, ending.level, ending.steps) {
       costs.holds_for(ending, bounds, trip)
     }
   } by {
-    if shortage_at(ending.node, ending.level, bounds, trip) > 0 {
+    if can_finish(network, trip, ending.node, ending.level, ending.steps) {
       tables_hold(
         tables,
         network,
@@ -82,28 +90,26 @@ pub fn StopCosts.of(network: Network, bounds: Bounds, trip: Trip) -> StopCosts? 
 }
 
 // The least that it costs from each node to drive to a station, buy this amount and go on, if
-// `onward` is what going on costs. The roads pay for fuel at the lowest price, so the purchase only
-// adds the rest of its price.
-fn by_a_stop(
+// `onward` is what going on costs. The roads pay for fuel at the given price, so the purchase only
+// adds the rest of the station's.
+pub fn by_a_stop(
   network: Network,
-  bounds: Bounds,
-  time_price: Amount,
+  prices: Prices,
   amount: Amount,
   onward: [Amount],
 ) -> List<Amount> {
   proved require onward.size == network.node_count()
-    and is_price_floor(bounds.lowest_price, network, time_price)
-  claim is_by_a_stop(result, network, bounds, time_price, amount, onward)
+  claim is_by_a_stop(result, network, prices, amount, onward)
 
   var costs = List<Amount>.filled(network.node_count(), Int.max_value())
   for node in 0..network.node_count() {
     station = network.station(node) else continue
-    fee = Amount.of(station.full_fee(time_price)) else continue
-    markup = Int(min(station.full_price(time_price), Int.max_value())) - bounds.lowest_price
+    fee = Amount.of(station.full_fee(prices.time)) else continue
+    markup = max(Int(min(station.full_price(prices.time), Int.max_value())) - prices.fuel, 0)
     costs[node] = Amount.of(i128(onward[node]) + fee + i128(markup) * amount) else continue
   }
 
-  shortened(network, costs, :cost(Prices { fuel: bounds.lowest_price, time: time_price }))
+  shortened(network, costs, :cost(prices))
 }
 
 // The least that it costs to finish from a node with this shortage, if what's in the tank is paid
@@ -115,13 +121,39 @@ pub fn StopCosts.cost_from(self, node: Size, shortage: i128) -> i128 {
   @by_last_stop[node] + @markups[node] * min(shortage, @shortage)
 }
 
+// The same, for a vehicle that has this much to spare, and at least this shortage. If the tradeoff
+// shows that buying more would be cheaper, it can't have both the small purchase and the low cost.
+pub fn StopCosts.cost_with(self, node: Size, spare: Int, shortage: i128) -> i128 {
+  proved require node < @by_last_stop.size and node < @markups.size
+  proved require node < @tradeoff.direct.size and node < @tradeoff.by_a_stop.size
+  claim every cost: Int {
+    every bought: Int {
+      if bought >= shortage and @allow(cost, node, spare, bought) { result <= cost }
+    }
+  }
+
+  rate = i128(@tradeoff.extra)
+  thrift = @tradeoff.by_a_stop[node] - rate * spare - @by_last_stop[node]
+  by_stopping = @cost_from(node, max(max(thrift / (rate + @markups[node] + 1), shortage), 0))
+  if shortage > 0 { by_stopping } else { min(by_stopping, @tradeoff.direct[node] - rate * spare) }
+}
+
+// Whether a vehicle that buys this much could finish for this cost, as far as the tables show.
+pub spec fn StopCosts.allow(self, cost: Int, node: Int, spare: Int, bought: Int) -> Bool {
+  dearer = cost + @tradeoff.extra * (spare + bought)
+  if bought == 0 { return (@tradeoff.direct.get(node) else 0) <= dearer }
+  bought > 0
+    and @exact_cost_from(node, bought) <= cost
+    and (@tradeoff.by_a_stop.get(node) else 0) <= dearer
+}
+
 pub spec fn StopCosts.exact_cost_from(self, node: Int, shortage: Int) -> Int {
   (@by_last_stop.get(node) else 0) + (@markups.get(node) else 0) * min(shortage, @shortage)
 }
 
 // Whether they never overestimate, which is all that the answers rely on.
 pub spec fn StopCosts.is_sound(self, network: Network, bounds: Bounds, trip: Trip) -> Bool {
-  @fits(network) and every ending: Ending {
+  @fits(network) and @tradeoff.is_sound(network, bounds, trip) and every ending: Ending {
     if can_finish(network, trip, ending.node, ending.level, ending.steps) {
       @holds_for(ending, bounds, trip)
     }
@@ -137,37 +169,33 @@ pub spec fn StopCosts.fits(self, network: Network) -> Bool {
 }
 
 pub spec fn StopCosts.holds_for(self, ending: Ending, bounds: Bounds, trip: Trip) -> Bool {
-  shortage = shortage_at(ending.node, ending.level, bounds, trip)
-  shortage <= 0
-    or @exact_cost_from(ending.node, shortage)
-      <= full_cost(ending.level, ending.steps, bounds, trip)
+  bought = total_bought(ending.steps)
+  bought >= max(shortage_at(ending.node, ending.level, bounds, trip), 0)
+    and (bought == 0
+      or @exact_cost_from(ending.node, bought)
+        <= full_cost(ending.level, ending.steps, bounds, trip))
 }
 
+// By the route that uses least.
 spec fn shortage_at(node: Int, level: Int, bounds: Bounds, trip: Trip) -> Int {
   (bounds.distances.get(node) else 0) + trip.last_level() - level
 }
 
 // What some steps cost, if the level that they start with is paid for too.
-spec fn full_cost(level: Int, steps: [Step], bounds: Bounds, trip: Trip) -> Int {
+pub spec fn full_cost(level: Int, steps: [Step], bounds: Bounds, trip: Trip) -> Int {
   total_cost(steps, trip.time_price) + bounds.lowest_price * (level - trip.last_level())
 }
 
-spec fn is_by_a_stop(
+pub spec fn is_by_a_stop(
   costs: [Amount],
   network: Network,
-  bounds: Bounds,
-  time_price: Amount,
+  prices: Prices,
   amount: Int,
   onward: [Amount],
 ) -> Bool {
   costs.size == network.node_count()
-    and are_all_relaxed(costs, network, :cost(Prices {
-      fuel: bounds.lowest_price,
-      time: time_price,
-    }))
-    and every node in 0..costs.size {
-      allows_stop(costs, node, network, bounds, time_price, amount, onward)
-    }
+    and are_all_relaxed(costs, network, :cost(prices))
+    and every node in 0..costs.size { allows_stop(costs, node, network, prices, amount, onward) }
 }
 
 // Whether a node's cost is no more than that of stopping there.
@@ -175,19 +203,19 @@ spec fn allows_stop(
   costs: [Amount],
   node: Int,
   network: Network,
-  bounds: Bounds,
-  time_price: Amount,
+  prices: Prices,
   amount: Int,
   onward: [Amount],
 ) -> Bool {
   station = network.station(node) else return true
-  markup = min(station.full_price(time_price), Int.max_value()) - bounds.lowest_price
+  markup = max(min(station.full_price(prices.time), Int.max_value()) - prices.fuel, 0)
   (costs.get(node) else 0)
-    <= (onward.get(node) else 0) + station.full_fee(time_price) + markup * amount
+    <= (onward.get(node) else 0) + station.full_fee(prices.time) + markup * amount
 }
 
 // The lists that StopCosts.of works out. The rest of this file shows why they hold for any ending.
 spec data Tables {
+  prices: Prices,
   direct: List<Amount>,
   after_last_stop: List<Amount>,
   by_last_stop: List<Amount>,
@@ -200,14 +228,14 @@ spec fn Tables.are_true(self, network: Network, bounds: Bounds, trip: Trip) -> B
   trip.makes_sense(network)
     and bounds.is_sound(network, trip.destination, trip.time_price)
     and bounds.road_costs is some(roads)
+    and @prices.fuel == bounds.lowest_price
+    and @prices.time == trip.time_price
     and @direct == roads.with_fuel
     and @shortage > 0
     and @after_last_stop.size == network.node_count()
     and @after_any_stop.size == network.node_count()
-    and is_by_a_stop(@by_last_stop, network, bounds, trip.time_price, 0, @after_last_stop)
-    and is_by_a_stop(
-      @by_cheapest_stop, network, bounds, trip.time_price, @shortage, @after_any_stop,
-    )
+    and is_by_a_stop(@by_last_stop, network, @prices, 0, @after_last_stop)
+    and is_by_a_stop(@by_cheapest_stop, network, @prices, @shortage, @after_any_stop)
     and every node in 0..network.node_count() {
       @after_any_stop[node] == min(@after_last_stop[node], @by_last_stop[node])
         and (shortage_at(node, trip.tank, bounds, trip) > 0
@@ -242,7 +270,8 @@ proof fn tables_hold(
   require tables.are_true(network, bounds, trip) and can_finish(network, trip, node, level, steps)
   require markup >= 0
 
-  claim tables.allow(cost, node, shortage_at(node, level, bounds, trip), markup)
+  claim tables.allow(cost, node, total_bought(steps), markup)
+  claim total_bought(steps) >= max(shortage_at(node, level, bounds, trip), 0)
   claim (tables.direct.get(node) else 0) <= cost
 
   decreases steps.size
@@ -250,17 +279,18 @@ proof fn tables_hold(
   if steps.first() is some(step) {
     spec next_level = level + level_change(step)
     spec rest = full_cost(next_level, steps[1..], bounds, trip)
+    spec later = total_bought(steps[1..])
     match step {
       :drive(road) => {
         tables_hold(tables, network, bounds, trip, road.to, next_level, steps[1..], markup)
-        driving_keeps_tables(tables, network, bounds, trip, road, level, rest, markup)
+        driving_keeps_tables(tables, network, bounds, trip, road, later, rest, markup)
       }
       :buy(purchase) => if network.station(node) is some(station) {
         spec own = station.full_price(trip.time_price) - bounds.lowest_price
         tables_hold(tables, network, bounds, trip, node, next_level, steps[1..], min(markup, own))
         prove cost == rest + station.full_fee(trip.time_price) + own * purchase.amount
         buying_keeps_tables(
-          tables, network, bounds, trip, node, station, level, purchase.amount, rest, markup,
+          tables, network, bounds, trip, node, station, purchase.amount, later, rest, markup,
         )
       }
     }
@@ -273,7 +303,7 @@ proof fn driving_keeps_tables(
   bounds: Bounds,
   trip: Trip,
   road: Road,
-  level: Int,
+  later: Int,
   rest: Int,
   markup: Int,
 ) {
@@ -281,15 +311,10 @@ proof fn driving_keeps_tables(
     rest + road.toll + trip.time_price * road.time + bounds.lowest_price * road.consumption
 
   require tables.are_true(network, bounds, trip) and network.has_road(road) and markup >= 0
-  require tables.allow(
-    rest,
-    road.to,
-    shortage_at(road.to, level - road.consumption, bounds, trip),
-    markup,
-  )
+  require tables.allow(rest, road.to, later, markup)
   require (tables.direct.get(road.to) else 0) <= rest
 
-  claim tables.allow(cost, road.from, shortage_at(road.from, level, bounds, trip), markup)
+  claim tables.allow(cost, road.from, later, markup)
   claim (tables.direct.get(road.from) else 0) <= cost
 }
 
@@ -300,30 +325,23 @@ proof fn buying_keeps_tables(
   trip: Trip,
   node: Int,
   station: Station,
-  level: Int,
   amount: Int,
+  later: Int,
   rest: Int,
   markup: Int,
 ) {
   spec own = station.full_price(trip.time_price) - bounds.lowest_price
   spec cost = rest + station.full_fee(trip.time_price) + own * amount
-  spec shortage = shortage_at(node, level, bounds, trip)
 
   require tables.are_true(network, bounds, trip) and network.station(node) == station
-  require markup >= 0 and amount >= 0 and level + amount <= trip.tank
-  require tables.allow(rest, node, shortage - amount, min(markup, own))
+  require markup >= 0
+    and amount >= 0
+    and later >= max(shortage_at(node, trip.tank, bounds, trip), 0)
+  require tables.allow(rest, node, later, min(markup, own))
   require (tables.direct.get(node) else 0) <= rest
 
-  claim tables.allow(cost, node, shortage, markup) and rest <= cost
+  claim tables.allow(cost, node, amount + later, markup) and rest <= cost
 
   prove own >= 0
-  prove allows_stop(
-    tables.by_last_stop,
-    node,
-    network,
-    bounds,
-    trip.time_price,
-    0,
-    tables.after_last_stop,
-  )
+  prove allows_stop(tables.by_last_stop, node, network, tables.prices, 0, tables.after_last_stop)
 }

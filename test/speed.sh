@@ -52,13 +52,13 @@ check 23 17 '0 in 0 stops' 'cross(tangle(300), 1_000)'
 
 # Tolls and time: no stop limit, one that matters, no purchase, some free stations, and long stops.
 tolls='TollGrid {}.network()'
-check 730 104 '90378469 in 5 stops' "cross($tolls, 12_000, none, going_rate)"
-check 4050 208 '90533879 in 3 stops' "cross($tolls, 12_000, 3, going_rate)"
+check 580 73 '90378469 in 5 stops' "cross($tolls, 12_000, none, going_rate)"
+check 2390 129 '90533879 in 3 stops' "cross($tolls, 12_000, 3, going_rate)"
 check 47 24 '48155350 in 0 stops' "cross($tolls, 100_000, none, going_rate)"
 some_free='TollGrid { free_stations: 20 }.network()'
-check 820 108 '54038869 in 4 stops' "cross($some_free, 12_000, none, going_rate)"
+check 640 73 '54038869 in 4 stops' "cross($some_free, 12_000, none, going_rate)"
 long_stops='TollGrid { least_stop_time: 300_000 }.network()'
-check 4530 586 '104134144 in 2 stops' "cross($long_stops, 12_000, none, going_rate)"
+check 2240 213 '104134144 in 2 stops' "cross($long_stops, 12_000, none, going_rate)"
 
 # An end level: no tolls, the smallest tank, tolls and time, a stop limit, and two trips that only
 # stop for the end level.
@@ -71,13 +71,13 @@ check 155 33 '96368779 in 1 stops' "cross($tolls, 60_000, none, going_rate, 30_0
 check 153 33 '70388779 in 1 stops' "cross($long_stops, 60_000, none, going_rate, 10_000)"
 
 # A car that's a little short of getting there, or has only just enough.
-check 240 40 '56912731 in 1 stops' "describe($long_stops, other_way(28_000))"
-check 240 40 '56914349 in 1 stops' "describe($long_stops, Trip { ..other_way(28_000), end_level: 1 })"
-check 160 36 '66430635 in 1 stops' "describe($long_stops, Trip { ..other_way(28_000), start_level: 22_000 })"
+check 170 33 '56912731 in 1 stops' "describe($long_stops, other_way(28_000))"
+check 170 33 '56914349 in 1 stops' "describe($long_stops, Trip { ..other_way(28_000), end_level: 1 })"
+check 160 32 '66430635 in 1 stops' "describe($long_stops, Trip { ..other_way(28_000), start_level: 22_000 })"
 nonstop='..other_way(30_000), start_level: 29_100, max_stops: 0'
-check 160 36 '51477700 in 0 stops' "describe($long_stops, Trip { $nonstop })"
-check 160 36 '51477700 in 0 stops' "describe($long_stops, Trip { $nonstop, end_level: 1 })"
-check 400 70 '180943842 in 1 stops' 'describe(narrow_long_stops.network(), lengthwise(80_000))'
-check 400 70 '175843842 in 1 stops' 'describe(narrow.network(), lengthwise(80_000))'
+check 120 32 '51477700 in 0 stops' "describe($long_stops, Trip { $nonstop })"
+check 120 32 '51477700 in 0 stops' "describe($long_stops, Trip { $nonstop, end_level: 1 })"
+check 440 74 '180943842 in 1 stops' 'describe(narrow_long_stops.network(), lengthwise(80_000))'
+check 450 74 '175843842 in 1 stops' 'describe(narrow.network(), lengthwise(80_000))'
 
 exit $status

@@ -5,7 +5,7 @@
 # It tries starts from far too little to plenty, and most closely where they're only just enough.
 # As in speed.sh, stet counts the work, in millions of units.
 set -eu
-most_work=1200
+most_work=1000
 most_times=2
 status=0
 

@@ -1,0 +1,103 @@
+// What it costs to use less, which a vehicle has to if it buys little or nothing.
+//
+// The route that uses least is dear in tolls and time, and the cheapest uses more. The bounds allow
+// a plan the best of both. Pricing the fuel higher shows how much of each it has to give up.
+import ./bounds { Bounds, Measure, Prices, are_lower_bounds, distances_to }
+import ./forecast { Ending }
+import ./network { Amount, Network }
+import ./rules { can_finish, level_change, node_after, total_bought }
+import ./stop_costs { by_a_stop, full_cost, is_by_a_stop }
+import ./trip { Step, Trip }
+
+pub data Tradeoff {
+  // How much more than the lowest price each unit is counted at. Any amount gives true costs.
+  extra: Amount,
+  // The least that the roads from each node cost, with their fuel at that price.
+  direct: List<Amount>,
+  // The same, if they pass a station. It includes the fee for stopping there.
+  by_a_stop: List<Amount>,
+}
+
+pub fn Tradeoff.new(network: Network, bounds: Bounds, trip: Trip, wanted: Amount) -> Tradeoff {
+  proved require trip.makes_sense(network)
+  proved require bounds.is_sound(network, trip.destination, trip.time_price)
+  claim result.is_sound(network, bounds, trip)
+
+  prices = Prices { fuel: bounds.lowest_price.saturating_add(wanted), time: trip.time_price }
+  direct = distances_to(network, trip.destination, :cost(prices))
+  tradeoff = Tradeoff {
+    extra: prices.fuel - bounds.lowest_price,
+    by_a_stop: by_a_stop(network, prices, 0, direct),
+    direct,
+  }
+
+  prove every ending: Ending {
+    if can_finish(network, trip, ending.node, ending.level, ending.steps) {
+      tradeoff.holds_for(ending.node, ending.level, ending.steps, bounds, trip)
+    }
+  } by {
+    tradeoff_holds(tradeoff, prices, network, bounds, trip, ending.node, ending.level, ending.steps)
+  }
+
+  tradeoff
+}
+
+// Whether the costs never overestimate, which is all that the answers rely on.
+pub spec fn Tradeoff.is_sound(self, network: Network, bounds: Bounds, trip: Trip) -> Bool {
+  @fits(network) and every ending: Ending {
+    if can_finish(network, trip, ending.node, ending.level, ending.steps) {
+      @holds_for(ending.node, ending.level, ending.steps, bounds, trip)
+    }
+  }
+}
+
+pub spec fn Tradeoff.fits(self, network: Network) -> Bool {
+  @direct.size == network.node_count() and @by_a_stop.size == network.node_count()
+}
+
+// Some steps can't use more than they have to spare and what they buy.
+pub spec fn Tradeoff.holds_for(
+  self,
+  node: Int,
+  level: Int,
+  steps: [Step],
+  bounds: Bounds,
+  trip: Trip,
+) -> Bool {
+  bought = total_bought(steps)
+  cost = full_cost(level, steps, bounds, trip) + @extra * (level - trip.last_level() + bought)
+  (@direct.get(node) else 0) <= cost and (bought == 0 or (@by_a_stop.get(node) else 0) <= cost)
+}
+
+proof fn tradeoff_holds(
+  tradeoff: Tradeoff,
+  prices: Prices,
+  network: Network,
+  bounds: Bounds,
+  trip: Trip,
+  node: Int,
+  level: Int,
+  steps: [Step],
+) {
+  require trip.makes_sense(network) and bounds.is_sound(network, trip.destination, trip.time_price)
+  require prices.fuel == bounds.lowest_price + tradeoff.extra and prices.time == trip.time_price
+  require are_lower_bounds(tradeoff.direct, network, trip.destination, :cost(prices))
+  require is_by_a_stop(tradeoff.by_a_stop, network, prices, 0, tradeoff.direct)
+  require can_finish(network, trip, node, level, steps)
+  claim tradeoff.holds_for(node, level, steps, bounds, trip)
+  decreases steps.size
+
+  if steps.first() is some(step) {
+    spec next_level = level + level_change(step)
+    tradeoff_holds(
+      tradeoff,
+      prices,
+      network,
+      bounds,
+      trip,
+      node_after(step),
+      next_level,
+      steps[1..],
+    )
+  }
+}
