@@ -88,6 +88,13 @@ pub fn TollGrid.network(self) -> Network {
   network
 }
 
+// Some stations are free, but the one where `other_way` ends has this price, and is slow.
+pub fn dear_ending(price: Int = 2000) -> Network {
+  var network = TollGrid { free_stations: 20 }.network()
+  network.set_station(39_800, price, fee: 10_000, stop_time: 20_000, unit_time: 20)
+  network
+}
+
 fn add_timed_road(edit network: Network, edit rng: random.Rng, from: Size, to: Size) {
   consumption = 50 + rng.below(100)
   toll = if rng.below(20) == 0 { rng.below(500_001) } else { 0 }

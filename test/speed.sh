@@ -80,4 +80,10 @@ check 120 32 '51477700 in 0 stops' "describe($long_stops, Trip { $nonstop, end_l
 check 440 74 '180943842 in 1 stops' 'describe(narrow_long_stops.network(), lengthwise(80_000))'
 check 450 74 '175843842 in 1 stops' 'describe(narrow.network(), lengthwise(80_000))'
 
+# Ending full where the last station is dear: with a limit, with none, and with no end level.
+to_end_full='..other_way(30_000), end_level: 30_000'
+check 2000 200 '59274493 in 2 stops' "describe(dear_ending(), Trip { $to_end_full, max_stops: 2 })"
+check 2000 200 '58020918 in 4 stops' "describe(dear_ending(), Trip { $to_end_full })"
+check 200 40 '48165880 in 1 stops' 'describe(dear_ending(), Trip { ..other_way(30_000), max_stops: 2 })'
+
 exit $status
