@@ -14,6 +14,8 @@ internal inline fn Road.fee(self, time_price: Amount) -> i128 {
   i128(@toll) + i128(time_price) * @time
 }
 
+internal fn Road.reversed(self) -> Road { Road { ..self, from: @to, to: @from } }
+
 spec fn Road.joins(self, from: Int, to: Int, consumption: Int, toll: Int, time: Int) -> Bool {
   @from == from and @to == to and @consumption == consumption and @toll == toll and @time == time
 }
@@ -198,6 +200,32 @@ pub fn Network.roads_to(self, node: Size) -> [Road] {
   claim every road in result { road.from < @node_count() }
 
   @incoming[node]
+}
+
+// The same network, with each road leading the other way.
+internal fn Network.reversed(self) -> Network {
+  claim result.is_reverse_of(self)
+
+  Network {
+    outgoing: all_reversed(@incoming),
+    incoming: all_reversed(@outgoing),
+    stations: @stations,
+  }
+}
+
+fn all_reversed(lists: [List<Road>]) -> List<List<Road>> {
+  claim result.size == lists.size
+  claim every node in 0..lists.size {
+    every road: Road { result[node].has(road) == lists[node].has(road.reversed()) }
+  }
+
+  lists.map(roads => roads.map(road => road.reversed()))
+}
+
+pub spec fn Network.is_reverse_of(self, other: Network) -> Bool {
+  @stations == other.stations and every road: Road {
+    if other.has_road(road) { @has_road(road.reversed()) }
+  }
 }
 
 internal fn Network.known_node(self, node: Int) -> Size fails InvalidInput {

@@ -60,3 +60,14 @@ test "a negative toll or time is refused by name, and changes nothing" {
   expect network.set_station(0, price: 1, unit_time: -1) fails :negative_unit_time(-1)
   expect network == before
 }
+
+test "a reversed network has each road the other way, and the same stations" {
+  var network = Network(3)
+  network.add_one_way_road(0, 1, 5, toll: 6, time: 7)
+  network.set_station(2, price: 8, fee: 9)
+  back = Road { from: 1, to: 0, consumption: 5, toll: 6, time: 7 }
+
+  reversed = network.reversed()
+  expect reversed.roads_from(1) == [back] and reversed.roads_to(0) == [back]
+  expect reversed.roads_from(0).is_empty() and reversed.station(2) == network.station(2)
+}

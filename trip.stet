@@ -166,6 +166,27 @@ internal fn Trip.check(self, network: Network) fails InvalidInput {
 // The least that a plan may end with.
 internal fn Trip.last_level(self) -> Int { max(@end_level, @reserve) }
 
+// The same trip with time running backward, for the reversed network. Driving then uses up the room
+// in the tank, and a stop makes more, so a plan for one is a plan for the other at the same cost.
+internal fn Trip.reversed(self) -> Trip {
+  proved require 0 <= @reserve <= @start_level <= @tank and @end_level <= @tank
+
+  Trip {
+    ..self,
+    origin: @destination,
+    destination: @origin,
+    start_level: @reversed_level(@last_level()),
+    end_level: @reversed_level(@start_level),
+  }
+}
+
+// A full tank becomes the reserve, and the other way around.
+internal inline fn Trip.reversed_level(self, level: Int) -> Amount {
+  proved require 0 <= @reserve <= level <= @tank
+
+  @tank - level + @reserve
+}
+
 internal fn Trip.allows_stops(self, count: Size) -> Bool {
   if @max_stops is some(limit) { count <= limit } else { true }
 }
