@@ -59,8 +59,20 @@ pub fn Bounds.new(network: Network, destination: Size, time_price: Amount = 0) -
   proved require destination < network.node_count()
   claim result.is_sound(network, destination, time_price)
 
+  Bounds.at_price(network, destination, time_price, lowest_price(network, time_price))
+}
+
+// For a network whose lowest price is already known.
+pub fn Bounds.at_price(
+  network: Network,
+  destination: Size,
+  time_price: Amount,
+  fuel: Amount,
+) -> Bounds {
+  proved require destination < network.node_count() and is_price_floor(fuel, network, time_price)
+  claim result.is_sound(network, destination, time_price) and result.lowest_price == fuel
+
   distances = distances_to(network, destination, :consumption)
-  fuel = lowest_price(network, time_price)
   if not has_road_fees(network, time_price) { return Bounds { distances, lowest_price: fuel } }
   road_costs = RoadCosts {
     fees: distances_to(network, destination, :cost(Prices { fuel: 0, time: time_price })),

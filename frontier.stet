@@ -10,6 +10,9 @@ import ./trail { Link }
 // No plan that needs this link's label costs less than the estimate.
 data Entry { estimate: Amount, shortfall: Int, link: Link }
 
+// The least that any label still to be settled can lead to, in its total and then in its stops.
+pub data Reach { total: Amount, stops: Amount }
+
 pub type Frontier { queue: Heap<Entry>, pub readonly settled: List<List<Label>> }
   claim is_heap(@queue.items(), comes_first)
   claim every labels in @settled { are_in_order(labels) }
@@ -99,6 +102,15 @@ pub fn Frontier.may_beat(self, best: Finish, query: Query) -> Bool {
   claim result or @is_led_by(best, query)
 
   @queue.peek() is some(entry) and entry.rank() < best.rank(query)
+}
+
+pub fn Frontier.reach(self, query: Query) -> Reach {
+  claim every rival: Position {
+    if @tracks(rival, query) { @is_settled(rival, query) or query.is_beyond(rival, result) }
+  }
+
+  entry = @queue.peek() else return Reach { total: Int.max_value(), stops: Int.max_value() }
+  Reach { total: entry.estimate, stops: entry.link.label.stops }
 }
 
 pub fn Frontier.into_labels(take self) -> List<List<Label>> { @settled }

@@ -2,12 +2,17 @@
 // search can be given better ones as it goes on.
 import ./forecast { Ending, Forecast, forecast_holds }
 import ./label { Label }
+import ./lookahead { Lookahead }
 import ./network { Amount }
 import ./position { Position, covers }
 import ./query { Query }
 import ./stop_costs { StopCosts }
 
-pub data Hints { forecast: read Forecast? = none, stop_costs: read StopCosts? = none }
+pub data Hints {
+  forecast: read Forecast? = none,
+  stop_costs: read StopCosts? = none,
+  costs_ahead: Lookahead? = none,
+}
 
 // The lowest of a label's levels that the forecast doesn't rule out.
 pub fn Hints.first_hopeful_level(self, label: Label, query: Query) -> Amount? {
@@ -45,6 +50,10 @@ pub fn Hints.least_total(self, label: Label, level: Amount, query: Query) -> Amo
     } else if level < query.level_to_finish(label.node) {
       total = try Amount.of(max(least_total_if_short(label, level, costs, query), total))
     }
+  }
+
+  if @costs_ahead is some(lookahead) {
+    total = try Amount.of(max(lookahead.least_total(label, level, query), total))
   }
 
   if total <= query.budget { total } else { none }
@@ -99,6 +108,7 @@ fn least_total_by_stop(label: Label, level: Amount, costs: StopCosts, query: Que
 pub spec fn Hints.suit(self, query: Query) -> Bool {
   (@forecast is none or (@forecast is some(forecast) and is_forecast_for(forecast, query)))
     and (@stop_costs is none or (@stop_costs is some(costs) and are_for(costs, query)))
+    and (@costs_ahead is none or (@costs_ahead is some(ahead) and ahead.has_costs_for(query)))
 }
 
 spec fn is_forecast_for(forecast: Forecast, query: Query) -> Bool {

@@ -1,5 +1,6 @@
 // What one run of the search looks for.
 import ./bounds { Bounds }
+import ./frontier { Reach }
 import ./label { Label }
 import ./network { Amount, Network, Road, Station }
 import ./position { Position, being_ahead_gets_more, buying_early_saves_nothing, can_get, covers }
@@ -190,6 +191,10 @@ pub spec fn Query.is_floor(self, total: Int, label: Label, rival: Position) -> B
 // Whether a rival can't go on to beat a plan with this total and this many stops.
 pub spec fn Query.is_ahead_of(self, rival: Position, total: Int, stops: Int) -> Bool {
   is_no_worse(total, stops, @least_total_of(rival), rival.stops)
+}
+
+pub spec fn Query.is_beyond(self, rival: Position, reach: Reach) -> Bool {
+  @is_hopeless(rival) or @is_ahead_of(rival, reach.total, reach.stops)
 }
 
 // Whether a label is no further short of the destination than a rival that may yet tie with this

@@ -5,6 +5,7 @@ import ./forecast { Forecast }
 import ./frontier { Frontier, is_covered }
 import ./hints { Hints }
 import ./label { Label }
+import ./lookahead { Lookahead, looks_back }
 import ./optimality {
   is_closed, labels_make_forecast, no_plan_beats, no_road_is_shorter, stations_count_time,
   tracks_next_steps,
@@ -58,6 +59,17 @@ pub fn Search.advance(edit self, query: Query, hints: Hints, work: Int = Int.max
   }
 
   false
+}
+
+// What a search of a reversed trip has found out so far.
+pub fn Search.lookahead(self, backward: Query) -> Lookahead {
+  proved require @serves(backward)
+  claim identical(result.backward, backward)
+  claim every query: Query {
+    if query.is_sound() and looks_back(backward, query) { result.is_sound(query) }
+  }
+
+  Lookahead { backward, labels: @frontier.settled, reach: @frontier.reach(backward) }
 }
 
 // Returns none if there's no plan within the budget.

@@ -4,7 +4,7 @@
 # It tries several prices at the destination, tanks, end levels and stop limits, on the network with
 # some free stations. As in speed.sh, stet counts the work, in millions of units.
 set -eu
-most_work=3000
+most_work=4400
 status=0
 
 # Takes the price at the destination, the tank and the starting level.

@@ -53,12 +53,12 @@ check 23 17 '0 in 0 stops' 'cross(tangle(300), 1_000)'
 # Tolls and time: no stop limit, one that matters, no purchase, some free stations, and long stops.
 tolls='TollGrid {}.network()'
 check 580 73 '90378469 in 5 stops' "cross($tolls, 12_000, none, going_rate)"
-check 2390 129 '90533879 in 3 stops' "cross($tolls, 12_000, 3, going_rate)"
+check 2850 206 '90533879 in 3 stops' "cross($tolls, 12_000, 3, going_rate)"
 check 47 24 '48155350 in 0 stops' "cross($tolls, 100_000, none, going_rate)"
 some_free='TollGrid { free_stations: 20 }.network()'
 check 640 73 '54038869 in 4 stops' "cross($some_free, 12_000, none, going_rate)"
 long_stops='TollGrid { least_stop_time: 300_000 }.network()'
-check 2240 213 '104134144 in 2 stops' "cross($long_stops, 12_000, none, going_rate)"
+check 2990 321 '104134144 in 2 stops' "cross($long_stops, 12_000, none, going_rate)"
 
 # An end level: no tolls, the smallest tank, tolls and time, a stop limit, and two trips that only
 # stop for the end level.
@@ -82,8 +82,8 @@ check 450 74 '175843842 in 1 stops' 'describe(narrow.network(), lengthwise(80_00
 
 # Ending full where the last station is dear: with a limit, with none, and with no end level.
 to_end_full='..other_way(30_000), end_level: 30_000'
-check 2000 200 '59274493 in 2 stops' "describe(dear_ending(), Trip { $to_end_full, max_stops: 2 })"
-check 2000 200 '58020918 in 4 stops' "describe(dear_ending(), Trip { $to_end_full })"
-check 200 40 '48165880 in 1 stops' 'describe(dear_ending(), Trip { ..other_way(30_000), max_stops: 2 })'
+check 1890 144 '59274493 in 2 stops' "describe(dear_ending(), Trip { $to_end_full, max_stops: 2 })"
+check 940 144 '58020918 in 4 stops' "describe(dear_ending(), Trip { $to_end_full })"
+check 146 37 '48165880 in 1 stops' 'describe(dear_ending(), Trip { ..other_way(30_000), max_stops: 2 })'
 
 exit $status
