@@ -29,6 +29,11 @@ check 640 76 '58885402 in 4 stops' 'cross(region.network(), 12_000, 4)'
 check 750 54 'needs a tank of 19426' 'cross(region.network(), 12_000, 2)'
 check 52 49 '0 in 0 stops' 'cross(region.network(), 200_000)'
 
+# A trip of many stops, with no limit and with one.
+province='Grid { ..region, width: 500, height: 500 }.network()'
+check 1800 230 '117391698 in 39 stops' "cross($province, 3_000)"
+check 4050 600 '119803466 in 30 stops' "cross($province, 3_000, 30)"
+
 # A station at every node.
 city='Grid { ..region, nodes_per_station: 1 }.network()'
 check 410 75 '56464775 in 5 stops' "cross($city, 12_000, 5)"
