@@ -57,8 +57,8 @@ pub fn plan_trip(network: Network, trip: Trip) -> Outcome fails InvalidInput | T
 
   trip.check(network)
   searches = Planner(network, trip)
-  if searches.is_possible(trip) {
-    return :planned(searches.cheapest_plan(trip) else fail TotalTooLarge {})
+  if searches.fewest_stops(trip) is some(stops) {
+    return :planned(searches.cheapest_plan(trip, stops) else fail TotalTooLarge {})
   }
 
   if searches.smallest_tank(trip) is some(tank) { :needs_tank(tank) } else { :impossible }

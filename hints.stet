@@ -12,6 +12,7 @@ pub data Hints {
   forecast: read Forecast? = none,
   stop_costs: read StopCosts? = none,
   costs_ahead: Lookahead? = none,
+  stops_ahead: Lookahead? = none,
 }
 
 // The lowest of a label's levels that the forecast doesn't rule out.
@@ -44,6 +45,10 @@ pub fn Hints.least_total(self, label: Label, level: Amount, query: Query) -> Amo
   }
 
   var total = try query.least_total(label, level)
+  if @stops_ahead is some(lookahead) and not lookahead.has_stops_enough(label, query) {
+    return none
+  }
+
   if @stop_costs is some(costs) {
     if label.level == label.top_level {
       total = try Amount.of(max(least_total_at_one_level(label, costs, query), total))
@@ -109,6 +114,7 @@ pub spec fn Hints.suit(self, query: Query) -> Bool {
   (@forecast is none or (@forecast is some(forecast) and is_forecast_for(forecast, query)))
     and (@stop_costs is none or (@stop_costs is some(costs) and are_for(costs, query)))
     and (@costs_ahead is none or (@costs_ahead is some(ahead) and ahead.has_costs_for(query)))
+    and (@stops_ahead is none or (@stops_ahead is some(ahead) and ahead.has_stops_for(query)))
 }
 
 spec fn is_forecast_for(forecast: Forecast, query: Query) -> Bool {

@@ -2,7 +2,8 @@
 //
 // That search may have been paused at any point. Any way of finishing is then either covered by one
 // of its labels, or lies beyond its reach. So it costs at least that label's cost, or the reach
-// less the search's estimate for getting back to the origin.
+// less the search's estimate for getting back to the origin. A search for any plan says the same
+// of the number of stops.
 import ./forecast { Ending }
 import ./frontier { Reach }
 import ./label { Label, are_in_order }
@@ -37,6 +38,20 @@ pub fn Lookahead.least_total(self, label: Label, level: Amount, query: Query) ->
   least
 }
 
+// Whether a label may get there in the stops that it has left, if it fills up at its last one.
+pub fn Lookahead.has_stops_enough(self, label: Label, query: Query) -> Bool {
+  proved require query.is_sound() and query.admits(label) and @has_stops_for(query)
+  claim every rival: Position {
+    if query.has_rival(label, label.level, rival) { result }
+  }
+
+  limit = query.trip.max_stops else return true
+  left = limit - label.stops
+  room = @backward.trip.reversed_level(label.top_level)
+  @reach.stops <= left
+    or @labels[label.node].any(other => other.top_level >= room and other.stops <= left)
+}
+
 // What a label and one of the backward search's cost, if they meet at this level or above. As at a
 // stop, it pays to buy as much as possible on the side that's cheaper.
 inline fn least_together(label: Label, other: Label, low: Amount, trip: Trip) -> i128 {
@@ -66,6 +81,10 @@ pub spec fn Lookahead.has_costs_for(self, query: Query) -> Bool {
     and query.goal is :cheapest_plan
     and @backward.goal is :cheapest_plan
     and @backward.bounds.lowest_price == query.bounds.lowest_price
+}
+
+pub spec fn Lookahead.has_stops_for(self, query: Query) -> Bool {
+  @is_sound(query) and @backward.goal is :any_plan and @backward.trip.max_stops is none
 }
 
 // Whether it accounts for every way of finishing the query's trip.

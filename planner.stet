@@ -15,6 +15,12 @@ import ./trip { Plan, Step, Trip }
 // many, it's quicker to make a forecast first, which takes about ten searches with no limit.
 const many_spare_stops = 4
 
+// With fewer stops than this, a limit adds too few labels to pay for a search from the destination.
+const many_stops = 8
+
+// A limit that's this far above the fewest stops either doesn't matter, or needs a forecast.
+const loose_limit = 12
+
 // What a plan costs, without any surcharge, and its number of stops.
 data Score { total: Amount, stops: Size }
 
@@ -28,17 +34,26 @@ pub fn Planner.new(network: Network, trip: Trip) -> Planner {
   Planner { network, bounds: Bounds(network, trip.destination, trip.time_price) }
 }
 
-pub fn Planner.is_possible(self, trip: Trip) -> Bool {
+// Returns none if the trip has no plan.
+pub fn Planner.fewest_stops(self, trip: Trip) -> Size? {
   proved require @serves(trip)
-  claim result == has_plan(@network, trip)
+  claim (result is not none) == has_plan(@network, trip)
 
-  @best_plan(trip, :any_plan) is not none
+  plan = try @best_plan(trip, :any_plan)
+  plan.purchases().size
 }
 
-// Returns none if there's no plan whose total an Int can hold.
-pub fn Planner.cheapest_plan(self, trip: Trip) -> Plan? {
+// Returns none if there's no plan whose total an Int can hold. The fewest stops that any plan has
+// only decide how to search.
+pub fn Planner.cheapest_plan(self, trip: Trip, fewest_stops: Size) -> Plan? {
   proved require @serves(trip)
   claim is_cheapest_or_none(@network, trip, result)
+
+  if trip.max_stops is some(limit)
+      and @is_long_and_tight(limit, fewest_stops)
+      and steering.try_from_the_end(@query(trip, :cheapest_plan), limit) is some(found) {
+    return found.plan
+  }
 
   // A limit multiplies the labels, since each count of stops needs its own. So first see whether
   // the best plan of all keeps to it anyway.
@@ -63,14 +78,14 @@ pub fn Planner.smallest_tank(self, trip: Trip) -> Amount? {
 
   proof larger_tanks_keep_plans(@network, trip)
   var too_small: Amount = trip.tank, enough: Amount = Int.max_value()
-  if not @is_possible(Trip { ..trip, tank: enough }) { return none }
+  if @fewest_stops(Trip { ..trip, tank: enough }) is none { return none }
   while enough - too_small > 1 {
     invariant trip.tank <= too_small < enough
     invariant has_plan(@network, Trip { ..trip, tank: enough })
     invariant not has_plan(@network, Trip { ..trip, tank: too_small })
 
     tank = too_small + (enough - too_small) / 2
-    if @is_possible(Trip { ..trip, tank }) { enough = tank } else { too_small = tank }
+    if @fewest_stops(Trip { ..trip, tank }) is none { too_small = tank } else { enough = tank }
   }
 
   enough
@@ -81,6 +96,12 @@ fn Planner.best_plan(self, trip: Trip, goal: Goal) -> Plan? {
 
   found = try steering.best_plan(@query(trip, goal))
   found.plan
+}
+
+// Whether to start with a search from the destination. Where roads have fees, any slow search gets
+// help from that end anyway.
+fn Planner.is_long_and_tight(self, limit: Amount, fewest_stops: Size) -> Bool {
+  @bounds.road_costs is none and fewest_stops >= many_stops and limit - fewest_stops < loose_limit
 }
 
 // Whether a whole tank at each of this many stops would cover the shortest route.

@@ -61,6 +61,9 @@ pub fn Search.advance(edit self, query: Query, hints: Hints, work: Int = Int.max
   false
 }
 
+// The stops of the best plan so far.
+pub fn Search.best_stops(self) -> Size? { @best?.link.label.stops }
+
 // What a search of a reversed trip has found out so far.
 pub fn Search.lookahead(self, backward: Query) -> Lookahead {
   proved require @serves(backward)

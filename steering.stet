@@ -3,12 +3,13 @@
 import ./bounds { Bounds }
 import ./forecast { Forecast }
 import ./hints { Hints }
-import ./network { Amount }
-import ./query { Query }
+import ./network { Amount, Network }
+import ./query { Goal, Query }
 import ./search { Found, Search, is_answer }
 import ./stop_costs { StopCosts }
+import ./trip { Trip }
 
-// Where roads have fees, a search with this many labels for each node is trying many mixes of them.
+// A search that has settled this many labels for each node is a slow one.
 const many_labels_each = 8
 
 // Returns none if there's no plan within the budget.
@@ -37,28 +38,78 @@ pub fn best_plan(query: Query, forecast: read Forecast? = none) -> Found? {
   search.into_found(query)
 }
 
-fn can_look_back(query: Query) -> Bool {
-  query.goal is :cheapest_plan and query.trip.end_level <= query.trip.tank
+// Starts with a search from the destination that has no stop limit, which rules out most of the
+// labels that a limit adds. It gives up and returns none if that search is slow, or if its plan has
+// so many more stops than the limit that it's a poor guide.
+pub fn try_from_the_end(
+  query: Query,
+  limit: Amount,
+  labels_each: Int = many_labels_each,
+) -> Found? {
+  proved require query.is_sound() and query.takes_hints
+  claim terminates
+  claim result is none or is_answer(result, query)
+
+  if not can_look_back(query) { return none }
+  reversal = Reversal.of(query)
+  (for_costs, for_stops) = (reversal.query(:cheapest_plan, none), reversal.query(:any_plan, none))
+  var costs = Search(for_costs)
+  most_work = labels_each.saturating_mul(query.network.node_count())
+  if not costs.advance(for_costs, Hints {}, most_work) { return none }
+  stops_wanted = try costs.best_stops()
+  if stops_wanted / 2 > limit { return none }
+
+  var stops = Search(for_stops), search = Search(query)
+  if stops_wanted > limit { _ = stops.advance(for_stops, Hints {}) }
+  hints = Hints { costs_ahead: costs.lookahead(for_costs), stops_ahead: stops.lookahead(for_stops) }
+  _ = search.advance(query, hints)
+  search.into_found(query)
 }
 
 // Takes turns with a search from the destination, which soon finds out what's dear near that end.
-// It only gets a quarter as much work, so it costs little where it doesn't help.
+// That only gets a quarter as much work, so it costs little where it doesn't help.
 fn finish_from_both_ends(edit search: Search, query: Query, hints: Hints, work_done: Amount) {
   proved require search.serves(query) and query.takes_hints and hints.suit(query)
   proved require can_look_back(query)
   claim search.serves(query) and search.is_over(query)
 
-  (network, trip) = (query.network.reversed(), query.trip.reversed())
-  bounds = Bounds.at_price(network, trip.destination, trip.time_price, query.bounds.lowest_price)
-  backward = Query { network, bounds, trip, goal: :cheapest_plan, takes_hints: false }
-  var from_end = Search(backward), work = work_done
+  reversal = Reversal.of(query)
+  for_costs = reversal.query(:cheapest_plan, query.trip.max_stops)
+  for_stops = reversal.query(:any_plan, none)
+  var costs = Search(for_costs), stops = Search(for_stops), work = work_done
+  if query.trip.max_stops is not none { _ = stops.advance(for_stops, Hints {}) }
   loop {
     decreases Int.max_value() - work
-    invariant search.serves(query) and from_end.serves(backward)
+    invariant search.serves(query) and costs.serves(for_costs)
 
     work = work.saturating_add(work / 2 + 1)
-    _ = from_end.advance(backward, Hints {}, work / 4)
-    better = Hints { ..hints, costs_ahead: from_end.lookahead(backward) }
+    _ = costs.advance(for_costs, Hints {}, work / 4)
+    better = Hints {
+      ..hints,
+      costs_ahead: costs.lookahead(for_costs),
+      stops_ahead: stops.lookahead(for_stops),
+    }
+
     if search.advance(query, better, work) { return }
   }
+}
+
+fn can_look_back(query: Query) -> Bool {
+  query.goal is :cheapest_plan and query.trip.end_level <= query.trip.tank
+}
+
+// What a search from the destination needs.
+data Reversal { network: Network, bounds: Bounds, trip: Trip }
+
+fn Reversal.of(query: Query) -> Reversal {
+  proved require query.is_sound() and can_look_back(query)
+
+  (network, trip) = (query.network.reversed(), query.trip.reversed())
+  bounds = Bounds.at_price(network, trip.destination, trip.time_price, query.bounds.lowest_price)
+  Reversal { network, bounds, trip }
+}
+
+fn Reversal.query(self, goal: Goal, max_stops: Int?) -> Query {
+  trip = Trip { ..@trip, max_stops }
+  Query { network: @network, bounds: @bounds, trip, goal, takes_hints: false }
 }

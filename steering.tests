@@ -1,5 +1,4 @@
 import random
-import ./network { Network }
 import ./trip { Trip }
 
 // Most roads join nearby nodes, and some lead only one way.
@@ -34,8 +33,8 @@ fn random_trip(edit rng: random.Rng, destination: Size) -> Trip {
 }
 
 // The best plan's total and its number of stops.
-fn score(take search: Search, query: Query) -> (Int, Int)? {
-  Found { plan, .. } = try search.into_found(query)
+fn score(found: Found?) -> (Int, Int)? {
+  Found { plan, .. } = try found
   (Int(plan.total), Int(plan.purchases().size))
 }
 
@@ -50,7 +49,11 @@ fn compare_with_one_end(seed: Int) {
   var alone = Search(query), helped = Search(query)
   expect alone.advance(query, Hints {})
   finish_from_both_ends(edit helped, query, Hints {}, rng.below(60))
-  expect score(helped, query) == score(alone, query)
+  best = score(alone.into_found(query))
+  expect score(helped.into_found(query)) == best
+
+  // With these numbers it never gives up.
+  expect score(try_from_the_end(query, Int.max_value(), labels_each: Int.max_value())) == best
 }
 
 test "searching from both ends changes no answer, on a fixed set of trips" {
@@ -59,4 +62,19 @@ test "searching from both ends changes no answer, on a fixed set of trips" {
 
 test "searching from both ends changes no answer, on any trip" (seed: Int) {
   compare_with_one_end(seed)
+}
+
+test "the search from the end gives up if it's slow, or wants far more stops than the limit" {
+  var network = Network(7)
+  for node in 0..6 {
+    network.add_road(node, node + 1, 1)
+    network.set_station(node, price: 6 - node)
+  }
+
+  bounds = Bounds(network, 6)
+  trip = Trip { origin: 0, destination: 6, tank: 6, start_level: 0, max_stops: 3 }
+  query = Query { network, bounds, trip, goal: :cheapest_plan }
+  expect score(try_from_the_end(query, 3)) == (2 * (6 + 4 + 2), 3)
+  expect try_from_the_end(query, 3, labels_each: 1) is none
+  expect try_from_the_end(Query { ..query, trip: Trip { ..trip, max_stops: 2 } }, 2) is none
 }

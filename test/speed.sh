@@ -32,7 +32,7 @@ check 52 49 '0 in 0 stops' 'cross(region.network(), 200_000)'
 # A trip of many stops, with no limit and with one.
 province='Grid { ..region, width: 500, height: 500 }.network()'
 check 1800 230 '117391698 in 39 stops' "cross($province, 3_000)"
-check 4050 600 '119803466 in 30 stops' "cross($province, 3_000, 30)"
+check 2860 485 '119803466 in 30 stops' "cross($province, 3_000, 30)"
 
 # A station at every node.
 city='Grid { ..region, nodes_per_station: 1 }.network()'

@@ -268,3 +268,29 @@ test "it agrees with the model when there's an end level, and many stops to spar
     end_level: each(5, 12),
   })
 }
+
+// The tank is so small that every plan has many stops.
+test "it agrees with the model on trips of many stops, under each limit that matters" {
+  var rng = random.new(u64(each(0..20)))
+  var edges = List<Edge>(), listings = Map<Int, Listing>()
+  for from in 0..32 {
+    listings[from] = Listing { price: 1 + rng.below(9), fee: rng.below(3) }
+    for to in [from + 1, from + 2, from - 1] {
+      if not 0 <= to < 32 { continue }
+      edges.push(Edge { from, to, consumption: (to - from).abs() + rng.below(2) })
+    }
+  }
+
+  compare_with_model(
+    World { node_count: 32, edges, listings },
+    Trip {
+      origin: 0,
+      destination: 31,
+      tank: 5,
+      start_level: 2,
+      reserve: 1,
+      max_stops: each(9..15),
+      end_level: rng.below(5),
+    },
+  )
+}
