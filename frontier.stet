@@ -154,7 +154,10 @@ spec fn Entry.chances_left(self) -> Int { Int.max_value() - @estimate + 1 }
 pub spec fn Frontier.serves(self, query: Query) -> Bool {
   query.is_sound()
     and @settled.size == query.network.node_count()
-    and every entry in @queue.items() { entry.shortfall == query.shortfall_of(entry.link.label) }
+    and (every entry in @queue.items() { entry.shortfall == query.shortfall_of(entry.link.label) })
+    and every labels in @settled {
+      every label in labels { query.admits(label) }
+    }
 }
 
 pub spec fn Frontier.holds(self, link: Link) -> Bool {

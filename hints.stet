@@ -4,7 +4,8 @@ import ./forecast { Ending, Forecast, forecast_holds }
 import ./label { Label }
 import ./lookahead { Lookahead }
 import ./network { Amount }
-import ./position { Position, covers }
+import ./optimality { bounds_hold }
+import ./position { Position, buying_early_saves_nothing, covers }
 import ./query { Query }
 import ./stop_costs { StopCosts }
 
@@ -84,6 +85,8 @@ fn least_total_if_short(label: Label, level: Amount, costs: StopCosts, query: Qu
   proved require label.level <= level <= label.top_level and level < query.level_needed(label.node)
   claim every rival: Position {
     if query.has_rival(label, level, rival) { query.is_floor(result, label, rival) }
+  } by {
+    if query.has_rival(label, level, rival) { ends_decide(label, level, costs, query, rival) }
   }
 
   needed = query.level_to_finish(label.node)
@@ -132,6 +135,44 @@ spec fn are_for(costs: StopCosts, query: Query) -> Bool {
 spec fn rest_by_stop(node: Int, level: Int, costs: StopCosts, query: Query) -> Int {
   costs.exact_cost_from(node, query.level_needed(node) - level)
     - query.bounds.lowest_price * (level - query.trip.last_level())
+}
+
+// A rival pays no less than the label would by stopping again at one end of its levels, or else by
+// buying all that it needs at its last stop.
+proof fn ends_decide(label: Label, level: Int, costs: StopCosts, query: Query, rival: Position) {
+  spec needed = query.level_needed(label.node)
+  spec top = min(label.top_level, needed)
+  spec at_level = label.exact_cost_at(level) + rest_by_stop(label.node, level, costs, query)
+  spec at_top = label.exact_cost_at(top) + rest_by_stop(label.node, top, costs, query)
+  spec with_no_stop = label.exact_cost_at(top) + query.least_rest_of(label.node, top)
+
+  require query.is_sound() and query.admits(label) and are_for(costs, query)
+  require query.has_rival(label, level, rival) and label.level <= level < needed
+
+  claim query.is_floor(min(at_level, at_top), label, rival)
+    or (top == needed and query.is_floor(with_no_stop, label, rival))
+
+  if rival.level >= needed {
+    bounds_hold(query, rival, rival.rest)
+    buying_early_saves_nothing(label, needed, rival.level, needed, query.lowest_price())
+  } else {
+    prove costs.holds_for(
+      Ending { node: rival.node, level: rival.level, steps: rival.rest },
+      query.bounds,
+      query.trip,
+    )
+    prove rest_by_stop(rival.node, rival.level, costs, query) <= query.cost_of(rival.rest)
+    if rival.level >= level {
+      least_is_at_an_end(
+        label.price - query.bounds.lowest_price,
+        costs.markups[label.node],
+        costs.shortage,
+        needed - top,
+        needed - rival.level,
+        needed - level,
+      )
+    }
+  }
 }
 
 // A shortage costs a markup up to some size, and saves what the last stop would have charged.

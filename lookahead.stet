@@ -4,14 +4,16 @@
 // of its labels, or lies beyond its reach. So it costs at least that label's cost, or the reach
 // less the search's estimate for getting back to the origin. A search for any plan says the same
 // of the number of stops.
+import ./finish { Finish }
 import ./forecast { Ending }
-import ./frontier { Reach }
+import ./frontier { Frontier, Reach }
 import ./label { Label, are_in_order }
 import ./network { Amount }
-import ./position { Position, covers }
+import ./optimality { after_step, is_closed, may_take, one_step_keeps_bounds }
+import ./position { Position, can_get, covers }
 import ./query { Query }
-import ./rules { can_finish, stop_count }
-import ./trip { Step, Trip }
+import ./rules { can_finish, is_within_limit, level_change, node_after, stop_count }
+import ./trip { Purchase, Step, Trip }
 
 // The query is for the reversed trip, and the labels are those that it settled at each node.
 pub data Lookahead { backward: Query, labels: read List<List<Label>>, reach: Reach }
@@ -28,11 +30,22 @@ pub fn Lookahead.least_total(self, label: Label, level: Amount, query: Query) ->
   if not @could_be_reached(label, query) { return 0 }
   way_back = @backward.least_rest(label.node, trip.reversed_level(level))
   var least = label.cost_at(level) + @reach.total - way_back
-  for other in reverse @labels[label.node] {
+  spec unreached = least
+  others = @labels[label.node]
+  for at, other in reverse others {
+    invariant least <= unreached
+      and every done in others[at..] { is_no_dearer(least, label, level, done, trip) }
+
     low = max(trip.reversed_level(other.top_level), level)
     if low > label.top_level { break }
     if trip.max_stops is some(limit) and label.stops + other.stops > limit { continue }
     least = min(least, least_together(label, other, low, trip))
+  }
+
+  prove every rival: Position {
+    if query.has_rival(label, level, rival) { query.is_floor(least, label, rival) }
+  } by {
+    if query.has_rival(label, level, rival) { least_holds(self, least, label, level, query, rival) }
   }
 
   least
@@ -131,5 +144,179 @@ spec fn reversed_position(node: Int, level: Int, steps: [Step], backward: Query)
     stops: stop_count(steps),
     paid: backward.cost_of(steps),
     rest: [],
+  }
+}
+
+// Whether a total is no more than two labels cost together, wherever they can meet from a level up.
+spec fn is_no_dearer(total: Int, label: Label, from: Int, other: Label, trip: Trip) -> Bool {
+  every level in from..=label.top_level {
+    room = trip.tank - level + trip.reserve
+    if room <= other.top_level and is_within_limit(trip, label.stops + other.stops) {
+      total <= label.exact_cost_at(level) + other.exact_cost_at(room)
+    }
+  }
+}
+
+// A rival's own ending is either covered by a label that was tried, or beyond the search's reach.
+proof fn least_holds(
+  lookahead: Lookahead,
+  total: Int,
+  label: Label,
+  level: Int,
+  query: Query,
+  rival: Position,
+) {
+  spec backward = lookahead.backward
+  spec trip = backward.trip
+  spec room = trip.tank - level + trip.reserve
+
+  require query.is_sound() and query.admits(label) and lookahead.has_costs_for(query)
+  require label.level <= level <= label.top_level and query.has_rival(label, level, rival)
+  require lookahead.could_be_reached(label, query)
+  require total
+    <= label.exact_cost_at(level) + lookahead.reach.total - backward.least_rest_of(label.node, room)
+  require every other in lookahead.labels[label.node] {
+    is_no_dearer(total, label, level, other, trip)
+  }
+
+  claim query.is_floor(total, label, rival)
+
+  spec ending = Ending { node: rival.node, level: rival.level, steps: rival.rest }
+  spec reversed = reversed_position(ending.node, ending.level, ending.steps, backward)
+  spec meeting = max(rival.level, label.level)
+  prove lookahead.accounts_for(reversed)
+  if backward.is_beyond(reversed, lookahead.reach) {
+    spec needed = backward.level_needed(label.node)
+    earlier_stops_get_enough(trip, reversed.level, reversed.stops, label.stops, needed)
+    prove lookahead.reach.total
+      <= reversed.paid + backward.least_rest_of(label.node, reversed.level)
+    prove backward.least_rest_of(label.node, reversed.level)
+      <= backward.least_rest_of(label.node, room) + backward.lowest_price() * (meeting - level)
+    prove label.exact_cost_at(rival.level) == label.exact_cost_at(meeting)
+    prove label.exact_cost_at(meeting) - label.exact_cost_at(level)
+      == label.price * (meeting - level)
+    prove label.price * (meeting - level) >= backward.lowest_price() * (meeting - level)
+    prove reversed.paid == query.cost_of(rival.rest)
+  } else {
+    prove every other in lookahead.labels[label.node] {
+      if covers(other, reversed, trip) { query.is_floor(total, label, rival) }
+    } by {
+      prove if covers(other, reversed, trip) {
+        total
+          <= label.exact_cost_at(meeting) + other.exact_cost_at(trip.tank - meeting + trip.reserve)
+      }
+    }
+  }
+}
+
+proof fn earlier_stops_get_enough(trip: Trip, level: Int, stops: Int, earlier: Int, needed: Int) {
+  require trip.reserve <= trip.tank and is_within_limit(trip, stops + earlier)
+  require level + earlier * (trip.tank - trip.reserve) >= needed
+  claim can_get(trip, level, stops, needed)
+}
+
+// A search of the reversed trip gives a sound lookahead, wherever it was paused.
+pub proof fn paused_search_looks_ahead(
+  lookahead: Lookahead,
+  frontier: Frontier,
+  best: Finish?,
+  query: Query,
+) {
+  require query.is_sound() and looks_back(lookahead.backward, query)
+  require lookahead.is_view_of(frontier) and is_closed(frontier, best, lookahead.backward)
+  claim lookahead.is_sound(query)
+
+  prove every ending: Ending {
+    if can_finish(query.network, query.trip, ending.node, ending.level, ending.steps) {
+      lookahead.accounts_for(
+        reversed_position(ending.node, ending.level, ending.steps, lookahead.backward)
+      )
+    }
+  } by {
+    endings_are_accounted_for(
+      lookahead, frontier, best, query, ending.node, ending.level, ending.steps,
+    )
+  }
+}
+
+// The backward search has tracked the reverse of any ending, as far as it has got.
+proof fn endings_are_accounted_for(
+  lookahead: Lookahead,
+  frontier: Frontier,
+  best: Finish?,
+  query: Query,
+  node: Int,
+  level: Int,
+  steps: [Step],
+) {
+  spec backward = lookahead.backward
+
+  require query.is_sound() and looks_back(backward, query) and lookahead.is_view_of(frontier)
+  require is_closed(frontier, best, backward)
+  require can_finish(query.network, query.trip, node, level, steps)
+
+  claim lookahead.accounts_for(reversed_position(node, level, steps, backward))
+
+  decreases steps.size
+
+  if steps.first() is some(step) {
+    spec next_level = level + level_change(step)
+    spec later = reversed_position(node_after(step), next_level, steps[1..], backward)
+    endings_are_accounted_for(
+      lookahead,
+      frontier,
+      best,
+      query,
+      node_after(step),
+      next_level,
+      steps[1..],
+    )
+    spec undoing = reversed_step(step, later)
+    steps_can_be_undone(backward, query, node, level, steps)
+    if backward.is_beyond(later, lookahead.reach) {
+      going_on_stays_beyond(backward, later, undoing, lookahead.reach)
+    } else {
+      prove frontier.tracks(after_step(later, undoing, backward), backward)
+    }
+  } else {
+    prove frontier.tracks(reversed_position(node, level, steps, backward), backward)
+  }
+}
+
+pub spec fn Lookahead.is_view_of(self, frontier: Frontier) -> Bool {
+  @labels == frontier.settled and frontier.serves(@backward) and every rival: Position {
+    if frontier.tracks(rival, @backward) {
+      frontier.is_settled(rival, @backward) or @backward.is_beyond(rival, @reach)
+    }
+  }
+}
+
+spec fn reversed_step(step: Step, from: Position) -> Step {
+  match step {
+    :drive(road) => :drive(road.reversed())
+    :buy(purchase) => :buy(Purchase { ..purchase, arrival_level: Amount.of(from.level) else 0 })
+  }
+}
+
+proof fn steps_can_be_undone(backward: Query, query: Query, node: Int, level: Int, steps: [Step]) {
+  require query.is_sound() and looks_back(backward, query) and steps.size > 0
+  require can_finish(query.network, query.trip, node, level, steps)
+
+  spec later =
+    reversed_position(node_after(steps[0]), level + level_change(steps[0]), steps[1..], backward)
+  spec undoing = reversed_step(steps[0], later)
+  claim may_take(later, undoing, backward) and 0 <= node < backward.network.node_count()
+  claim after_step(later, undoing, backward) == reversed_position(node, level, steps, backward)
+}
+
+proof fn going_on_stays_beyond(query: Query, rival: Position, step: Step, reach: Reach) {
+  require query.is_sound() and not query.takes_hints and may_take(rival, step, query)
+  require rival.level >= query.trip.reserve and query.is_beyond(rival, reach)
+  claim query.is_beyond(after_step(rival, step, query), reach)
+
+  one_step_keeps_bounds(query, rival, step)
+  spec moved = after_step(rival, step, query)
+  prove if can_get(query.trip, moved.level, moved.stops, query.level_needed(moved.node)) {
+    can_get(query.trip, rival.level, rival.stops, query.level_needed(rival.node))
   }
 }

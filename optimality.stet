@@ -17,7 +17,9 @@ import ./trip { Purchase, Step }
 
 // Whether the search has gone on from everything that it has settled.
 pub spec fn is_closed(frontier: Frontier, best: Finish?, query: Query) -> Bool {
-  (every rest: List<Step> { frontier.tracks(start_of(query, rest), query) })
+  (every rival: Position {
+    if is_at_start(rival, query) { frontier.tracks(rival, query) }
+  })
     and every rival: Position {
       if frontier.is_settled(rival, query) {
         tracks_next_steps(frontier, rival, query)
@@ -75,6 +77,13 @@ pub proof fn stations_count_time(query: Query, node: Size) {
       }
     }
   }
+}
+
+spec fn is_at_start(rival: Position, query: Query) -> Bool {
+  rival.node == query.trip.origin
+    and rival.level <= query.trip.start_level
+    and rival.stops == 0
+    and rival.paid == 0
 }
 
 spec fn start_of(query: Query, rest: [Step]) -> Position {
@@ -228,7 +237,7 @@ proof fn has_hope(query: Query, rival: Position, steps: [Step]) {
 }
 
 // Any way of finishing costs as much as the estimate, and has enough stops to cover the distance.
-proof fn bounds_hold(query: Query, rival: Position, steps: [Step]) {
+pub proof fn bounds_hold(query: Query, rival: Position, steps: [Step]) {
   require query.is_sound() and can_finish(query.network, query.trip, rival.node, rival.level, steps)
   claim query.least_rest_of(rival.node, rival.level) <= query.cost_of(steps)
   claim rival.level + stop_count(steps) * (query.trip.tank - query.trip.reserve)
@@ -242,7 +251,7 @@ proof fn bounds_hold(query: Query, rival: Position, steps: [Step]) {
   }
 }
 
-proof fn one_step_keeps_bounds(query: Query, rival: Position, step: Step) {
+pub proof fn one_step_keeps_bounds(query: Query, rival: Position, step: Step) {
   require query.is_sound() and may_take(rival, step, query)
 
   spec moved = after_step(rival, step, query)

@@ -5,7 +5,7 @@ import ./forecast { Forecast }
 import ./frontier { Frontier, is_covered }
 import ./hints { Hints }
 import ./label { Label }
-import ./lookahead { Lookahead, looks_back }
+import ./lookahead { Lookahead, looks_back, paused_search_looks_ahead }
 import ./optimality {
   is_closed, labels_make_forecast, no_plan_beats, no_road_is_shorter, stations_count_time,
   tracks_next_steps,
@@ -70,6 +70,8 @@ pub fn Search.lookahead(self, backward: Query) -> Lookahead {
   claim identical(result.backward, backward)
   claim every query: Query {
     if query.is_sound() and looks_back(backward, query) { result.is_sound(query) }
+  } by {
+    paused_search_looks_ahead(result, @frontier, @best, query)
   }
 
   Lookahead { backward, labels: @frontier.settled, reach: @frontier.reach(backward) }

@@ -55,7 +55,12 @@ pub spec fn Tradeoff.fits(self, network: Network) -> Bool {
   @direct.size == network.node_count() and @by_a_stop.size == network.node_count()
 }
 
-// Some steps can't use more than they have to spare and what they buy.
+// What some steps cost, with the extra on what they have to spare and what they buy. They can't use
+// more than that.
+spec fn Tradeoff.cost_of(self, level: Int, steps: [Step], bounds: Bounds, trip: Trip) -> Int {
+  full_cost(level, steps, bounds, trip) + @extra * (level - trip.last_level() + total_bought(steps))
+}
+
 pub spec fn Tradeoff.holds_for(
   self,
   node: Int,
@@ -64,9 +69,9 @@ pub spec fn Tradeoff.holds_for(
   bounds: Bounds,
   trip: Trip,
 ) -> Bool {
-  bought = total_bought(steps)
-  cost = full_cost(level, steps, bounds, trip) + @extra * (level - trip.last_level() + bought)
-  (@direct.get(node) else 0) <= cost and (bought == 0 or (@by_a_stop.get(node) else 0) <= cost)
+  cost = @cost_of(level, steps, bounds, trip)
+  (@direct.get(node) else 0) <= cost
+    and (total_bought(steps) == 0 or (@by_a_stop.get(node) else 0) <= cost)
 }
 
 proof fn tradeoff_holds(
@@ -89,15 +94,19 @@ proof fn tradeoff_holds(
 
   if steps.first() is some(step) {
     spec next_level = level + level_change(step)
-    tradeoff_holds(
-      tradeoff,
-      prices,
-      network,
-      bounds,
-      trip,
-      node_after(step),
-      next_level,
-      steps[1..],
-    )
+    spec rest = steps[1..]
+    tradeoff_holds(tradeoff, prices, network, bounds, trip, node_after(step), next_level, rest)
+    spec added = tradeoff.cost_of(level, steps, bounds, trip)
+      - tradeoff.cost_of(next_level, rest, bounds, trip)
+    match step {
+      :drive(road) => {
+        prove added == road.toll + prices.time * road.time + prices.fuel * road.consumption
+      }
+      :buy(purchase) => if network.station(node) is some(station) {
+        spec markup = station.full_price(prices.time) - bounds.lowest_price
+        prove added == station.full_fee(prices.time) + markup * purchase.amount
+        prove added >= station.full_fee(prices.time)
+      }
+    }
   }
 }
