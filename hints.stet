@@ -25,6 +25,7 @@ pub fn Hints.first_hopeful_level(self, label: Label, query: Query) -> Amount? {
       query.is_hopeless(rival) or (result is some(level) and level <= max(rival.level, label.level))
     }
   } by {
+    // A rival with hope can finish within the budget, so the forecast can't rule it out.
     if @forecast is some(forecast) and not query.is_hopeless(rival) {
       forecast_holds(forecast, query.network, query.trip, query.budget, rival, rival.rest)
     }
@@ -156,6 +157,7 @@ proof fn ends_decide(label: Label, level: Int, costs: StopCosts, query: Query, r
     bounds_hold(query, rival, rival.rest)
     buying_early_saves_nothing(label, needed, rival.level, needed, query.lowest_price())
   } else {
+    // The stop costs are sound for every ending, and so for the rival's own.
     prove costs.holds_for(
       Ending { node: rival.node, level: rival.level, steps: rival.rest },
       query.bounds,

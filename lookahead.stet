@@ -30,9 +30,10 @@ pub fn Lookahead.least_total(self, label: Label, level: Amount, query: Query) ->
   if not @could_be_reached(label, query) { return 0 }
   way_back = @backward.least_rest(label.node, trip.reversed_level(level))
   var least = label.cost_at(level) + @reach.total - way_back
-  spec unreached = least
   others = @labels[label.node]
+  spec unreached = least
   for at, other in reverse others {
+    // It's the least of going beyond the reach, and of meeting each label that's been tried.
     invariant least <= unreached
       and every done in others[at..] { is_no_dearer(least, label, level, done, trip) }
 
@@ -181,30 +182,23 @@ proof fn least_holds(
 
   claim query.is_floor(total, label, rival)
 
-  spec ending = Ending { node: rival.node, level: rival.level, steps: rival.rest }
-  spec reversed = reversed_position(ending.node, ending.level, ending.steps, backward)
+  spec reversed = reversed_position(rival.node, rival.level, rival.rest, backward)
   spec meeting = max(rival.level, label.level)
-  prove lookahead.accounts_for(reversed)
+
+  // The lookahead is sound for every ending, and so for the rival's own.
+  spec own = Ending { node: rival.node, level: rival.level, steps: rival.rest }
+  prove lookahead.accounts_for(reversed_position(own.node, own.level, own.steps, backward))
   if backward.is_beyond(reversed, lookahead.reach) {
     spec needed = backward.level_needed(label.node)
     earlier_stops_get_enough(trip, reversed.level, reversed.stops, label.stops, needed)
-    prove lookahead.reach.total
-      <= reversed.paid + backward.least_rest_of(label.node, reversed.level)
     prove backward.least_rest_of(label.node, reversed.level)
       <= backward.least_rest_of(label.node, room) + backward.lowest_price() * (meeting - level)
-    prove label.exact_cost_at(rival.level) == label.exact_cost_at(meeting)
     prove label.exact_cost_at(meeting) - label.exact_cost_at(level)
       == label.price * (meeting - level)
     prove label.price * (meeting - level) >= backward.lowest_price() * (meeting - level)
-    prove reversed.paid == query.cost_of(rival.rest)
   } else {
     prove every other in lookahead.labels[label.node] {
       if covers(other, reversed, trip) { query.is_floor(total, label, rival) }
-    } by {
-      prove if covers(other, reversed, trip) {
-        total
-          <= label.exact_cost_at(meeting) + other.exact_cost_at(trip.tank - meeting + trip.reserve)
-      }
     }
   }
 }
@@ -275,11 +269,7 @@ proof fn endings_are_accounted_for(
     steps_can_be_undone(backward, query, node, level, steps)
     if backward.is_beyond(later, lookahead.reach) {
       going_on_stays_beyond(backward, later, undoing, lookahead.reach)
-    } else {
-      prove frontier.tracks(after_step(later, undoing, backward), backward)
     }
-  } else {
-    prove frontier.tracks(reversed_position(node, level, steps, backward), backward)
   }
 }
 
@@ -315,8 +305,4 @@ proof fn going_on_stays_beyond(query: Query, rival: Position, step: Step, reach:
   claim query.is_beyond(after_step(rival, step, query), reach)
 
   one_step_keeps_bounds(query, rival, step)
-  spec moved = after_step(rival, step, query)
-  prove if can_get(query.trip, moved.level, moved.stops, query.level_needed(moved.node)) {
-    can_get(query.trip, rival.level, rival.stops, query.level_needed(rival.node))
-  }
 }

@@ -80,7 +80,6 @@ fn finish_from_both_ends(edit search: Search, query: Query, hints: Hints, work_d
   if query.trip.max_stops is not none { _ = stops.advance(for_stops, Hints {}) }
   loop {
     decreases Int.max_value() - work
-    invariant search.serves(query) and costs.serves(for_costs)
 
     work = work.saturating_add(work / 2 + 1)
     _ = costs.advance(for_costs, Hints {}, work / 4)

@@ -343,5 +343,4 @@ proof fn buying_keeps_tables(
   claim tables.allow(cost, node, amount + later, markup) and rest <= cost
 
   prove own >= 0
-  prove allows_stop(tables.by_last_stop, node, network, tables.prices, 0, tables.after_last_stop)
 }
