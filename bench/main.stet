@@ -1,6 +1,9 @@
-// Times trips across large grids, from one corner to the other.
-import fillup { Network }
-import ./grids { Grid, TollGrid, cross, going_rate, highway, long_stops, region }
+// Times trips across large grids, from one corner to another.
+import fillup { Network, Trip }
+import ./grids {
+  Grid, TollGrid, cross, dear_ending, describe, going_rate, highway, lengthwise, long_stops,
+  narrow_long_stops, other_way, region,
+}
 
 fn time_trip(name: Str, grid: Grid, tank: Int, max_stops: Int? = none) {
   time_crossing(name, grid.network(), tank, max_stops, time_price: 0, end_level: 0)
@@ -27,8 +30,16 @@ fn time_crossing(
   time_price: Int,
   end_level: Int,
 ) {
+  report(name, () => cross(network, tank, max_stops, time_price, end_level))
+}
+
+fn time_plan(name: Str, network: Network, trip: Trip) {
+  report(name, () => describe(network, trip))
+}
+
+fn report<E>(name: Str, plan: fn() -> Text fails E) {
   start = Clock.monotonic()
-  answer = cross(network, tank, max_stops, time_price, end_level)
+  answer = plan()
   Console.print("{name.pad_end(42)} {answer.pad_end(26)} {(Clock.monotonic() - start).ms()} ms")
 }
 
@@ -60,8 +71,18 @@ fn main() {
   time_end_levels("Some free", some_free.network(), going_rate)
   time_end_levels("Long stops", long_stops.network(), going_rate)
 
+  time_plan("A little short", long_stops.network(), other_way(28_000))
+  time_plan("A little short, narrow", narrow_long_stops.network(), lengthwise(80_000))
+  time_plan("Very nearly enough, narrow", narrow_long_stops.network(), lengthwise(91_000))
+
+  to_end_full = Trip { ..other_way(30_000), end_level: 30_000 }
+  time_plan("A dear ending", dear_ending(), to_end_full)
+  time_plan("A dear ending, 2 stops", dear_ending(), Trip { ..to_end_full, max_stops: 2 })
+
   country = Grid { ..region, width: 1000, height: 1000 }
   time_trip("1,000,000 nodes", country, 30_000)
   time_trip("1,000,000 nodes, 6 stops", country, 30_000, 6)
   time_trip("1,000,000 nodes, 3 stops", country, 30_000, 3)
+  time_trip("1,000,000 nodes, small tank", country, 6_000)
+  time_trip("1,000,000 nodes, small tank, 28 stops", country, 6_000, 28)
 }
