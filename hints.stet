@@ -37,7 +37,7 @@ pub fn Hints.first_hopeful_level(self, label: Label, query: Query) -> Amount? {
 
 // The least that a plan can cost if it's at a label's node with this level or more. It's none if
 // there's no such plan, or none within the budget.
-pub fn Hints.least_total(self, label: Label, level: Amount, query: Query) -> Amount? {
+pub inline fn Hints.least_total(self, label: Label, level: Amount, query: Query) -> Amount? {
   proved require query.is_sound() and @suit(query) and query.admits(label)
   proved require label.level <= level <= label.top_level
   claim every rival: Position {
