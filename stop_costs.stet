@@ -39,9 +39,9 @@ pub fn StopCosts.of(network: Network, bounds: Bounds, trip: Trip) -> StopCosts? 
   prices = Prices { fuel: bounds.lowest_price, time: trip.time_price }
   by_last_stop = by_a_stop(network, prices, 0, after_last_stop)
 
-  // Half of what it costs to drive one unit is about the rate at which good routes trade.
+  // Good routes trade at a little less than it costs to drive one unit. This share was quickest.
   (cost, distance) = (roads.with_fuel[trip.origin], bounds.distances[trip.origin])
-  tradeoff = Tradeoff(network, bounds, trip, cost / max(distance, 1) / 2)
+  tradeoff = Tradeoff(network, bounds, trip, cost / max(distance, 1) / 4 * 3)
   likely_use = max((tradeoff.direct[trip.origin] - cost) / max(tradeoff.extra, 1), distance)
 
   // No plan pays less than if it bought its whole shortage at the cheapest of its stops. Any size

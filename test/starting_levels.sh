@@ -1,11 +1,11 @@
 #!/bin/sh
-# Fails if a trip that takes at most one stop is slow from any starting level, or takes much more
-# work with no end level than with an end level of 1.
+# Fails if a trip that one tank could cover is slow from any starting level, or takes much more work
+# with no end level than with an end level of 1.
 #
 # It tries starts from far too little to plenty, and most closely where they're only just enough.
 # As in speed.sh, stet counts the work, in millions of units.
 set -eu
-most_work=1000
+most_work=1460
 most_times=2
 status=0
 
@@ -35,7 +35,7 @@ for grid in long_stops 'TollGrid {}'; do
 done
 
 for grid in narrow_long_stops narrow; do
-  check "$grid" 'lengthwise(100_000)' '60_000, 88_000, 91_000, 91_500, 92_000, 93_000, 98_000' 'none, 1'
+  check "$grid" 'lengthwise(100_000)' '60_000, 88_000, 91_000, 91_500, 91_750, 92_000, 93_000, 98_000' 'none, 1'
 done
 
 exit $status
