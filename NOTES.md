@@ -1,7 +1,7 @@
 # Notes
 
 ## Open questions
-- A trip with an end level across 40,000 junctions should take "seconds at most". Nearly all that were tried do. But with tolls or time, a stop limit that matters and a dear ending, some take 10 to 50 s, as README.md shows. Is that acceptable? A cure would probably need a second search, backward from the destination.
+None.
 
 ## Rules that must always hold
 1. I never run low or overfill: the level stays between my reserve and my tank's size.
@@ -28,4 +28,7 @@
 - The smallest tank is for the same starting level. So a car that starts full with 50, on a road that uses 60 and has no station, is told `:impossible`.
 - Plans that have stops, and tie on total and stops, aren't ranked further. Plans with none aren't ranked by their duration.
 - A duration that's too large for an Int is refused when it's read, and the rest of the plan is still given.
-- The sizes in README.md's tables have to stay as quick as they are. The kinds of trip that it names as slow may stay slow.
+- The trips in README.md's tables have to stay as quick as they are. The kinds of trip that it names as slow may stay slow. There's no limit on the work, and no approximate plan.
+- On the 40,000 junctions, square or narrow, a car that's a little short of getting there gets its plan in 2 s at most, and about as soon without an end level as with one.
+- On the million nodes, with a tank of 6,000 or 12,000, any stop limit that has a plan takes at most three times as long as none.
+- On the 40,000 junctions with some free stations, ending with a full tank of 30,000 where the last station is dear takes 10 s at most, with a limit of 2 stops or none.

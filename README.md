@@ -96,7 +96,7 @@ to end with 18, you need a tank of 21
 demo/main.stet is a longer example, with named towns.
 
 ## Calls
-Everything is a whole number, so totals are exact. Choose units that are fine enough, such as watt-hours and thousandths of a cent. A price is for one unit of consumption, and a time price is for one unit of time. Fees, tolls and totals are in the same money. The search never goes through the levels one by one, so finer units cost it little.
+Everything is a whole number, so totals are exact. Choose units that are fine enough, such as watt-hours and thousandths of a cent. A price is for one unit of consumption, and a time price is for one unit of time. Fees, tolls and totals are in the same money. The search never goes through the levels one by one, so finer units usually cost it little. But they can cost a lot where many roads trade fuel against tolls or time, as "Trips that are slow" shows.
 
 | Call | What it does |
 |-|-|
@@ -121,41 +121,52 @@ It pays either to fill up, when the next stop is dearer, or to buy just enough t
 
 A station's priced times are added to its price and its fee, and a road's toll and priced time are a fee for driving it. The search is steered by the least that the roads ahead can cost (bounds.stet). To see whether a trip is possible, it takes all of these to be free.
 
-With an end level, the first way to the destination may not be the best, so the search goes on until nothing can beat the best that it has (finish.stet). If roads have fees, it's also steered by the least that another stop can cost (stop_costs.stet).
+With an end level, the first way to the destination may not be the best, so the search goes on until nothing can beat the best that it has (finish.stet).
 
-A stop limit needs separate labels for each count of stops. If it leaves many to spare, the planner first makes about ten searches with a surcharge on each stop in place of the limit. The last of those rules out most of the counts (forecast.stet).
+A search that isn't over at once is given hints, which only save work (steering.stet). If roads have fees, it's steered by the least that another stop can cost (stop_costs.stet), and by what it costs to use less (tradeoff.stet). If it's still slow, it takes turns with a search from the destination, which says what the rest of the trip has to cost (lookahead.stet).
 
-bench/main.stet times trips from corner to corner of a grid, on one core.
+A stop limit needs separate labels for each count of stops. On a trip of many stops with no road fees, searches from the destination rule most of those out. If the limit leaves many stops to spare, the planner makes about ten searches with a surcharge on each stop in place of the limit, and the last of those rules out most of the counts (forecast.stet).
+
+## How long it takes
+bench/main.stet times trips from corner to corner of a grid, on one core. These times are from a machine on which they vary by half from run to run.
 
 | Network | No stop limit | A limit that matters | Finding the smallest tank |
 |-|-|-|-|
 | 90,000 nodes, 900 stations | 0.3 s | 0.3 s | 0.2 s |
 | 1,000,000 nodes, 10,000 stations (about 0.7 GB) | 4 s | 7 s | 5 s |
+| The same, with a small tank that takes 12 to 36 stops (up to 1.7 GB with a limit) | 7 s | 9 to 16 s | |
 | One road with 1,000 stations, each dearer than the last | 0.3 s | 2 to 3 s, for 14, 50 or 200 stops | |
 
 With tolls and time, it crosses 40,000 junctions with 400 stations. A road's time follows its consumption give or take a third, one road in twenty has a toll, and time costs about as much as fuel.
 
 | Stations | No stop limit | A limit that matters |
 |-|-|-|
-| Prices within a third of each other, and short stops | 0.3 s | 0.3 to 2 s |
-| The same, with one in twenty free | 0.3 s | 0.7 s |
-| Each stop takes as long as 30 roads (about 0.5 GB) | 2 to 3 s | |
+| Prices within a third of each other, and short stops | 0.2 s | 0.3 to 1 s |
+| The same, with one in twenty free | 0.2 s | 0.7 s |
+| Each stop takes as long as 30 roads (about 0.2 GB) | 0.2 to 2 s | |
 
-That network is slowest when the search has to keep many ways to each junction. Long stops, some free stations and a larger tank together took 6 s. Prices that double steadily along the way, with no fees and a limit that matters, took 12 to 18 s.
+A car that's a little short of getting there, or has only just enough, takes about 0.1 s, with or without an end level. With the junctions laid out as 40 rows of 1,000, it takes 0.1 to 0.7 s.
 
-With an end level, the same 40,000 junctions take as follows. These were timed on a busy machine, on which the trips above took nearly twice as long as is shown.
+With an end level, the same 40,000 junctions take as follows.
 
 | Network | Ending half full | The same, with 4 stops | Ending nearly full | The same, with 4 stops | Finding the smallest tank |
 |-|-|-|-|-|-|
-| No tolls or time | 0.1 s | 0.2 s | 0.1 s | 0.2 s | 1 s |
-| Tolls and time | 0.5 s | 3 s | 1 s | 8 s | 1 s |
-| The same, with long stops | 4 s | 4 s | 8 s | 8 s | 1 s |
-| The same, with short stops and some free stations | 2 s | 13 s | 5 s | 24 s | 1 s |
+| No tolls or time | 0.1 s | 0.1 s | 0.1 s | 0.1 s | 0.5 s |
+| Tolls and time | 0.2 s | 1 s | 0.4 s | 2 s | 0.5 s |
+| The same, with long stops | 1.5 s | 1.5 s | 2 s | 2 s | 0.5 s |
+| The same, with short stops and some free stations | 0.4 s | 3 s | 0.4 s | 3 s | 0.6 s |
 
-A trip that could get there on its starting level, and makes one stop for its end level, takes 0.1 s on each of them. The slow ones have tolls or time, and an ending that's dear, since the search then tries each mix of roads that costs less extra. The slowest that was found takes 30 to 50 s and 0.9 GB: some free stations, a limit that matters, and a full tank at a destination whose own station is dear. With an end level, the million nodes take 8 s, or 50 s to find the smallest tank.
+With some free stations, ending with a full tank of 30,000 at a destination whose own station is dear takes 0.3 s, or 0.6 s with a limit of 2 stops. With an end level, the million nodes take 5 to 8 s, or 50 s to find the smallest tank.
+
+### Trips that are slow
+With tolls or time, the search tries each mix of roads that costs less extra than it foresaw. These are the slowest that were found on the 40,000 junctions:
+- **A dear ending.** Of 300 trips that end full or nearly so, half took under 1 s, and three took over 10 s. Those had long stops and some free stations, and took 10 to 18 s and 1 GB.
+- **A dear start as well.** The slowest of all takes 50 s and 2.8 GB. It starts empty at a dear station and ends full at another, and its limit of 3 stops keeps it from gaining by the free stations between. With 4 stops, it takes 2 s.
+- **A tight stop limit, where the faster roads use more.** Any real map is like that. The tightest limits took 2 s, against 0.3 s with none, and another map or a slower machine can make that 6 s or more.
+- **A limit that matters, with no end level.** Long stops and some free stations took up to 5 s. Prices that double steadily along the way, with no fees, took 1 to 20 s.
 
 Three kinds of trip can take minutes:
-- **Many choices between saving fuel and saving tolls or time, at about the same rate.** Each mix of them may then be the best, so the work can double with each choice. A row of 26 places, each with a toll road that's made to tie with a free one, takes 20 s. The 40,000 junctions didn't finish in 100 s when the roads that use least were made the slowest.
+- **Many choices between saving fuel and saving tolls or time, at about the same rate.** Each mix of them may then be the best, and finer units leave fewer mixes that tie. Take a row of places, each with a free road and a toll road that uses less, with tolls in proportion to the saving. Where roads use about 50, a row of 40 takes 4 ms. Where they use about 50 million, a row of 22 takes 10 ms, one of 32 takes 9 s, and one of 36 didn't finish in a minute. The 40,000 junctions didn't finish in 100 s when the roads that use least were made the slowest.
 - **Thousands of stations within one tank's range, with prices that rise steadily along the way.** A grid of 10,000 such stations can take 2 s, or 15 s with a stop limit. One station that's far cheaper than the rest, anywhere in the network, makes that 25 s, or up to 5 minutes with a limit.
 - **A limit of hundreds of stops, where many of them save exactly the same.** 1,000 evenly spaced stations, each 1 dearer than the last, can take 3 minutes and 0.9 GB with a limit of 400.
 
@@ -184,8 +195,13 @@ Where the proofs stop:
 - stet won't let a file that says `must not panic` call `plan_trip`. Put `claim never panics` on your function instead.
 
 ## What's only tested
-- Speed and memory. test/speed.sh counts the work of 23 trips, nine of them with tolls and time and six with an end level, on up to 90,000 nodes, and fails if one needs about a third more than it does now. test/stop_limits.sh tries 16 stop limits on each of twelve networks, and fails if one takes 50 times the work or 8 times the memory of no limit. Another test plans trips in units that are a trillion times finer. The times above, and the million nodes, are measured by hand.
+- Speed and memory. These scripts count the work, so they give the same numbers on any machine. Another test plans trips in units that are a trillion times finer. The times above, and the million nodes, are measured by hand.
+  - test/speed.sh has 35 trips on up to 250,000 nodes, and fails if one needs about a third more work or memory than it does now.
+  - test/starting_levels.sh tries starts from far too little to plenty. It fails if one takes over about 1.5 s, or twice the work that it takes with an end level.
+  - test/dear_endings.sh tries 24 trips that end full or nearly so, and fails if one takes over about 4 s.
+  - test/long_trips.sh tries every limit that matters on two long trips across 160,000 nodes, and fails if one takes three times the work of no limit.
+  - test/stop_limits.sh tries 16 stop limits on each of twelve networks, and fails if one takes 50 times the work or 8 times the memory of no limit.
 - The wording of each failure's message, and the defaults for a fee, a toll, each time, a reserve, a stop limit, a time price and an end level.
 - That the examples above print what they show, and that the proofs also pass in a project that adds the package (test/importer.sh).
 
-The tests also compare thousands of random trips, with and without tolls, times and end levels, with a slow planner that tries every amount at every station. `stet test --scripts` runs them all, with the three scripts.
+The tests also compare thousands of random trips, with and without tolls, times and end levels, with a slow planner that tries every amount at every station. `stet test --scripts` runs them all, with the six scripts.
