@@ -9,7 +9,7 @@ status=0
 
 # Takes the limits, in millions of units and of bytes, then the answer, and then the call.
 check() {
-  report=$(stet eval bench/grids.stet --cost --json "$4" 2>&1) || true
+  report=$(stet eval bench/grids.stet --cost --json --for 2m "$4" 2>&1) || true
   work=$(echo "$report" | sed -n 's/.*"work":\([0-9][0-9]*\).*/\1/p')
   bytes=$(echo "$report" | sed -n 's/.*"peak_bytes":\([0-9][0-9]*\).*/\1/p')
   if [ -z "$work" ] || [ -z "$bytes" ] || ! echo "$report" | grep -qF "\\\"$3\\\""; then
