@@ -77,6 +77,31 @@ test "a tighter stop limit costs more, and a purchase at the origin counts" {
   expect plan_trip(network, Trip { ..trip, max_stops: 0 }) == :impossible
 }
 
+test "a plan may stop twice at one station" {
+  network = network_of([(0, 1, 4), (1, 2, 10), (1, 3, 1)], [(1, 9, 0), (3, 1, 0)])
+  trip = Trip { origin: 0, destination: 2, tank: 10, start_level: 4 }
+  twice = planned(network, trip)
+  expect twice.route() == [0, 1, 3, 1, 2] and twice.total == 28
+  expect amounts(twice) == [(1, 1), (3, 10), (1, 1)]
+
+  once = planned(network, Trip { ..trip, max_stops: 2 })
+  expect once.route() == [0, 1, 2] and amounts(once) == [(1, 10)] and once.total == 90
+}
+
+test "a trip of many stops costs more under each tighter limit, and then needs a larger tank" {
+  var network = Network(21)
+  for node in 0..20 {
+    network.add_road(node, node + 1, 2)
+    network.set_station(node, price: 20 - node)
+  }
+
+  trip = Trip { origin: 0, destination: 20, tank: 4, start_level: 0 }
+  (max_stops, total, stops) = each((none, 420, 20), (some(12), 436, 12), (some(10), 440, 10))
+  plan = planned(network, Trip { ..trip, max_stops })
+  expect plan.total == total and plan.purchases().size == stops
+  expect plan_trip(network, Trip { ..trip, max_stops: 9 }) == :needs_tank(6)
+}
+
 test "a trip to its own origin has no steps" {
   plan = planned(Network(1), Trip { origin: 0, destination: 0, tank: 0, start_level: 0 })
   expect plan.steps.is_empty() and plan.route() == [0] and plan.total == 0
@@ -90,11 +115,31 @@ test "the smallest tank allows for the reserve and the stop limit" {
   expect plan_trip(network, Trip { ..trip, max_stops: 1 }) == :needs_tank(13)
 }
 
+test "the smallest tank is for the same start" {
+  trip = Trip { origin: 0, destination: 1, tank: 50, start_level: 50 }
+  expect plan_trip(network_of([(0, 1, 60)], []), trip) == :impossible
+
+  with_station = network_of([(0, 1, 60)], [(0, 2, 0)])
+  expect plan_trip(with_station, trip) == :needs_tank(60)
+
+  too_low = Trip { ..trip, tank: 70, reserve: 5, start_level: 4 }
+  expect plan_trip(with_station, too_low) fails :starts_below_reserve
+}
+
 test "no tank is enough without a road, or a station in reach" {
   expect plan_trip(network_of(line, [(0, 1, 0)]), Trip { ..along_line, destination: 5 })
     == :impossible
   expect plan_trip(network_of(line, [(1, 1, 0)]), Trip { ..along_line, start_level: 3 })
     == :impossible
+}
+
+test "a network may have roads that lead nowhere, a road twice, or no nodes" {
+  var network = network_of([(0, 0, 0), (1, 1, 0), (1, 2, 3)], [])
+  for _ in 0..2 { network.add_road(0, 1, 3, toll: 2) }
+  trip = Trip { origin: 0, destination: 2, tank: 6, start_level: 6 }
+  plan = planned(network, trip)
+  expect plan.route() == [0, 1, 2] and plan.total == 2
+  expect plan_trip(Network(0), Trip { ..trip, destination: 0 }) fails :unknown_node(0)
 }
 
 test "a route can be very long" {

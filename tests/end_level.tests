@@ -75,6 +75,20 @@ test "it passes the destination to buy, and comes back" {
   expect plan_trip(network, Trip { ..trip, start_level: 12 }) == :impossible
 }
 
+test "a station beyond the destination needs a way back" {
+  var network = Network(3)
+  network.add_one_way_road(0, 1, 4)
+  network.add_one_way_road(1, 2, 1)
+  network.set_station(2, price: 1)
+  trip = Trip { origin: 0, destination: 1, tank: 10, start_level: 6, end_level: 3 }
+  expect plan_trip(network, trip) == :impossible
+
+  network.add_one_way_road(2, 1, 3)
+  plan = planned(network, trip)
+  expect plan.route() == [0, 1, 2, 1] and amounts(plan) == [(2, 5)] and plan.total == 5
+  expect plan_trip(network, Trip { ..trip, end_level: 8 }) == :needs_tank(11)
+}
+
 test "it pays a toll to end with enough" {
   var network = Network(2)
   network.add_road(0, 1, 5, toll: 7)

@@ -133,6 +133,20 @@ test "of several roads between two nodes it takes the cheapest, and then the one
   expect plan.steps == [:drive(taken)] and plan.total == total
 }
 
+test "time that has no price breaks no tie" {
+  var network = Network(2)
+  network.add_road(0, 1, 6, time: 1)
+  network.add_road(0, 1, 5, time: 100)
+  trip = Trip { origin: 0, destination: 1, tank: 10, start_level: 10 }
+  unhurried = planned(network, trip)
+  expect unhurried.steps == [:drive(Road { from: 0, to: 1, consumption: 5, time: 100 })]
+  expect unhurried.total == 0 and unhurried.duration() == 100
+
+  hurried = planned(network, Trip { ..trip, time_price: 1 })
+  expect hurried.steps == [:drive(Road { from: 0, to: 1, consumption: 6, time: 1 })]
+  expect hurried.total == 1
+}
+
 test "the smallest tank takes no notice of tolls or times" {
   var network = Network(2)
   network.add_road(0, 1, 30, toll: 1000, time: 500)
