@@ -43,23 +43,18 @@ pub fn Forecast.first_hopeful_level(self, label: Label, trip: Trip, budget: Amou
   level
 }
 
-// The rest of a trip. As a spec type, it can have any number of steps, and so can a lemma's rival.
-pub spec data Ending { node: Int, level: Int, steps: List<Step> }
-
 // Whether no way of finishing from one of the labels costs less than the total.
 pub spec fn Forecast.is_sound(self, network: Network, trip: Trip) -> Bool {
-  @labels.size == network.node_count() and every ending: Ending {
-    if can_finish(network, trip, ending.node, ending.level, ending.steps) {
-      @holds_for(ending, trip.time_price)
-    }
+  @labels.size == network.node_count() and every rival: Position {
+    if rival.can_finish(network, trip) { @holds_for(rival, trip.time_price) }
   }
 }
 
-pub spec fn Forecast.holds_for(self, ending: Ending, time_price: Int) -> Bool {
-  if not 0 <= ending.node < @labels.size { return true }
-  rest = total_cost(ending.steps, time_price) + @surcharge * stop_count(ending.steps)
-  every label in @labels[ending.node] {
-    if ending.level <= label.top_level { label.exact_cost_at(ending.level) + rest >= @total }
+pub spec fn Forecast.holds_for(self, rival: Position, time_price: Int) -> Bool {
+  if not 0 <= rival.node < @labels.size { return true }
+  rest = total_cost(rival.rest, time_price) + @surcharge * stop_count(rival.rest)
+  every label in @labels[rival.node] {
+    if rival.level <= label.top_level { label.exact_cost_at(rival.level) + rest >= @total }
   }
 }
 
@@ -95,21 +90,15 @@ pub proof fn forecast_holds(
   trip: Trip,
   budget: Int,
   rival: Position,
-  steps: [Step],
 ) {
-  require forecast.is_sound(network, trip)
-    and can_finish(network, trip, rival.node, rival.level, steps)
-  require is_within_limit(trip, rival.stops + stop_count(steps))
-  require rival.paid + total_cost(steps, trip.time_price) <= budget
+  require forecast.is_sound(network, trip) and rival.can_finish(network, trip)
+  require is_within_limit(trip, rival.stops + stop_count(rival.rest))
+  require rival.paid + total_cost(rival.rest, trip.time_price) <= budget
   claim not forecast.rules_out(rival, trip, budget)
 
-  // The forecast covers the rival's own ending, which can't have more stops than are left.
+  // The rest of the rival's plan can't have more stops than are left.
   if trip.max_stops is some(limit) {
-    prove forecast.holds_for(
-      Ending { node: rival.node, level: rival.level, steps },
-      trip.time_price,
-    )
-    prove forecast.surcharge * stop_count(steps) <= forecast.surcharge * (limit - rival.stops)
+    prove forecast.surcharge * stop_count(rival.rest) <= forecast.surcharge * (limit - rival.stops)
   }
 }
 

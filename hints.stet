@@ -1,6 +1,6 @@
 // What a search is told about the rest of a trip, beyond its bounds. Hints only save work, so a
 // search can be given better ones as it goes on.
-import ./forecast { Ending, Forecast, forecast_holds }
+import ./forecast { Forecast, forecast_holds }
 import ./label { Label }
 import ./lookahead { Lookahead }
 import ./network { Amount }
@@ -27,7 +27,7 @@ pub fn Hints.first_hopeful_level(self, label: Label, query: Query) -> Amount? {
   } by {
     // A rival with hope can finish within the budget, so the forecast can't rule it out.
     if @forecast is some(forecast) and not query.is_hopeless(rival) {
-      forecast_holds(forecast, query.network, query.trip, query.budget, rival, rival.rest)
+      forecast_holds(forecast, query.network, query.trip, query.budget, rival)
     }
   }
 
@@ -154,15 +154,9 @@ proof fn ends_decide(label: Label, level: Int, costs: StopCosts, query: Query, r
     or (top == needed and query.is_floor(with_no_stop, label, rival))
 
   if rival.level >= needed {
-    bounds_hold(query, rival, rival.rest)
+    bounds_hold(query, rival)
     buying_early_saves_nothing(label, needed, rival.level, needed, query.lowest_price())
   } else {
-    // The stop costs are sound for every ending, and so for the rival's own.
-    prove costs.holds_for(
-      Ending { node: rival.node, level: rival.level, steps: rival.rest },
-      query.bounds,
-      query.trip,
-    )
     prove rest_by_stop(rival.node, rival.level, costs, query) <= query.cost_of(rival.rest)
     if rival.level >= level {
       least_is_at_an_end(

@@ -5,11 +5,10 @@
 // less the search's estimate for getting back to the origin. A search for any plan says the same
 // of the number of stops.
 import ./finish { Finish }
-import ./forecast { Ending }
 import ./frontier { Frontier, Reach }
 import ./label { Label, are_in_order }
 import ./network { Amount }
-import ./optimality { after_step, is_closed, may_take, one_step_keeps_bounds }
+import ./optimality { after_next_step, after_step, is_closed, may_take, one_step_keeps_bounds }
 import ./position { Position, can_get, covers }
 import ./query { Query }
 import ./rules { can_finish, is_within_limit, level_change, node_after, stop_count }
@@ -108,9 +107,9 @@ pub spec fn Lookahead.is_sound(self, query: Query) -> Bool {
     and (every labels in @labels {
       are_in_order(labels) and every label in labels { @backward.admits(label) }
     })
-    and every ending: Ending {
-      if can_finish(query.network, query.trip, ending.node, ending.level, ending.steps) {
-        @accounts_for(reversed_position(ending.node, ending.level, ending.steps, @backward))
+    and every rival: Position {
+      if rival.can_finish(query.network, query.trip) {
+        @accounts_for(reversed_position(rival, @backward))
       }
     }
 }
@@ -137,13 +136,13 @@ spec fn Lookahead.accounts_for(self, rival: Position) -> Bool {
       or any label in @labels[rival.node] { covers(label, rival, @backward.trip) })
 }
 
-// Where the backward search's rival is, once it has taken all of some steps in reverse.
-spec fn reversed_position(node: Int, level: Int, steps: [Step], backward: Query) -> Position {
+// Where the backward search's rival is, once it has taken the rest of this one's steps in reverse.
+spec fn reversed_position(rival: Position, backward: Query) -> Position {
   Position {
-    node,
-    level: backward.trip.tank - level + backward.trip.reserve,
-    stops: stop_count(steps),
-    paid: backward.cost_of(steps),
+    node: rival.node,
+    level: backward.trip.tank - rival.level + backward.trip.reserve,
+    stops: stop_count(rival.rest),
+    paid: backward.cost_of(rival.rest),
     rest: [],
   }
 }
@@ -158,7 +157,7 @@ spec fn is_no_dearer(total: Int, label: Label, from: Int, other: Label, trip: Tr
   }
 }
 
-// A rival's own ending is either covered by a label that was tried, or beyond the search's reach.
+// The rest of a rival's plan is covered by a label that was tried, or is beyond the search's reach.
 proof fn least_holds(
   lookahead: Lookahead,
   total: Int,
@@ -182,12 +181,8 @@ proof fn least_holds(
 
   claim query.is_floor(total, label, rival)
 
-  spec reversed = reversed_position(rival.node, rival.level, rival.rest, backward)
+  spec reversed = reversed_position(rival, backward)
   spec meeting = max(rival.level, label.level)
-
-  // The lookahead is sound for every ending, and so for the rival's own.
-  spec own = Ending { node: rival.node, level: rival.level, steps: rival.rest }
-  prove lookahead.accounts_for(reversed_position(own.node, own.level, own.steps, backward))
   if backward.is_beyond(reversed, lookahead.reach) {
     spec needed = backward.level_needed(label.node)
     earlier_stops_get_enough(trip, reversed.level, reversed.stops, label.stops, needed)
@@ -220,55 +215,39 @@ pub proof fn paused_search_looks_ahead(
   require lookahead.is_view_of(frontier) and is_closed(frontier, best, lookahead.backward)
   claim lookahead.is_sound(query)
 
-  prove every ending: Ending {
-    if can_finish(query.network, query.trip, ending.node, ending.level, ending.steps) {
-      lookahead.accounts_for(
-        reversed_position(ending.node, ending.level, ending.steps, lookahead.backward)
-      )
+  prove every rival: Position {
+    if rival.can_finish(query.network, query.trip) {
+      lookahead.accounts_for(reversed_position(rival, lookahead.backward))
     }
   } by {
-    endings_are_accounted_for(
-      lookahead, frontier, best, query, ending.node, ending.level, ending.steps,
-    )
+    rival_is_accounted_for(lookahead, frontier, best, query, rival)
   }
 }
 
-// The backward search has tracked the reverse of any ending, as far as it has got.
-proof fn endings_are_accounted_for(
+// The backward search has tracked the rest of any rival's plan in reverse, as far as it has got.
+proof fn rival_is_accounted_for(
   lookahead: Lookahead,
   frontier: Frontier,
   best: Finish?,
   query: Query,
-  node: Int,
-  level: Int,
-  steps: [Step],
+  rival: Position,
 ) {
   spec backward = lookahead.backward
 
   require query.is_sound() and looks_back(backward, query) and lookahead.is_view_of(frontier)
-  require is_closed(frontier, best, backward)
-  require can_finish(query.network, query.trip, node, level, steps)
+  require is_closed(frontier, best, backward) and rival.can_finish(query.network, query.trip)
 
-  claim lookahead.accounts_for(reversed_position(node, level, steps, backward))
+  claim lookahead.accounts_for(reversed_position(rival, backward))
 
-  decreases steps.size
+  decreases rival.rest.size
 
-  if steps.first() is some(step) {
-    spec next_level = level + level_change(step)
-    spec later = reversed_position(node_after(step), next_level, steps[1..], backward)
-    endings_are_accounted_for(
-      lookahead,
-      frontier,
-      best,
-      query,
-      node_after(step),
-      next_level,
-      steps[1..],
-    )
-    spec undoing = reversed_step(step, later)
-    steps_can_be_undone(backward, query, node, level, steps)
+  if rival.rest.first() is some(step) {
+    spec moved = after_next_step(rival, query)
+    spec later = reversed_position(moved, backward)
+    rival_is_accounted_for(lookahead, frontier, best, query, moved)
+    steps_can_be_undone(backward, query, rival)
     if backward.is_beyond(later, lookahead.reach) {
-      going_on_stays_beyond(backward, later, undoing, lookahead.reach)
+      going_on_stays_beyond(backward, later, reversed_step(step, later), lookahead.reach)
     }
   }
 }
@@ -288,15 +267,14 @@ spec fn reversed_step(step: Step, from: Position) -> Step {
   }
 }
 
-proof fn steps_can_be_undone(backward: Query, query: Query, node: Int, level: Int, steps: [Step]) {
-  require query.is_sound() and looks_back(backward, query) and steps.size > 0
-  require can_finish(query.network, query.trip, node, level, steps)
+proof fn steps_can_be_undone(backward: Query, query: Query, rival: Position) {
+  require query.is_sound() and looks_back(backward, query) and rival.rest.size > 0
+  require rival.can_finish(query.network, query.trip)
 
-  spec later =
-    reversed_position(node_after(steps[0]), level + level_change(steps[0]), steps[1..], backward)
-  spec undoing = reversed_step(steps[0], later)
-  claim may_take(later, undoing, backward) and 0 <= node < backward.network.node_count()
-  claim after_step(later, undoing, backward) == reversed_position(node, level, steps, backward)
+  spec later = reversed_position(after_next_step(rival, query), backward)
+  spec undoing = reversed_step(rival.rest[0], later)
+  claim may_take(later, undoing, backward) and 0 <= rival.node < backward.network.node_count()
+  claim after_step(later, undoing, backward) == reversed_position(rival, backward)
 }
 
 proof fn going_on_stays_beyond(query: Query, rival: Position, step: Step, reach: Reach) {

@@ -4,7 +4,7 @@
 // rival, it tracks the rival's next step too. So either the rival is settled all the way, and its
 // finish has been tried, or somewhere it's waiting in the queue, behind the best finish.
 import ./finish { Finish, beats, has_arrived }
-import ./forecast { Ending, Forecast }
+import ./forecast { Forecast }
 import ./frontier { Frontier }
 import ./label { Label }
 import ./position { Position }
@@ -60,6 +60,12 @@ pub spec fn after_step(rival: Position, step: Step, query: Query) -> Position {
   }
 }
 
+// Where a rival is once it has taken the first of the steps that it has left, if any.
+pub spec fn after_next_step(rival: Position, query: Query) -> Position {
+  step = rival.rest.first() else return rival
+  after_step(Position { ..rival, rest: rival.rest[1..] }, step, query)
+}
+
 // The station that the search counts charges a rival just what its purchase costs. If there's none,
 // the rival has bought nothing, or paid more than any budget.
 pub proof fn stations_count_time(query: Query, node: Size) {
@@ -99,41 +105,25 @@ pub proof fn no_plan_beats(best: Finish?, frontier: Frontier, query: Query) {
         and is_no_worse(total, link.label.stops, query.cost_of(steps), stop_count(steps))
     }
   } by {
-    no_ending_beats(best, frontier, query, start_of(query, steps), steps)
+    no_rival_beats(best, frontier, query, start_of(query, steps))
   }
 }
 
-proof fn no_ending_beats(
-  best: Finish?,
-  frontier: Frontier,
-  query: Query,
-  rival: Position,
-  steps: [Step],
-) {
-  require query.is_sound() and is_closed(frontier, best, query) and frontier.is_led_by(best, query)
-  require frontier.tracks(rival, query) and rival.rest == steps
-  require can_finish(query.network, query.trip, rival.node, rival.level, steps)
-  require is_within_limit(query.trip, rival.stops + stop_count(steps))
-  require rival.paid + query.cost_of(steps) <= query.budget
-  claim best is some(Finish { link, total })
-    and is_no_worse(
-      total,
-      link.label.stops,
-      rival.paid + query.cost_of(steps),
-      rival.stops + stop_count(steps),
-    )
-  decreases steps.size
+proof fn no_rival_beats(best: Finish?, frontier: Frontier, query: Query, rival: Position) {
+  spec rival_total = rival.paid + query.cost_of(rival.rest)
 
-  if frontier.is_settled(rival, query) and not steps.is_empty() {
-    no_ending_beats(
-      best,
-      frontier,
-      query,
-      after_step(Position { ..rival, rest: steps[1..] }, steps[0], query),
-      steps[1..],
-    )
+  require query.is_sound() and is_closed(frontier, best, query) and frontier.is_led_by(best, query)
+  require frontier.tracks(rival, query) and query.gets_there(rival) and rival_total <= query.budget
+
+  claim best is some(Finish { link, total })
+    and is_no_worse(total, link.label.stops, rival_total, rival.stops + stop_count(rival.rest))
+
+  decreases rival.rest.size
+
+  if frontier.is_settled(rival, query) and not rival.rest.is_empty() {
+    no_rival_beats(best, frontier, query, after_next_step(rival, query))
   } else {
-    has_hope(query, rival, steps)
+    has_hope(query, rival)
   }
 }
 
@@ -152,27 +142,19 @@ pub proof fn labels_make_forecast(
     and frontier.serves(query)
   claim forecast.is_sound(query.network, query.trip)
 
-  prove every ending: Ending {
+  prove every rival: Position {
     every label: Label {
-      if 0 <= ending.node < forecast.labels.size
-          and forecast.labels[ending.node].has(label)
-          and ending.level <= label.top_level
-          and can_finish(query.network, query.trip, ending.node, ending.level, ending.steps) {
-        label.exact_cost_at(ending.level) + query.cost_of(ending.steps) >= best.total
+      if 0 <= rival.node < forecast.labels.size
+          and forecast.labels[rival.node].has(label)
+          and rival.level <= label.top_level
+          and rival.can_finish(query.network, query.trip) {
+        label.exact_cost_at(rival.level) + query.cost_of(rival.rest) >= best.total
       }
     }
   } by {
-    spec paid = label.exact_cost_at(ending.level)
-    spec rival = Position {
-      node: ending.node,
-      level: ending.level,
-      stops: label.stops,
-      paid,
-      rest: ending.steps,
-    }
-
-    if paid + query.cost_of(ending.steps) <= query.budget {
-      no_ending_beats(best, frontier, query, rival, ending.steps)
+    spec paid = label.exact_cost_at(rival.level)
+    if paid + query.cost_of(rival.rest) <= query.budget {
+      no_rival_beats(best, frontier, query, Position { ..rival, stops: label.stops, paid })
     }
   }
 }
@@ -190,64 +172,51 @@ pub proof fn no_road_is_shorter(best: Finish, frontier: Frontier, query: Query) 
           <= query.trip.reserve + total_consumption(steps) - query.trip.start_level
     }
   } by {
-    no_ending_is_shorter(best, frontier, query, start_of(query, steps), steps)
+    no_rival_is_shorter(best, frontier, query, start_of(query, steps))
   }
 }
 
-proof fn no_ending_is_shorter(
-  best: Finish,
-  frontier: Frontier,
-  query: Query,
-  rival: Position,
-  steps: [Step],
-) {
+proof fn no_rival_is_shorter(best: Finish, frontier: Frontier, query: Query, rival: Position) {
   require query.is_sound() and is_closed(frontier, best, query) and frontier.is_led_by(best, query)
-  require frontier.tracks(rival, query) and rival.rest == steps
-  require can_finish(query.network, query.trip, rival.node, rival.level, steps)
-  require rival.stops == 0 and stop_count(steps) == 0
-  require rival.paid + query.cost_of(steps) == best.total <= query.budget
+  require frontier.tracks(rival, query) and rival.can_finish(query.network, query.trip)
+  require rival.stops == 0 and stop_count(rival.rest) == 0
+  require rival.paid + query.cost_of(rival.rest) == best.total <= query.budget
   claim best.link.label.stops == 0
     and query.shortfall_of(best.link.label)
-      <= query.trip.reserve + total_consumption(steps) - rival.level
-  decreases steps.size
+      <= query.trip.reserve + total_consumption(rival.rest) - rival.level
+  decreases rival.rest.size
 
-  if frontier.is_settled(rival, query) and not steps.is_empty() {
-    no_ending_is_shorter(
-      best,
-      frontier,
-      query,
-      after_step(Position { ..rival, rest: steps[1..] }, steps[0], query),
-      steps[1..],
-    )
+  if frontier.is_settled(rival, query) and not rival.rest.is_empty() {
+    no_rival_is_shorter(best, frontier, query, after_next_step(rival, query))
   } else {
-    has_hope(query, rival, steps)
+    has_hope(query, rival)
   }
 }
 
 // No estimate rules out a rival that can finish within the budget and the stop limit.
-proof fn has_hope(query: Query, rival: Position, steps: [Step]) {
-  require query.is_sound() and can_finish(query.network, query.trip, rival.node, rival.level, steps)
-  require is_within_limit(query.trip, rival.stops + stop_count(steps))
-  require rival.rest == steps and rival.paid + query.cost_of(steps) <= query.budget
-  claim not query.is_hopeless(rival)
-    and query.least_total_of(rival) <= rival.paid + query.cost_of(steps)
-  claim total_consumption(steps) >= query.distance_from(rival.node)
+proof fn has_hope(query: Query, rival: Position) {
+  spec rival_total = rival.paid + query.cost_of(rival.rest)
 
-  bounds_hold(query, rival, steps)
+  require query.is_sound() and query.gets_there(rival) and rival_total <= query.budget
+
+  claim not query.is_hopeless(rival) and query.least_total_of(rival) <= rival_total
+  claim total_consumption(rival.rest) >= query.distance_from(rival.node)
+
+  bounds_hold(query, rival)
 }
 
 // Any way of finishing costs as much as the estimate, and has enough stops to cover the distance.
-pub proof fn bounds_hold(query: Query, rival: Position, steps: [Step]) {
-  require query.is_sound() and can_finish(query.network, query.trip, rival.node, rival.level, steps)
-  claim query.least_rest_of(rival.node, rival.level) <= query.cost_of(steps)
-  claim rival.level + stop_count(steps) * (query.trip.tank - query.trip.reserve)
+pub proof fn bounds_hold(query: Query, rival: Position) {
+  require query.is_sound() and rival.can_finish(query.network, query.trip)
+  claim query.least_rest_of(rival.node, rival.level) <= query.cost_of(rival.rest)
+  claim rival.level + stop_count(rival.rest) * (query.trip.tank - query.trip.reserve)
     >= query.level_needed(rival.node)
-  claim total_consumption(steps) >= query.distance_from(rival.node)
-  decreases steps.size
+  claim total_consumption(rival.rest) >= query.distance_from(rival.node)
+  decreases rival.rest.size
 
-  if steps.first() is some(step) {
+  if rival.rest.first() is some(step) {
     one_step_keeps_bounds(query, rival, step)
-    bounds_hold(query, after_step(rival, step, query), steps[1..])
+    bounds_hold(query, after_next_step(rival, query))
   }
 }
 

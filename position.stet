@@ -1,12 +1,18 @@
 // For the proof that no plan is better than the one found. That follows any rival plan step by
 // step, and shows that at each point the search has a label that's doing at least as well.
 import ./label { Label }
-import ./network { Road, Station }
-import ./rules { is_no_worse }
+import ./network { Network, Road, Station }
+import ./rules { can_finish, is_no_worse }
 import ./trip { Step, Trip }
 
-// Where a rival plan has got to, and the steps by which it means to finish.
+// Where a rival plan has got to, and the steps by which it means to finish. As a spec type, it can
+// have any number of them.
 pub spec data Position { node: Int, level: Int, stops: Int, paid: Int, rest: List<Step> }
+
+// Whether the rest of its steps get to the destination with enough, whatever the stop limit.
+pub spec fn Position.can_finish(self, network: Network, trip: Trip) -> Bool {
+  can_finish(network, trip, @node, @level, @rest)
+}
 
 pub spec fn Position.after_driving(self, road: Road, fee: Int) -> Position {
   Position { ..self, node: road.to, level: @level - road.consumption, paid: @paid + fee }

@@ -171,8 +171,7 @@ pub spec fn Query.is_hopeless(self, rival: Position) -> Bool {
 }
 
 pub spec fn Query.gets_there(self, rival: Position) -> Bool {
-  can_finish(@network, @trip, rival.node, rival.level, rival.rest)
-    and is_within_limit(@trip, rival.stops + stop_count(rival.rest))
+  rival.can_finish(@network, @trip) and is_within_limit(@trip, rival.stops + stop_count(rival.rest))
 }
 
 // Whether a rival has hope, and a label covers it from this level up.

@@ -3,8 +3,8 @@
 // A stop may be dear, or far from the best roads. A search that only found that out when it ran
 // short would first try each mix of roads that costs less extra.
 import ./bounds { Bounds, Measure, Prices, are_all_relaxed, shortened }
-import ./forecast { Ending }
 import ./network { Amount, Network, Road, Station }
+import ./position { Position }
 import ./rules { can_finish, level_change, total_bought, total_cost }
 import ./tradeoff { Tradeoff }
 import ./trip { Step, Trip }
@@ -67,21 +67,19 @@ pub fn StopCosts.of(network: Network, bounds: Bounds, trip: Trip) -> StopCosts? 
   }
 
   costs = StopCosts { by_last_stop, markups, shortage, tradeoff }
-  prove every ending: Ending {
-    if can_finish(network, trip, ending.node, ending.level, ending.steps) {
-      costs.holds_for(ending, bounds, trip)
-    }
+  prove every rival: Position {
+    if rival.can_finish(network, trip) { costs.holds_for(rival, bounds, trip) }
   } by {
-    if can_finish(network, trip, ending.node, ending.level, ending.steps) {
+    if rival.can_finish(network, trip) {
       tables_hold(
         tables,
         network,
         bounds,
         trip,
-        ending.node,
-        ending.level,
-        ending.steps,
-        costs.markups.get(ending.node) else 0,
+        rival.node,
+        rival.level,
+        rival.rest,
+        costs.markups.get(rival.node) else 0,
       )
     }
   }
@@ -153,10 +151,8 @@ pub spec fn StopCosts.exact_cost_from(self, node: Int, shortage: Int) -> Int {
 
 // Whether they never overestimate, which is all that the answers rely on.
 pub spec fn StopCosts.is_sound(self, network: Network, bounds: Bounds, trip: Trip) -> Bool {
-  @fits(network) and @tradeoff.is_sound(network, bounds, trip) and every ending: Ending {
-    if can_finish(network, trip, ending.node, ending.level, ending.steps) {
-      @holds_for(ending, bounds, trip)
-    }
+  @fits(network) and @tradeoff.is_sound(network, bounds, trip) and every rival: Position {
+    if rival.can_finish(network, trip) { @holds_for(rival, bounds, trip) }
   }
 }
 
@@ -168,12 +164,11 @@ pub spec fn StopCosts.fits(self, network: Network) -> Bool {
     }
 }
 
-pub spec fn StopCosts.holds_for(self, ending: Ending, bounds: Bounds, trip: Trip) -> Bool {
-  bought = total_bought(ending.steps)
-  bought >= max(shortage_at(ending.node, ending.level, bounds, trip), 0)
+pub spec fn StopCosts.holds_for(self, rival: Position, bounds: Bounds, trip: Trip) -> Bool {
+  bought = total_bought(rival.rest)
+  bought >= max(shortage_at(rival.node, rival.level, bounds, trip), 0)
     and (bought == 0
-      or @exact_cost_from(ending.node, bought)
-        <= full_cost(ending.level, ending.steps, bounds, trip))
+      or @exact_cost_from(rival.node, bought) <= full_cost(rival.level, rival.rest, bounds, trip))
 }
 
 // By the route that uses least.
@@ -213,7 +208,7 @@ spec fn allows_stop(
     <= (onward.get(node) else 0) + station.full_fee(prices.time) + markup * amount
 }
 
-// The lists that StopCosts.of works out. The rest of this file shows why they hold for any ending.
+// The lists that StopCosts.of works out. The rest of this file shows why they hold for any rival.
 spec data Tables {
   prices: Prices,
   direct: List<Amount>,

@@ -3,8 +3,8 @@
 // The route that uses least is dear in tolls and time, and the cheapest uses more. The bounds allow
 // a plan the best of both. Pricing the fuel higher shows how much of each it has to give up.
 import ./bounds { Bounds, Measure, Prices, are_lower_bounds, distances_to }
-import ./forecast { Ending }
 import ./network { Amount, Network }
+import ./position { Position }
 import ./rules { can_finish, level_change, node_after, total_bought }
 import ./stop_costs { by_a_stop, full_cost, is_by_a_stop }
 import ./trip { Step, Trip }
@@ -31,12 +31,12 @@ pub fn Tradeoff.new(network: Network, bounds: Bounds, trip: Trip, wanted: Amount
     direct,
   }
 
-  prove every ending: Ending {
-    if can_finish(network, trip, ending.node, ending.level, ending.steps) {
-      tradeoff.holds_for(ending.node, ending.level, ending.steps, bounds, trip)
+  prove every rival: Position {
+    if rival.can_finish(network, trip) {
+      tradeoff.holds_for(rival.node, rival.level, rival.rest, bounds, trip)
     }
   } by {
-    tradeoff_holds(tradeoff, prices, network, bounds, trip, ending.node, ending.level, ending.steps)
+    tradeoff_holds(tradeoff, prices, network, bounds, trip, rival.node, rival.level, rival.rest)
   }
 
   tradeoff
@@ -44,9 +44,9 @@ pub fn Tradeoff.new(network: Network, bounds: Bounds, trip: Trip, wanted: Amount
 
 // Whether the costs never overestimate, which is all that the answers rely on.
 pub spec fn Tradeoff.is_sound(self, network: Network, bounds: Bounds, trip: Trip) -> Bool {
-  @fits(network) and every ending: Ending {
-    if can_finish(network, trip, ending.node, ending.level, ending.steps) {
-      @holds_for(ending.node, ending.level, ending.steps, bounds, trip)
+  @fits(network) and every rival: Position {
+    if rival.can_finish(network, trip) {
+      @holds_for(rival.node, rival.level, rival.rest, bounds, trip)
     }
   }
 }
