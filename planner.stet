@@ -182,7 +182,7 @@ spec fn has_more_room(trip: Trip, other: Trip) -> Bool {
   other.tank >= trip.tank and other == Trip { ..trip, tank: other.tank, max_stops: other.max_stops }
 }
 
-proof fn more_room_keeps_ending(
+proof fn more_room_keeps_steps(
   network: Network,
   trip: Trip,
   other: Trip,
@@ -201,7 +201,7 @@ proof fn more_room_keeps_plans(network: Network, trip: Trip, other: Trip) {
       can_finish(network, other, trip.origin, trip.start_level, steps)
     }
   } by {
-    more_room_keeps_ending(network, trip, other, trip.origin, trip.start_level, steps)
+    more_room_keeps_steps(network, trip, other, trip.origin, trip.start_level, steps)
   }
 }
 

@@ -387,11 +387,11 @@ proof fn plans_carry_over(network: Network, other: Network, trip: Trip, time_pri
       rules.has_plan(other, Trip { ..trip, time_price })
     }
   } by {
-    endings_carry_over(network, other, trip, time_price, trip.origin, trip.start_level, steps)
+    steps_carry_over(network, other, trip, time_price, trip.origin, trip.start_level, steps)
   }
 }
 
-proof fn endings_carry_over(
+proof fn steps_carry_over(
   network: Network,
   other: Network,
   trip: Trip,
@@ -407,8 +407,8 @@ proof fn endings_carry_over(
   claim rules.stop_count(twins) == rules.stop_count(steps)
 
   if steps.first() is some(step) {
-    steps_carry_over(network, other, node, level, step)
-    endings_carry_over(
+    step_carries_over(network, other, node, level, step)
+    steps_carry_over(
       network,
       other,
       trip,
@@ -420,7 +420,7 @@ proof fn endings_carry_over(
   }
 }
 
-proof fn steps_carry_over(network: Network, other: Network, node: Int, level: Int, step: Step) {
+proof fn step_carries_over(network: Network, other: Network, node: Int, level: Int, step: Step) {
   require offers_all_of(other, network) and rules.can_take(network, node, level, step)
 
   spec twin = on_terms_of(other, step)

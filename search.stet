@@ -1,5 +1,5 @@
 // Finds the best plan by an A* search, with several labels for each node.
-import ./ending { all_numbers, crossed_off, has_open_labels, settling_crosses_one_off }
+import ./termination { all_numbers, crossed_off, has_open_labels, settling_crosses_one_off }
 import ./finish { Finish }
 import ./forecast { Forecast }
 import ./frontier { Frontier, is_covered }
@@ -41,7 +41,7 @@ pub fn Search.advance(edit self, query: Query, hints: Hints, work: Int = Int.max
 
   spec var open = all_numbers()
   while @trail.size < work {
-    // ending.stet says what these numbers are.
+    // termination.stet says what these numbers are.
     decreases open.size
 
     // Each label that could still be settled has its number left.
