@@ -1,7 +1,7 @@
 // A label at the destination may end the trip, if its last stop can supply the end level. That can
 // cost more than going on for cheaper fuel and coming back, so the first one isn't always the best.
 import ./network { Amount }
-import ./position { Position, covers }
+import ./position { Position, is_covered }
 import ./query { Query }
 import ./trail { Link }
 
@@ -32,9 +32,7 @@ pub fn better_of(take best: Finish?, link: Link, query: Query) -> Finish? {
   }
 
   claim every rival: Position {
-    is_finished = rival.node == link.label.node
-      and covers(link.label, rival, query.trip)
-      and has_arrived(rival, query)
+    is_finished = is_covered(rival, link.label, query.trip) and has_arrived(rival, query)
     if is_finished or beats(best, rival, query) { beats(result, rival, query) }
   }
 
@@ -47,9 +45,7 @@ fn Finish.at(link: Link, query: Query) -> Finish? {
   proved require query.is_sound() and query.admits(link.label)
   claim if result is some(found) { found.link == link and found.is_true(query) }
   claim every rival: Position {
-    if rival.node == link.label.node
-        and covers(link.label, rival, query.trip)
-        and has_arrived(rival, query) {
+    if is_covered(rival, link.label, query.trip) and has_arrived(rival, query) {
       beats(result, rival, query)
     }
   }

@@ -5,9 +5,9 @@
 // less the label's cost. Of that, the surcharges can only account for one at each stop that's left.
 import ./label { Label }
 import ./network { Amount, Network }
-import ./position { Position, covers }
-import ./rules { can_finish, is_within_limit, stop_count, total_cost }
-import ./trip { Step, Trip }
+import ./position { Position, is_covered }
+import ./rules { is_within_limit, stop_count, total_cost }
+import ./trip { Trip }
 
 // The labels are those that the search settled at each node. Their costs include the surcharges, as
 // the total does.
@@ -75,9 +75,7 @@ pub spec fn Forecast.rules_out_below(
   budget: Int,
 ) -> Bool {
   every rival: Position {
-    if rival.node == label.node
-        and covers(label, rival, trip)
-        and max(rival.level, label.level) < level {
+    if is_covered(rival, label, trip) and max(rival.level, label.level) < level {
       @rules_out(rival, trip, budget)
     }
   }

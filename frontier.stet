@@ -3,7 +3,7 @@ import ./finish { Finish, beats }
 import ./hints { Hints }
 import ./label { Label, are_in_order }
 import ./network { Amount }
-import ./position { Position, covers }
+import ./position { Position, covers, is_covered }
 import ./query { Query }
 import ./trail { Link }
 
@@ -30,7 +30,7 @@ pub fn Frontier.offer(edit self, link: Link, query: Query, hints: Hints) {
   proved require @serves(query) and hints.suit(query) and query.admits(link.label)
   claim @serves(query) and @extends(old self, query)
   claim every rival: Position {
-    if is_covered(rival, link.label, query) { @tracks(rival, query) }
+    if is_covered(rival, link.label, query.trip) { @tracks(rival, query) }
   }
 
   claim every other: Link {
@@ -59,7 +59,7 @@ pub fn Frontier.settle_next(edit self, query: Query, hints: Hints) -> Link? {
   claim every rival: Position {
     @is_settled(rival, query)
       == ((old self).is_settled(rival, query)
-        or (result is some(link) and is_covered(rival, link.label, query)))
+        or (result is some(link) and is_covered(rival, link.label, query.trip)))
   }
 
   claim every link: Link {
@@ -120,7 +120,7 @@ fn Frontier.estimate(self, label: Label, query: Query, hints: Hints) -> Amount? 
   claim if result is not none { not @rules_out(label) }
 
   claim every rival: Position {
-    if is_covered(rival, label, query) {
+    if is_covered(rival, label, query.trip) {
       @is_settled(rival, query)
         or query.is_hopeless(rival)
         or (result is some(total) and query.is_ahead_of(rival, total, label.stops))
@@ -164,10 +164,6 @@ pub spec fn Frontier.holds(self, link: Link) -> Bool {
   any entry in @queue.items() { entry.link == link }
 }
 
-pub spec fn is_covered(rival: Position, label: Label, query: Query) -> Bool {
-  rival.node == label.node and covers(label, rival, query.trip)
-}
-
 pub spec fn Frontier.is_settled(self, rival: Position, query: Query) -> Bool {
   0 <= rival.node < @settled.size
     and any label in @settled[rival.node] { covers(label, rival, query.trip) }
@@ -176,7 +172,7 @@ pub spec fn Frontier.is_settled(self, rival: Position, query: Query) -> Bool {
 // Whether the search has a label that's doing as well as a rival, or has no need of one.
 pub spec fn Frontier.tracks(self, rival: Position, query: Query) -> Bool {
   @is_settled(rival, query) or query.is_hopeless(rival) or any entry in @queue.items() {
-    is_covered(rival, entry.link.label, query)
+    is_covered(rival, entry.link.label, query.trip)
       and query.is_ahead_of(rival, entry.estimate, entry.link.label.stops)
   }
 }

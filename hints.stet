@@ -5,7 +5,7 @@ import ./label { Label }
 import ./lookahead { Lookahead }
 import ./network { Amount }
 import ./optimality { bounds_hold }
-import ./position { Position, buying_early_saves_nothing, covers }
+import ./position { Position, buying_early_saves_nothing, is_covered }
 import ./query { Query }
 import ./stop_costs { StopCosts }
 
@@ -21,7 +21,7 @@ pub fn Hints.first_hopeful_level(self, label: Label, query: Query) -> Amount? {
   proved require query.is_sound() and @suit(query) and query.admits(label)
   claim if result is some(level) { label.level <= level <= label.top_level }
   claim every rival: Position {
-    if rival.node == label.node and covers(label, rival, query.trip) {
+    if is_covered(rival, label, query.trip) {
       query.is_hopeless(rival) or (result is some(level) and level <= max(rival.level, label.level))
     }
   } by {

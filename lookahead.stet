@@ -11,7 +11,7 @@ import ./network { Amount }
 import ./optimality { after_next_step, after_step, is_closed, may_take, one_step_keeps_bounds }
 import ./position { Position, can_get, covers }
 import ./query { Query }
-import ./rules { can_finish, is_within_limit, level_change, node_after, stop_count }
+import ./rules { is_within_limit, stop_count }
 import ./trip { Purchase, Step, Trip }
 
 // The query is for the reversed trip, and the labels are those that it settled at each node.

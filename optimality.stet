@@ -10,8 +10,7 @@ import ./label { Label }
 import ./position { Position }
 import ./query { Query }
 import ./rules {
-  can_finish, can_take, is_no_worse, is_valid_plan, is_within_limit, level_change, step_cost,
-  stop_count, total_consumption,
+  can_take, is_no_worse, is_valid_plan, level_change, step_cost, stop_count, total_consumption,
 }
 import ./trip { Purchase, Step }
 

@@ -5,7 +5,7 @@ import ./network { Amount, Network }
 import ./query { Goal, Query }
 import ./rules {
   can_finish, has_plan, is_best_plan, is_every_total_too_large, is_most_direct, is_right_plan,
-  is_smallest_tank, is_valid_plan,
+  is_smallest_tank,
 }
 import ./search { Found }
 import ./steering

@@ -30,6 +30,11 @@ pub spec fn covers(label: Label, position: Position, trip: Trip) -> Bool {
     and (trip.max_stops is none or label.stops <= position.stops)
 }
 
+// Whether a label is at a rival's node, and covers it.
+pub spec fn is_covered(rival: Position, label: Label, trip: Trip) -> Bool {
+  rival.node == label.node and covers(label, rival, trip)
+}
+
 pub spec fn is_as_good_at(label: Label, other: Label, level: Int, trip: Trip) -> Bool {
   is_no_worse(label.exact_cost_at(level), label.stops, other.exact_cost_at(level), other.stops)
     and (trip.max_stops is none or label.stops <= other.stops)

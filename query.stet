@@ -3,8 +3,10 @@ import ./bounds { Bounds }
 import ./frontier { Reach }
 import ./label { Label }
 import ./network { Amount, Network, Road, Station }
-import ./position { Position, being_ahead_gets_more, buying_early_saves_nothing, can_get, covers }
-import ./rules { can_finish, is_no_worse, is_within_limit, stop_count, total_cost }
+import ./position {
+  Position, being_ahead_gets_more, buying_early_saves_nothing, can_get, is_covered,
+}
+import ./rules { is_no_worse, is_within_limit, stop_count, total_cost }
 import ./trip { Step, Trip }
 
 pub type Goal =
@@ -176,8 +178,7 @@ pub spec fn Query.gets_there(self, rival: Position) -> Bool {
 
 // Whether a rival has hope, and a label covers it from this level up.
 pub spec fn Query.has_rival(self, label: Label, level: Int, rival: Position) -> Bool {
-  rival.node == label.node
-    and covers(label, rival, @trip)
+  is_covered(rival, label, @trip)
     and level <= max(rival.level, label.level)
     and not @is_hopeless(rival)
 }

@@ -2,7 +2,7 @@
 import ./termination { all_numbers, crossed_off, has_open_labels, settling_crosses_one_off }
 import ./finish { Finish }
 import ./forecast { Forecast }
-import ./frontier { Frontier, is_covered }
+import ./frontier { Frontier }
 import ./hints { Hints }
 import ./label { Label }
 import ./lookahead { Lookahead, looks_back, paused_search_looks_ahead }
@@ -10,7 +10,7 @@ import ./optimality {
   is_closed, labels_make_forecast, no_plan_beats, no_road_is_shorter, stations_count_time,
   tracks_next_steps,
 }
-import ./position { Position }
+import ./position { Position, is_covered }
 import ./query { Query }
 import ./rules {
   has_no_odd_amounts, is_done_at_start, is_most_direct, is_no_worse, is_valid_plan, stop_count,
@@ -108,13 +108,15 @@ fn offer_next_steps(edit frontier: Frontier, trail: [Link], query: Query, hints:
     and trail[trail.size - 1].label.stops < trail.size
   proved require has_true_links(frontier, trail, query)
   proved require every rival: Position {
-    if is_covered(rival, trail[trail.size - 1].label, query) { frontier.is_settled(rival, query) }
+    if is_covered(rival, trail[trail.size - 1].label, query.trip) {
+      frontier.is_settled(rival, query)
+    }
   }
 
   claim frontier.serves(query)
   claim has_true_links(frontier, trail, query) and frontier.extends(old frontier, query)
   claim every rival: Position {
-    if is_covered(rival, trail[trail.size - 1].label, query) {
+    if is_covered(rival, trail[trail.size - 1].label, query.trip) {
       tracks_next_steps(frontier, rival, query)
     }
   }
@@ -125,7 +127,7 @@ fn offer_next_steps(edit frontier: Frontier, trail: [Link], query: Query, hints:
   for at, road in roads {
     invariant every rival: Position {
       every done in roads[..at] {
-        if is_covered(rival, label, query)
+        if is_covered(rival, label, query.trip)
             and rival.level - done.consumption >= query.trip.reserve {
           frontier.tracks(rival.after_driving(done, query.fee_of(done)), query)
         }

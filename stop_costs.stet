@@ -2,7 +2,7 @@
 //
 // A stop may be dear, or far from the best roads. A search that only found that out when it ran
 // short would first try each mix of roads that costs less extra.
-import ./bounds { Bounds, Measure, Prices, are_all_relaxed, shortened }
+import ./bounds { Bounds, Prices, are_all_relaxed, shortened }
 import ./network { Amount, Network, Road, Station }
 import ./position { Position }
 import ./rules { can_finish, level_change, total_bought, total_cost }

@@ -6,7 +6,7 @@ import ./rules {
   can_finish, can_take, has_no_odd_amounts, is_valid_plan, just_enough, level_change, node_after,
   stop_count, total_consumption,
 }
-import ./trip { Purchase, Step, Trip }
+import ./trip { Purchase, Step }
 
 // A label, and the position in the trail of the one that it came from, by one road or one stop.
 pub data Link { label: Label, previous: Size? }

@@ -1,5 +1,5 @@
 // Worked examples of trips that have to end with some level.
-import fillup { Network, Plan, Purchase, Road, TotalTooLarge, Trip, plan_trip }
+import fillup { Network, Plan, Road, TotalTooLarge, Trip, plan_trip }
 
 const most = Int.max_value()
 
