@@ -1,7 +1,7 @@
+import ./backward { Backward }
 import ./bounds { Bounds }
 import ./hints { Hints }
 import ./network { Network }
-import ./search { Search }
 
 // Fuel costs 1 at the origin and 9 at the destination, and the road between them uses 4.
 fn cheap_then_dear() -> Network {
@@ -17,20 +17,12 @@ const to_end_full = Trip { origin: 0, destination: 1, tank: 10, start_level: 2, 
 // The estimate for the start, after the backward search has settled this many labels.
 fn estimate_after(work: Int) -> i128 {
   (network, trip) = (cheap_then_dear(), to_end_full)
-  (bounds, reversed) = (Bounds(network, 1), network.reversed())
-  reversed_bounds = Bounds(reversed, 0)
+  bounds = Bounds(network, 1)
   query = Query { network, bounds, trip, goal: :cheapest_plan }
-  backward = Query {
-    network: reversed,
-    bounds: reversed_bounds,
-    trip: trip.reversed(),
-    goal: :cheapest_plan,
-    takes_hints: false,
-  }
-
-  var from_end = Search(backward)
-  _ = from_end.advance(backward, Hints {}, work)
-  from_end.lookahead(backward).least_total(Label.at_origin(trip), trip.start_level, query)
+  var backward = Backward(query, max_stops: none)
+  _ = backward.search_for_costs(work)
+  ahead = backward.added_to(Hints {}).costs_ahead else panic("there should be a lookahead")
+  ahead.least_total(Label.at_origin(trip), trip.start_level, query)
 }
 
 test "the estimate rises from the lowest price to the real cost, as the backward search goes on" {

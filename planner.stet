@@ -51,7 +51,7 @@ pub fn Planner.cheapest_plan(self, trip: Trip, fewest_stops: Size) -> Plan? {
 
   if trip.max_stops is some(limit)
       and @is_long_and_tight(limit, fewest_stops)
-      and steering.try_from_the_end(@query(trip, :cheapest_plan), limit) is some(found) {
+      and steering.try_from_the_end(@query(trip, :cheapest_plan)) is some(found) {
     return found.plan
   }
 

@@ -1,13 +1,12 @@
 // Runs a search, and works out hints for it once it has done enough work to be worth them. Work is
 // counted in settled labels.
-import ./bounds { Bounds }
+import ./backward { Backward, can_look_back }
 import ./forecast { Forecast }
 import ./hints { Hints }
-import ./network { Amount, Network }
-import ./query { Goal, Query }
+import ./network { Amount }
+import ./query { Query }
 import ./search { Found, Search, is_answer }
 import ./stop_costs { StopCosts }
-import ./trip { Trip }
 
 // A search that has settled this many labels for each node is a slow one.
 const many_labels_each = 8
@@ -41,28 +40,22 @@ pub fn best_plan(query: Query, forecast: read Forecast? = none) -> Found? {
 // Starts with a search from the destination that has no stop limit, which rules out most of the
 // labels that a limit adds. It gives up and returns none if that search is slow, or if its plan has
 // so many more stops than the limit that it's a poor guide.
-pub fn try_from_the_end(
-  query: Query,
-  limit: Amount,
-  labels_each: Int = many_labels_each,
-) -> Found? {
+pub fn try_from_the_end(query: Query, labels_each: Int = many_labels_each) -> Found? {
   proved require query.is_sound() and query.takes_hints
   claim terminates
   claim result is none or is_answer(result, query)
 
+  limit = try query.trip.max_stops
   if not can_look_back(query) { return none }
-  reversal = Reversal.of(query)
-  (for_costs, for_stops) = (reversal.query(:cheapest_plan, none), reversal.query(:any_plan, none))
-  var costs = Search(for_costs)
+  var backward = Backward(query, max_stops: none)
   most_work = labels_each.saturating_mul(query.network.node_count())
-  if not costs.advance(for_costs, Hints {}, most_work) { return none }
-  stops_wanted = try costs.best_stops()
+  if not backward.search_for_costs(most_work) { return none }
+  stops_wanted = try backward.best_stops()
   if stops_wanted / 2 > limit { return none }
+  if stops_wanted > limit { backward.search_for_stops() }
 
-  var stops = Search(for_stops), search = Search(query)
-  if stops_wanted > limit { _ = stops.advance(for_stops, Hints {}) }
-  hints = Hints { costs_ahead: costs.lookahead(for_costs), stops_ahead: stops.lookahead(for_stops) }
-  _ = search.advance(query, hints)
+  var search = Search(query)
+  _ = search.advance(query, backward.added_to(Hints {}))
   search.into_found(query)
 }
 
@@ -73,42 +66,13 @@ fn finish_from_both_ends(edit search: Search, query: Query, hints: Hints, work_d
   proved require can_look_back(query)
   claim search.serves(query) and search.is_over(query)
 
-  reversal = Reversal.of(query)
-  for_costs = reversal.query(:cheapest_plan, query.trip.max_stops)
-  for_stops = reversal.query(:any_plan, none)
-  var costs = Search(for_costs), stops = Search(for_stops), work = work_done
-  if query.trip.max_stops is not none { _ = stops.advance(for_stops, Hints {}) }
+  var backward = Backward(query, query.trip.max_stops), work = work_done
+  if query.trip.max_stops is not none { backward.search_for_stops() }
   loop {
     decreases Int.max_value() - work
 
     work = work.saturating_add(work / 2 + 1)
-    _ = costs.advance(for_costs, Hints {}, work / 4)
-    better = Hints {
-      ..hints,
-      costs_ahead: costs.lookahead(for_costs),
-      stops_ahead: stops.lookahead(for_stops),
-    }
-
-    if search.advance(query, better, work) { return }
+    _ = backward.search_for_costs(work / 4)
+    if search.advance(query, backward.added_to(hints), work) { return }
   }
-}
-
-fn can_look_back(query: Query) -> Bool {
-  query.goal is :cheapest_plan and query.trip.end_level <= query.trip.tank
-}
-
-// What a search from the destination needs.
-data Reversal { network: Network, bounds: Bounds, trip: Trip }
-
-fn Reversal.of(query: Query) -> Reversal {
-  proved require query.is_sound() and can_look_back(query)
-
-  (network, trip) = (query.network.reversed(), query.trip.reversed())
-  bounds = Bounds.at_price(network, trip.destination, trip.time_price, query.bounds.lowest_price)
-  Reversal { network, bounds, trip }
-}
-
-fn Reversal.query(self, goal: Goal, max_stops: Int?) -> Query {
-  trip = Trip { ..@trip, max_stops }
-  Query { network: @network, bounds: @bounds, trip, goal, takes_hints: false }
 }

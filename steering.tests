@@ -1,4 +1,6 @@
 import random
+import ./bounds { Bounds }
+import ./network { Network }
 import ./trip { Trip }
 
 // Most roads join nearby nodes, and some lead only one way.
@@ -52,8 +54,24 @@ fn compare_with_one_end(seed: Int) {
   best = score(alone.into_found(query))
   expect score(helped.into_found(query)) == best
 
-  // With these numbers it never gives up.
-  expect score(try_from_the_end(query, Int.max_value(), labels_each: Int.max_value())) == best
+  // These are the steps of try_from_the_end, which would give up on some of the trips.
+  var backward = Backward(query, max_stops: none)
+  expect backward.search_for_costs(Int.max_value())
+  expect score_with(backward, query) == best
+  backward.search_for_stops()
+  expect score_with(backward, query) == best
+
+  is_good_guide =
+    trip.max_stops is some(limit) and backward.best_stops() is some(stops) and stops / 2 <= limit
+  expect best is none or backward.best_stops() is not none
+  expect score(try_from_the_end(query, labels_each: Int.max_value()))
+    == if is_good_guide { best } else { none }
+}
+
+fn score_with(backward: Backward, query: Query) -> (Int, Int)? {
+  var search = Search(query)
+  expect search.advance(query, backward.added_to(Hints {}))
+  score(search.into_found(query))
 }
 
 test "searching from both ends changes no answer, on a fixed set of trips" {
@@ -74,7 +92,7 @@ test "the search from the end gives up if it's slow, or wants far more stops tha
   bounds = Bounds(network, 6)
   trip = Trip { origin: 0, destination: 6, tank: 6, start_level: 0, max_stops: 3 }
   query = Query { network, bounds, trip, goal: :cheapest_plan }
-  expect score(try_from_the_end(query, 3)) == (2 * (6 + 4 + 2), 3)
-  expect try_from_the_end(query, 3, labels_each: 1) is none
-  expect try_from_the_end(Query { ..query, trip: Trip { ..trip, max_stops: 2 } }, 2) is none
+  expect score(try_from_the_end(query)) == (2 * (6 + 4 + 2), 3)
+  expect try_from_the_end(query, labels_each: 1) is none
+  expect try_from_the_end(Query { ..query, trip: Trip { ..trip, max_stops: 2 } }) is none
 }
