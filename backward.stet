@@ -21,7 +21,7 @@ pub fn can_look_back(query: Query) -> Bool {
 
 // The search for costs keeps to `max_stops`, which is the query's own limit or none.
 pub fn Backward.new(query: Query, max_stops: Int?) -> Backward {
-  proved require query.is_sound() and query.takes_hints and can_look_back(query)
+  proved require query.is_sound() and query.direction is :forward and can_look_back(query)
   proved require max_stops is none or max_stops == query.trip.max_stops
   claim result.serves(query)
 
@@ -73,7 +73,7 @@ fn Reversal.for_costs(self) -> Query {
     bounds: @bounds,
     trip: @trip,
     goal: :cheapest_plan,
-    takes_hints: false,
+    direction: :backward,
   }
 }
 

@@ -122,13 +122,13 @@ pub spec fn Hints.suit(self, query: Query) -> Bool {
 }
 
 spec fn is_forecast_for(forecast: Forecast, query: Query) -> Bool {
-  query.takes_hints
+  query.direction is :forward
     and query.goal is :cheapest_plan
     and forecast.is_sound(query.network, query.trip)
 }
 
 spec fn are_for(costs: StopCosts, query: Query) -> Bool {
-  query.takes_hints
+  query.direction is :forward
     and query.goal is not :any_plan
     and costs.is_sound(query.network, query.bounds, query.trip)
 }

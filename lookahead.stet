@@ -118,8 +118,8 @@ pub spec fn Lookahead.is_sound(self, query: Query) -> Bool {
 pub spec fn looks_back(backward: Query, query: Query) -> Bool {
   (trip, reversed) = (query.trip, backward.trip)
   backward.is_sound()
-    and query.takes_hints
-    and not backward.takes_hints
+    and query.direction is :forward
+    and backward.direction is :backward
     and backward.budget == Int.max_value()
     and backward.network.is_reverse_of(query.network)
     and reversed.origin == trip.destination
@@ -278,7 +278,7 @@ proof fn steps_can_be_undone(backward: Query, query: Query, rival: Position) {
 }
 
 proof fn going_on_stays_beyond(query: Query, rival: Position, step: Step, reach: Reach) {
-  require query.is_sound() and not query.takes_hints and may_take(rival, step, query)
+  require query.is_sound() and query.direction is :backward and may_take(rival, step, query)
   require rival.level >= query.trip.reserve and query.is_beyond(rival, reach)
   claim query.is_beyond(after_step(rival, step, query), reach)
 

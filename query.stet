@@ -16,6 +16,15 @@ pub type Goal =
   // The search adds this to each fee, so that it finds a plan with fewer stops.
   | surcharged(Amount)
 
+pub type Direction =
+  // The search is for a plan, so it only has to track rivals that can really finish. Hints say what
+  // finishing takes, and may rule out any others.
+  | forward
+  // The search is of a reversed trip, to give a forward one hints (backward.stet). It has to
+  // account for every way from a node to the real destination, whether or not that can be joined to
+  // the origin. So its rivals have no rest to be judged by, and it takes no hints.
+  | backward
+
 pub data Query {
   network: read Network,
   bounds: read Bounds,
@@ -23,8 +32,7 @@ pub data Query {
   goal: Goal,
   // The search ignores plans that cost more than this. A forecast lets it drop them early.
   budget: Amount = Int.max_value(),
-  // With none, the search's estimates come from the bounds alone.
-  takes_hints: Bool = true,
+  direction: Direction = :forward,
 }
 
 // A node's station, with the price and the fee that the search counts, which include its times.
@@ -158,16 +166,18 @@ pub spec fn Query.least_rest_of(self, node: Int, level: Int) -> Int {
   )
 }
 
-// A rival's total is at least this. Any true hint keeps to it.
+// A rival's total is at least this. Going forward, that counts what the rest of its steps really
+// cost, which no true hint exceeds. Going backward, it only counts the bounds.
 pub spec fn Query.least_total_of(self, rival: Position) -> Int {
   rest = @least_rest_of(rival.node, rival.level)
-  rival.paid + if @takes_hints { max(rest, @cost_of(rival.rest)) } else { rest }
+  rival.paid + if @direction is :forward { max(rest, @cost_of(rival.rest)) } else { rest }
 }
 
-// Whether a rival can't finish in the stops that it has left, or within the budget.
+// Whether a rival can't finish in the stops that it has left, or within the budget. Going forward,
+// it's judged by its own steps too. Going backward, only the bounds can rule it out.
 pub spec fn Query.is_hopeless(self, rival: Position) -> Bool {
   @least_total_of(rival) > @budget
-    or (@takes_hints and not @gets_there(rival))
+    or (@direction is :forward and not @gets_there(rival))
     or not is_within_limit(@trip, rival.stops)
     or not can_get(@trip, rival.level, rival.stops, @level_needed(rival.node))
 }

@@ -13,7 +13,7 @@ const many_labels_each = 8
 
 // Returns none if there's no plan within the budget.
 pub fn best_plan(query: Query, forecast: read Forecast? = none) -> Found? {
-  proved require query.is_sound() and query.takes_hints and Hints { forecast }.suit(query)
+  proved require query.is_sound() and query.direction is :forward and Hints { forecast }.suit(query)
   claim terminates
   claim is_answer(result, query)
 
@@ -41,7 +41,7 @@ pub fn best_plan(query: Query, forecast: read Forecast? = none) -> Found? {
 // labels that a limit adds. It gives up and returns none if that search is slow, or if its plan has
 // so many more stops than the limit that it's a poor guide.
 pub fn try_from_the_end(query: Query, labels_each: Int = many_labels_each) -> Found? {
-  proved require query.is_sound() and query.takes_hints
+  proved require query.is_sound() and query.direction is :forward
   claim terminates
   claim result is none or is_answer(result, query)
 
@@ -62,7 +62,7 @@ pub fn try_from_the_end(query: Query, labels_each: Int = many_labels_each) -> Fo
 // Takes turns with a search from the destination, which soon finds out what's dear near that end.
 // That only gets a quarter as much work, so it costs little where it doesn't help.
 fn finish_from_both_ends(edit search: Search, query: Query, hints: Hints, work_done: Amount) {
-  proved require search.serves(query) and query.takes_hints and hints.suit(query)
+  proved require search.serves(query) and query.direction is :forward and hints.suit(query)
   proved require can_look_back(query)
   claim search.serves(query) and search.is_over(query)
 
