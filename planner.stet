@@ -39,36 +39,39 @@ pub fn Planner.fewest_stops(self, trip: Trip) -> Size? {
   proved require @serves(trip)
   claim (result is not none) == has_plan(@network, trip)
 
-  plan = try @best_plan(trip, :any_plan)
+  plan = try @search_for(trip, :any_plan)
   plan.purchases().size
 }
 
 // Returns none if there's no plan whose total an Int can hold. The fewest stops that any plan has
 // only decide how to search.
+//
+// A stop limit multiplies the labels, since each count of stops needs its own. So there are three
+// shortcuts to try before a plain search. Each gives a best plan, or leaves the trip to the next.
 pub fn Planner.cheapest_plan(self, trip: Trip, fewest_stops: Size) -> Plan? {
   proved require @serves(trip)
   claim is_cheapest_or_none(@network, trip, result)
 
-  if trip.max_stops is some(limit)
-      and @is_long_and_tight(limit, fewest_stops)
+  limit = trip.max_stops else return @search_for(trip, :cheapest_plan)
+
+  // 1. On a long trip under a tight limit, searches from the destination rule most counts out.
+  if @is_long_and_tight(limit, fewest_stops)
       and steering.try_from_the_end(@query(trip, :cheapest_plan)) is some(found) {
     return found.plan
   }
 
-  // A limit multiplies the labels, since each count of stops needs its own. So first see whether
-  // the best plan of all keeps to it anyway.
-  unlimited = Trip { ..trip, max_stops: none }
-  best = try @best_plan(unlimited, :cheapest_plan)
-  score = Score { total: best.total, stops: best.purchases().size }
-  limit = trip.max_stops else return best
-  if score.stops <= limit { return best }
+  // 2. If the best plan of all keeps to the limit anyway, the stops don't have to be counted.
+  unlimited = try @search_for(Trip { ..trip, max_stops: none }, :cheapest_plan)
+  score = Score { total: unlimited.total, stops: unlimited.purchases().size }
+  if score.stops <= limit { return unlimited }
 
-  if @could_get_there(trip, limit - many_spare_stops)
-      and @best_forecast(trip, limit, score) is some(forecast) {
+  // 3. If the limit leaves many stops to spare, a forecast rules most counts out.
+  if @has_many_spare_stops(trip, limit) and @best_forecast(trip, limit, score) is some(forecast) {
     return @cheapest_plan_by(forecast, trip, limit)
   }
 
-  @best_plan(trip, :cheapest_plan)
+  // With few to spare, each node only has a few counts to try.
+  @search_for(trip, :cheapest_plan)
 }
 
 // For a trip whose own tank is too small. Returns none if no tank is enough.
@@ -91,10 +94,11 @@ pub fn Planner.smallest_tank(self, trip: Trip) -> Amount? {
   enough
 }
 
-fn Planner.best_plan(self, trip: Trip, goal: Goal) -> Plan? {
+// Makes one search, with no budget or forecast.
+fn Planner.search_for(self, trip: Trip, goal: Goal) -> Plan? {
   proved require @serves(trip)
 
-  found = try steering.best_plan(@query(trip, goal))
+  found = try steering.run(@query(trip, goal))
   found.plan
 }
 
@@ -104,10 +108,11 @@ fn Planner.is_long_and_tight(self, limit: Amount, fewest_stops: Size) -> Bool {
   @bounds.road_costs is none and fewest_stops >= many_stops and limit - fewest_stops < loose_limit
 }
 
-// Whether a whole tank at each of this many stops would cover the shortest route.
-fn Planner.could_get_there(self, trip: Trip, stops: Int) -> Bool {
+// Whether a whole tank at each stop would cover the shortest route, with many of them left over.
+fn Planner.has_many_spare_stops(self, trip: Trip, limit: Amount) -> Bool {
   proved require @serves(trip)
 
+  stops = limit - many_spare_stops
   most = trip.start_level - trip.last_level() + i128(stops) * (trip.tank - trip.reserve)
   stops >= 0 and most >= @bounds.distances[trip.origin]
 }
@@ -124,7 +129,7 @@ fn Planner.cheapest_plan_by(self, forecast: Forecast, trip: Trip, limit: Amount)
     decreases Int.max_value() - budget
 
     query = Query { ..@query(trip, :cheapest_plan), budget }
-    if steering.best_plan(query, forecast) is some(found) { return found.plan }
+    if steering.run(query, forecast) is some(found) { return found.plan }
     if budget == Int.max_value() { return none }
     budget = budget.saturating_add(raise)
     raise = raise.saturating_mul(4)
@@ -156,7 +161,7 @@ fn Planner.forecast(self, trip: Trip, surcharge: Amount) -> (Forecast, Score)? {
   claim if result is some((forecast, _)) { forecast.is_sound(@network, trip) }
 
   unlimited = Trip { ..trip, max_stops: none }
-  Found { plan, labels } = try steering.best_plan(@query(unlimited, :surcharged(surcharge)))
+  Found { plan, labels } = try steering.run(@query(unlimited, :surcharged(surcharge)))
   forecast = Forecast { surcharge, total: plan.total, labels }
   stops = plan.purchases().size
   (forecast, Score { total: plan.total - surcharge * stops, stops })

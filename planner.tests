@@ -18,7 +18,7 @@ test "a forecast keeps the best plan, and rules out the start if the budget is t
   expect outlook.total == 44 + 2 * 10 and score == Score { total: 44, stops: 2 }
 
   enough = Query { ..searches.query(two_stops, :cheapest_plan), budget: 44 }
-  expect steering.best_plan(enough, outlook)?.plan.total == 44
+  expect steering.run(enough, outlook)?.plan.total == 44
   expect outlook.first_hopeful_level(outlook.labels[0][0], two_stops, budget: 43) is none
 }
 

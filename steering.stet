@@ -1,5 +1,5 @@
 // Runs a search, and works out hints for it once it has done enough work to be worth them. Work is
-// counted in settled labels.
+// counted in settled labels. Hints never change a plan's total or its number of stops.
 import ./backward { Backward, can_look_back }
 import ./forecast { Forecast }
 import ./hints { Hints }
@@ -8,33 +8,62 @@ import ./query { Query }
 import ./search { Found, Search, is_answer }
 import ./stop_costs { StopCosts }
 
+// A search is a quick one if it's over before it has settled one label for this many nodes. That's
+// less time than the stop costs would take.
+const nodes_per_quick_label = 8
+
 // A search that has settled this many labels for each node is a slow one.
 const many_labels_each = 8
 
-// Returns none if there's no plan within the budget.
-pub fn best_plan(query: Query, forecast: read Forecast? = none) -> Found? {
+// Runs a search to its end. Returns none if there's no plan within the budget.
+pub fn run(query: Query, forecast: read Forecast? = none) -> Found? {
   proved require query.is_sound() and query.direction is :forward and Hints { forecast }.suit(query)
   claim terminates
   claim is_answer(result, query)
 
-  // Many searches are over in less time than the stop costs would take.
-  nodes = query.network.node_count()
   var search = Search(query)
-  if search.advance(query, Hints { forecast }, nodes / 8) { return search.into_found(query) }
+  steer(edit search, query, forecast)
+  search.into_found(query)
+}
 
-  if query.goal is not :any_plan
-      and StopCosts.of(query.network, query.bounds, query.trip) is some(stop_costs) {
-    hints = Hints { forecast, stop_costs }
-    if forecast is not none or not can_look_back(query) {
-      _ = search.advance(query, hints)
-    } else if not search.advance(query, hints, many_labels_each * nodes) {
-      finish_from_both_ends(edit search, query, hints, many_labels_each * nodes)
-    }
+// Each stage costs more to prepare than the last, so a search only gets to it if it's still going.
+fn steer(edit search: Search, query: Query, forecast: read Forecast?) {
+  proved require search.serves(query) and query.direction is :forward
+  proved require Hints { forecast }.suit(query)
+  claim search.serves(query) and search.is_over(query)
+
+  // 1. Every search starts with what it was given, so that a quick one pays for nothing more.
+  nodes = query.network.node_count()
+  if search.advance(query, Hints { forecast }, nodes / nodes_per_quick_label) { return }
+
+  // 2. It goes on with the stop costs, if there are any. It ends here, unless it's slow and may use
+  // both ends.
+  stop_costs = stop_costs_for(query)
+  hints = Hints { forecast, stop_costs }
+  most_work = if may_use_both_ends(query, hints) {
+    many_labels_each * nodes
   } else {
-    _ = search.advance(query, Hints { forecast })
+    Int.max_value()
   }
 
-  search.into_found(query)
+  if search.advance(query, hints, most_work) { return }
+
+  // 3. A slow one probably has a surprise ahead, such as a dear last stop.
+  finish_from_both_ends(edit search, query, hints, most_work)
+}
+
+// Returns none if no road has a fee that the search counts. It then has no mixes of roads to try.
+fn stop_costs_for(query: Query) -> StopCosts? {
+  proved require query.is_sound()
+
+  if query.goal is :any_plan { return none }
+  StopCosts.of(query.network, query.bounds, query.trip)
+}
+
+// Only trips with road fees are slow in the way that this mends, and a forecast already says what
+// the rest of a trip has to cost.
+fn may_use_both_ends(query: Query, hints: Hints) -> Bool {
+  hints.stop_costs is not none and hints.forecast is none and can_look_back(query)
 }
 
 // Starts with a search from the destination that has no stop limit, which rules out most of the
