@@ -1,5 +1,7 @@
 // What's known about the rest of a trip before any search, which steers one toward the destination.
 import ./network { Amount, Network, Road }
+import ./rules { total_cost }
+import ./trip { Step, Trip }
 
 pub data Bounds {
   // The least consumption from each node to the destination. It's the largest Int where that's
@@ -53,6 +55,11 @@ pub spec fn Bounds.is_sound(self, network: Network, destination: Int, time_price
     } else {
       true
     }
+}
+
+// What some steps cost, if the level that they start with is paid for too, at the lowest price.
+pub spec fn full_cost(level: Int, steps: [Step], bounds: Bounds, trip: Trip) -> Int {
+  total_cost(steps, trip.time_price) + bounds.lowest_price * (level - trip.last_level())
 }
 
 pub fn Bounds.new(network: Network, destination: Size, time_price: Amount = 0) -> Bounds {

@@ -2,12 +2,13 @@
 //
 // A stop may be dear, or far from the best roads. A search that only found that out when it ran
 // short would first try each mix of roads that costs less extra.
-import ./bounds { Bounds, Prices, are_all_relaxed, shortened }
+import ./bounds { Bounds, Prices, full_cost }
 import ./network { Amount, Network, Road, Station }
 import ./position { Position }
-import ./rules { can_finish, level_change, total_bought, total_cost }
+import ./rules { can_finish, level_change, total_bought }
 import ./tradeoff { Tradeoff }
 import ./trip { Step, Trip }
+import ./via_station { are_costs_via_station, costs_via_station }
 
 // A vehicle's shortage is how much it has to buy to end with enough.
 pub data StopCosts {
@@ -37,7 +38,7 @@ pub fn StopCosts.of(network: Network, bounds: Bounds, trip: Trip) -> StopCosts? 
   })
 
   prices = Prices { fuel: bounds.lowest_price, time: trip.time_price }
-  by_last_stop = by_a_stop(network, prices, 0, after_last_stop)
+  by_last_stop = costs_via_station(network, prices, 0, after_last_stop)
 
   // Good routes trade at a little less than it costs to drive one unit. This share was quickest.
   (cost, distance) = (roads.with_fuel[trip.origin], bounds.distances[trip.origin])
@@ -51,7 +52,7 @@ pub fn StopCosts.of(network: Network, bounds: Bounds, trip: Trip) -> StopCosts? 
     network.node_count(),
     node => min(after_last_stop[node], by_last_stop[node]),
   )
-  by_cheapest_stop = by_a_stop(network, prices, shortage, after_any_stop)
+  by_cheapest_stop = costs_via_station(network, prices, shortage, after_any_stop)
   markups = List<Amount>.filled_by(network.node_count(), node => {
     max(by_cheapest_stop[node] - by_last_stop[node], 0) / shortage
   })
@@ -85,29 +86,6 @@ pub fn StopCosts.of(network: Network, bounds: Bounds, trip: Trip) -> StopCosts? 
   }
 
   costs
-}
-
-// The least that it costs from each node to drive to a station, buy this amount and go on, if
-// `onward` is what going on costs. The roads pay for fuel at the given price, so the purchase only
-// adds the rest of the station's.
-pub fn by_a_stop(
-  network: Network,
-  prices: Prices,
-  amount: Amount,
-  onward: [Amount],
-) -> List<Amount> {
-  proved require onward.size == network.node_count()
-  claim is_by_a_stop(result, network, prices, amount, onward)
-
-  var costs = List<Amount>.filled(network.node_count(), Int.max_value())
-  for node in 0..network.node_count() {
-    station = network.station(node) else continue
-    fee = Amount.of(station.full_fee(prices.time)) else continue
-    markup = max(Int(min(station.full_price(prices.time), Int.max_value())) - prices.fuel, 0)
-    costs[node] = Amount.of(i128(onward[node]) + fee + i128(markup) * amount) else continue
-  }
-
-  shortened(network, costs, :cost(prices))
 }
 
 // The least that it costs to finish from a node with this shortage, if what's in the tank is paid
@@ -176,38 +154,6 @@ spec fn shortage_at(node: Int, level: Int, bounds: Bounds, trip: Trip) -> Int {
   (bounds.distances.get(node) else 0) + trip.last_level() - level
 }
 
-// What some steps cost, if the level that they start with is paid for too.
-pub spec fn full_cost(level: Int, steps: [Step], bounds: Bounds, trip: Trip) -> Int {
-  total_cost(steps, trip.time_price) + bounds.lowest_price * (level - trip.last_level())
-}
-
-pub spec fn is_by_a_stop(
-  costs: [Amount],
-  network: Network,
-  prices: Prices,
-  amount: Int,
-  onward: [Amount],
-) -> Bool {
-  costs.size == network.node_count()
-    and are_all_relaxed(costs, network, :cost(prices))
-    and every node in 0..costs.size { allows_stop(costs, node, network, prices, amount, onward) }
-}
-
-// Whether a node's cost is no more than that of stopping there.
-spec fn allows_stop(
-  costs: [Amount],
-  node: Int,
-  network: Network,
-  prices: Prices,
-  amount: Int,
-  onward: [Amount],
-) -> Bool {
-  station = network.station(node) else return true
-  markup = max(min(station.full_price(prices.time), Int.max_value()) - prices.fuel, 0)
-  (costs.get(node) else 0)
-    <= (onward.get(node) else 0) + station.full_fee(prices.time) + markup * amount
-}
-
 // The lists that StopCosts.of works out. The rest of this file shows why they hold for any rival.
 spec data Tables {
   prices: Prices,
@@ -229,8 +175,8 @@ spec fn Tables.are_true(self, network: Network, bounds: Bounds, trip: Trip) -> B
     and @shortage > 0
     and @after_last_stop.size == network.node_count()
     and @after_any_stop.size == network.node_count()
-    and is_by_a_stop(@by_last_stop, network, @prices, 0, @after_last_stop)
-    and is_by_a_stop(@by_cheapest_stop, network, @prices, @shortage, @after_any_stop)
+    and are_costs_via_station(@by_last_stop, network, @prices, 0, @after_last_stop)
+    and are_costs_via_station(@by_cheapest_stop, network, @prices, @shortage, @after_any_stop)
     and every node in 0..network.node_count() {
       @after_any_stop[node] == min(@after_last_stop[node], @by_last_stop[node])
         and (shortage_at(node, trip.tank, bounds, trip) > 0

@@ -2,12 +2,12 @@
 //
 // The route that uses least is dear in tolls and time, and the cheapest uses more. The bounds allow
 // a plan the best of both. Pricing the fuel higher shows how much of each it has to give up.
-import ./bounds { Bounds, Prices, are_lower_bounds, distances_to }
+import ./bounds { Bounds, Prices, full_cost, are_lower_bounds, distances_to }
 import ./network { Amount, Network }
 import ./position { Position }
 import ./rules { can_finish, level_change, node_after, total_bought }
-import ./stop_costs { by_a_stop, full_cost, is_by_a_stop }
 import ./trip { Step, Trip }
+import ./via_station { are_costs_via_station, costs_via_station }
 
 pub data Tradeoff {
   // How much more than the lowest price each unit is counted at. Any amount gives true costs.
@@ -27,7 +27,7 @@ pub fn Tradeoff.new(network: Network, bounds: Bounds, trip: Trip, wanted: Amount
   direct = distances_to(network, trip.destination, :cost(prices))
   tradeoff = Tradeoff {
     extra: prices.fuel - bounds.lowest_price,
-    by_a_stop: by_a_stop(network, prices, 0, direct),
+    by_a_stop: costs_via_station(network, prices, 0, direct),
     direct,
   }
 
@@ -87,7 +87,7 @@ proof fn tradeoff_holds(
   require trip.makes_sense(network) and bounds.is_sound(network, trip.destination, trip.time_price)
   require prices.fuel == bounds.lowest_price + tradeoff.extra and prices.time == trip.time_price
   require are_lower_bounds(tradeoff.direct, network, trip.destination, :cost(prices))
-  require is_by_a_stop(tradeoff.by_a_stop, network, prices, 0, tradeoff.direct)
+  require are_costs_via_station(tradeoff.by_a_stop, network, prices, 0, tradeoff.direct)
   require can_finish(network, trip, node, level, steps)
   claim tradeoff.holds_for(node, level, steps, bounds, trip)
   decreases steps.size
