@@ -162,7 +162,7 @@ proof fn ends_decide(label: Label, level: Int, costs: StopCosts, query: Query, r
       least_is_at_an_end(
         label.price - query.bounds.lowest_price,
         costs.markups[label.node],
-        costs.shortage,
+        costs.marked_up_units,
         needed - top,
         needed - rival.level,
         needed - level,

@@ -2,7 +2,7 @@
 //
 // The route that uses least is dear in tolls and time, and the cheapest uses more. The bounds allow
 // a plan the best of both. Pricing the fuel higher shows how much of each it has to give up.
-import ./bounds { Bounds, Prices, full_cost, are_lower_bounds, distances_to }
+import ./bounds { Bounds, Prices, are_lower_bounds, distances_to, full_cost }
 import ./network { Amount, Network }
 import ./position { Position }
 import ./rules { can_finish, level_change, node_after, total_bought }
