@@ -60,7 +60,7 @@ fn Finish.at(link: Link, query: Query) -> Finish? {
 pub fn Finish.rank(self, query: Query) -> (Int, Int, Int) {
   proved require query.is_sound() and query.admits(@link.label)
 
-  (@total, @link.label.stops, query.shortfall(@link.label))
+  (@total, @link.label.stops, query.distance_left(@link.label))
 }
 
 // Whether a finish really ends the trip, for its total and within the budget.

@@ -8,7 +8,7 @@ import ./query { Query }
 import ./trail { Link }
 
 // No plan that needs this link's label costs less than the estimate.
-data Entry { estimate: Amount, shortfall: Int, link: Link }
+data Entry { estimate: Amount, distance_left: Int, link: Link }
 
 // The least that any label still to be settled can lead to, in its total and then in its stops.
 pub data Reach { total: Amount, stops: Amount }
@@ -38,7 +38,7 @@ pub fn Frontier.offer(edit self, link: Link, query: Query, hints: Hints) {
   }
 
   estimate = @estimate(link.label, query, hints) else return
-  @queue.push(Entry { estimate, shortfall: query.shortfall(link.label), link }, comes_first)
+  @queue.push(Entry { estimate, distance_left: query.distance_left(link.label), link }, comes_first)
 }
 
 // Settles the most promising label, and returns its link.
@@ -143,10 +143,10 @@ fn insert_in_order(edit labels: List<Label>, label: Label) {
 
 fn comes_first(a: Entry, b: Entry) -> Bool { a.rank() < b.rank() }
 
-// The shortfall only breaks ties. It heads the search for the destination where fuel costs nothing,
-// as it does while the starting level lasts. So of the plans with no stops that tie, the one that
-// uses least wins.
-fn Entry.rank(self) -> (Int, Int, Int) { (@estimate, @link.label.stops, @shortfall) }
+// The distance left only breaks ties. It heads the search for the destination where fuel costs
+// nothing, as it does while the starting level lasts. So of the plans with no stops that tie, the
+// one that uses least wins.
+fn Entry.rank(self) -> (Int, Int, Int) { (@estimate, @link.label.stops, @distance_left) }
 
 // An upper limit on how many more times an entry can come off the queue.
 spec fn Entry.chances_left(self) -> Int { Int.max_value() - @estimate + 1 }
@@ -154,7 +154,9 @@ spec fn Entry.chances_left(self) -> Int { Int.max_value() - @estimate + 1 }
 pub spec fn Frontier.serves(self, query: Query) -> Bool {
   query.is_sound()
     and @settled.size == query.network.node_count()
-    and (every entry in @queue.items() { entry.shortfall == query.shortfall_of(entry.link.label) })
+    and (every entry in @queue.items() {
+      entry.distance_left == query.distance_left_of(entry.link.label)
+    })
     and every labels in @settled {
       every label in labels { query.admits(label) }
     }

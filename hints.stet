@@ -7,7 +7,7 @@ import ./network { Amount }
 import ./optimality { bounds_hold }
 import ./position { Position, buying_early_saves_nothing, is_covered }
 import ./query { Query }
-import ./stop_costs { StopCosts }
+import ./stop_costs { StopCosts, costs_allow_rival }
 
 pub data Hints {
   forecast: read Forecast? = none,
@@ -72,10 +72,15 @@ fn least_total_at_one_level(label: Label, costs: StopCosts, query: Query) -> i12
   proved require label.level == label.top_level
   claim every rival: Position {
     if query.has_rival(label, label.level, rival) { query.is_floor(result, label, rival) }
+  } by {
+    if query.has_rival(label, label.level, rival) {
+      costs_allow_rival(costs, query.network, query.bounds, query.trip, rival, label.level)
+    }
   }
 
   spare = label.level - query.trip.last_level()
-  rest = costs.cost_with(label.node, spare, query.level_to_finish(label.node) - label.level)
+  rest =
+    costs.cost_with_tradeoff(label.node, spare, query.level_to_finish(label.node) - label.level)
   rest - i128(query.bounds.lowest_price) * spare + label.cost
 }
 
@@ -109,7 +114,7 @@ fn least_total_by_stop(label: Label, level: Amount, costs: StopCosts, query: Que
   spare = level - query.trip.last_level()
   shortage = i128(query.bounds.distances[label.node]) - spare
   label.cost_at(level)
-    + costs.cost_from(label.node, shortage)
+    + costs.cost_by_stopping(label.node, shortage)
     - i128(query.bounds.lowest_price) * spare
 }
 
@@ -134,7 +139,7 @@ spec fn are_for(costs: StopCosts, query: Query) -> Bool {
 }
 
 spec fn rest_by_stop(node: Int, level: Int, costs: StopCosts, query: Query) -> Int {
-  costs.exact_cost_from(node, query.level_needed(node) - level)
+  costs.exact_cost_by_stopping(node, query.level_needed(node) - level)
     - query.bounds.lowest_price * (level - query.trip.last_level())
 }
 

@@ -167,7 +167,7 @@ pub proof fn no_road_is_shorter(best: Finish, frontier: Frontier, query: Query) 
         and stop_count(steps) == 0
         and query.cost_of(steps) == best.total {
       best.link.label.stops == 0
-        and query.shortfall_of(best.link.label)
+        and query.distance_left_of(best.link.label)
           <= query.trip.reserve + total_consumption(steps) - query.trip.start_level
     }
   } by {
@@ -181,7 +181,7 @@ proof fn no_rival_is_shorter(best: Finish, frontier: Frontier, query: Query, riv
   require rival.stops == 0 and stop_count(rival.rest) == 0
   require rival.paid + query.cost_of(rival.rest) == best.total <= query.budget
   claim best.link.label.stops == 0
-    and query.shortfall_of(best.link.label)
+    and query.distance_left_of(best.link.label)
       <= query.trip.reserve + total_consumption(rival.rest) - rival.level
   decreases rival.rest.size
 
@@ -198,7 +198,7 @@ proof fn has_hope(query: Query, rival: Position) {
 
   require query.is_sound() and query.gets_there(rival) and rival_total <= query.budget
 
-  claim not query.is_hopeless(rival) and query.least_total_of(rival) <= rival_total
+  claim not query.is_hopeless(rival) and query.best_case_for(rival) <= rival_total
   claim total_consumption(rival.rest) >= query.distance_from(rival.node)
 
   bounds_hold(query, rival)

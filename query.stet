@@ -106,10 +106,11 @@ fn Query.can_still_get(self, label: Label, needed: i128) -> Bool {
   label.top_level + i128(limit - label.stops) * (@trip.tank - @trip.reserve) >= needed
 }
 
-// How far short of the destination a label's highest level would leave the vehicle.
-pub fn Query.shortfall(self, label: Label) -> Int {
+// How far from the destination a label's highest level would run out. It's negative if that gets
+// there with some to spare.
+pub fn Query.distance_left(self, label: Label) -> Int {
   proved require @is_sound() and @admits(label)
-  claim result == @shortfall_of(label)
+  claim result == @distance_left_of(label)
 
   @bounds.distances[label.node] - (label.top_level - @trip.reserve)
 }
@@ -152,7 +153,7 @@ pub spec fn Query.distance_from(self, node: Int) -> Int { @bounds.distances.get(
 
 pub spec fn Query.level_needed(self, node: Int) -> Int { @distance_from(node) + @trip.last_level() }
 
-pub spec fn Query.shortfall_of(self, label: Label) -> Int {
+pub spec fn Query.distance_left_of(self, label: Label) -> Int {
   @distance_from(label.node) - (label.top_level - @trip.reserve)
 }
 
@@ -168,7 +169,7 @@ pub spec fn Query.least_rest_of(self, node: Int, level: Int) -> Int {
 
 // A rival's total is at least this. Going forward, that counts what the rest of its steps really
 // cost, which no true hint exceeds. Going backward, it only counts the bounds.
-pub spec fn Query.least_total_of(self, rival: Position) -> Int {
+pub spec fn Query.best_case_for(self, rival: Position) -> Int {
   rest = @least_rest_of(rival.node, rival.level)
   rival.paid + if @direction is :forward { max(rest, @cost_of(rival.rest)) } else { rest }
 }
@@ -176,7 +177,7 @@ pub spec fn Query.least_total_of(self, rival: Position) -> Int {
 // Whether a rival can't finish in the stops that it has left, or within the budget. Going forward,
 // it's judged by its own steps too. Going backward, only the bounds can rule it out.
 pub spec fn Query.is_hopeless(self, rival: Position) -> Bool {
-  @least_total_of(rival) > @budget
+  @best_case_for(rival) > @budget
     or (@direction is :forward and not @gets_there(rival))
     or not is_within_limit(@trip, rival.stops)
     or not can_get(@trip, rival.level, rival.stops, @level_needed(rival.node))
@@ -200,18 +201,18 @@ pub spec fn Query.is_floor(self, total: Int, label: Label, rival: Position) -> B
 
 // Whether a rival can't go on to beat a plan with this total and this many stops.
 pub spec fn Query.is_ahead_of(self, rival: Position, total: Int, stops: Int) -> Bool {
-  is_no_worse(total, stops, @least_total_of(rival), rival.stops)
+  is_no_worse(total, stops, @best_case_for(rival), rival.stops)
 }
 
 pub spec fn Query.is_beyond(self, rival: Position, reach: Reach) -> Bool {
   @is_hopeless(rival) or @is_ahead_of(rival, reach.total, reach.stops)
 }
 
-// Whether a label is no further short of the destination than a rival that may yet tie with this
-// total, and need no stop.
+// Whether a label has no more distance left than a rival that may yet tie with this total, and
+// need no stop.
 pub spec fn Query.wins_tie(self, label: Label, total: Int, rival: Position) -> Bool {
-  if rival.stops == 0 and @least_total_of(rival) <= total {
-    @shortfall_of(label) <= @distance_from(rival.node) - (rival.level - @trip.reserve)
+  if rival.stops == 0 and @best_case_for(rival) <= total {
+    @distance_left_of(label) <= @distance_from(rival.node) - (rival.level - @trip.reserve)
   } else {
     true
   }

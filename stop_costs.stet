@@ -68,18 +68,19 @@ fn likely_shortage(tradeoff: Tradeoff, bounds: Bounds, roads: RoadCosts, trip: T
   likely_use.saturating_add(trip.last_level() - trip.start_level)
 }
 
-// The least that it costs to finish from a node with this shortage, if what's in the tank is paid
-// for too, at the lowest price.
-pub fn StopCosts.cost_from(self, node: Size, shortage: i128) -> i128 {
+// The least that it costs to stop again and finish, from a node with this shortage. It counts
+// what's in the tank too, at the lowest price.
+pub fn StopCosts.cost_by_stopping(self, node: Size, shortage: i128) -> i128 {
   proved require node < @by_last_stop.size and node < @markups.size and shortage >= 0
-  claim result == @exact_cost_from(node, shortage)
+  claim result == @exact_cost_by_stopping(node, shortage)
 
   @by_last_stop[node] + @markups[node] * min(shortage, @marked_up_units)
 }
 
-// The same, for a vehicle that has this much to spare, and at least this shortage. If the tradeoff
-// shows that buying more would be cheaper, it can't have both the small purchase and the low cost.
-pub fn StopCosts.cost_with(self, node: Size, spare: Int, shortage: i128) -> i128 {
+// The least that it costs to finish with or without a stop, counted in the same way, for a vehicle
+// that has this much to spare and at least this shortage. The tradeoff keeps it from having both a
+// small purchase and the cheapest roads.
+pub fn StopCosts.cost_with_tradeoff(self, node: Size, spare: Int, shortage: i128) -> i128 {
   proved require node < @by_last_stop.size and node < @markups.size
   proved require node < @tradeoff.direct.size and node < @tradeoff.by_a_stop.size
   claim every cost: Int {
@@ -88,10 +89,23 @@ pub fn StopCosts.cost_with(self, node: Size, spare: Int, shortage: i128) -> i128
     }
   }
 
-  rate = i128(@tradeoff.extra)
-  thrift = @tradeoff.by_a_stop[node] - rate * spare - @by_last_stop[node]
-  by_stopping = @cost_from(node, max(max(thrift / (rate + @markups[node] + 1), shortage), 0))
-  if shortage > 0 { by_stopping } else { min(by_stopping, @tradeoff.direct[node] - rate * spare) }
+  by_stopping = @cost_by_stopping(node, max(max(@break_even(node, spare), shortage), 0))
+  if shortage > 0 { return by_stopping }
+  min(by_stopping, @tradeoff.direct[node] - i128(@tradeoff.extra) * spare)
+}
+
+// A vehicle that stops has two floors under its cost. The stop costs rise by the markup for each
+// unit that it buys. The tradeoff's falls by its extra, since more fuel allows cheaper roads. This
+// is the amount at which the gap between them closes, so buying less than this saves nothing.
+inline fn StopCosts.break_even(self, node: Size, spare: Int) -> i128 {
+  proved require node < @by_last_stop.size and node < @markups.size
+  proved require node < @tradeoff.by_a_stop.size
+
+  extra = i128(@tradeoff.extra)
+  gap = @tradeoff.by_a_stop[node] - extra * spare - @by_last_stop[node]
+
+  // The 1 is in case both rates are 0. It can only make the amount too small, which is safe.
+  gap / (extra + @markups[node] + 1)
 }
 
 // Whether a vehicle that buys this much could finish for this cost, as far as the tables show.
@@ -99,11 +113,11 @@ pub spec fn StopCosts.allow(self, cost: Int, node: Int, spare: Int, bought: Int)
   dearer = cost + @tradeoff.extra * (spare + bought)
   if bought == 0 { return (@tradeoff.direct.get(node) else 0) <= dearer }
   bought > 0
-    and @exact_cost_from(node, bought) <= cost
+    and @exact_cost_by_stopping(node, bought) <= cost
     and (@tradeoff.by_a_stop.get(node) else 0) <= dearer
 }
 
-pub spec fn StopCosts.exact_cost_from(self, node: Int, shortage: Int) -> Int {
+pub spec fn StopCosts.exact_cost_by_stopping(self, node: Int, shortage: Int) -> Int {
   (@by_last_stop.get(node) else 0) + (@markups.get(node) else 0) * min(shortage, @marked_up_units)
 }
 
@@ -126,5 +140,24 @@ pub spec fn StopCosts.holds_for(self, rival: Position, bounds: Bounds, trip: Tri
   bought = total_bought(rival.rest)
   bought >= max(shortage_at(rival.node, rival.level, bounds, trip), 0)
     and (bought == 0
-      or @exact_cost_from(rival.node, bought) <= full_cost(rival.level, rival.rest, bounds, trip))
+      or @exact_cost_by_stopping(rival.node, bought)
+        <= full_cost(rival.level, rival.rest, bounds, trip))
+}
+
+// A rival's steps keep to both floors, even for a vehicle that starts them with more.
+pub proof fn costs_allow_rival(
+  costs: StopCosts,
+  network: Network,
+  bounds: Bounds,
+  trip: Trip,
+  rival: Position,
+  level: Int,
+) {
+  spec cost = full_cost(level, rival.rest, bounds, trip)
+
+  require costs.is_sound(network, bounds, trip) and rival.can_finish(network, trip)
+  require rival.level <= level
+
+  claim costs.allow(cost, rival.node, level - trip.last_level(), total_bought(rival.rest))
+  claim total_bought(rival.rest) >= shortage_at(rival.node, level, bounds, trip)
 }

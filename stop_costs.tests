@@ -22,7 +22,7 @@ test "the last stop is near enough to leave the end level, and the cheapest may 
 
   // From the origin, the side road adds 10 to a shortage of 10, where the dear fuel would add 80.
   expect costs.marked_up_units == 10 and costs.markups == [1, 3, 3, 0]
-  expect costs.cost_from(1, 4) == 6 + 3 * 4 and costs.cost_from(1, 25) == 6 + 3 * 10
+  expect costs.cost_by_stopping(1, 4) == 6 + 3 * 4 and costs.cost_by_stopping(1, 25) == 6 + 3 * 10
 }
 
 test "a reserve counts as an end level does, and a trip with neither has stop costs too" {
