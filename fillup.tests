@@ -1,19 +1,11 @@
+import ./tests/examples { amounts, most, planned }
+
 // Each road is (from, to, consumption) and goes both ways. Each station is (node, price, fee).
 fn network_of(roads: [(Int, Int, Int)], stations: [(Int, Int, Int)]) -> Network {
   var network = Network(6)
   for (from, to, consumption) in roads { network.add_road(from, to, consumption) }
   for (node, price, fee) in stations { network.set_station(node, price, fee) }
   network
-}
-
-fn planned(network: Network, trip: Trip) -> Plan {
-  :planned(plan) = plan_trip(network, trip) else panic("there should be a plan")
-  plan
-}
-
-// Each purchase, as (node, amount).
-fn amounts(plan: Plan) -> List<(Int, Int)> {
-  plan.purchases().map(purchase => (Int(purchase.node), Int(purchase.amount)))
 }
 
 const line: List<(Int, Int, Int)> = [(0, 1, 4), (1, 2, 4), (2, 3, 4)]
@@ -152,8 +144,6 @@ test "a route can be very long" {
   plan = planned(network, Trip { ..along_line, destination: 100_000 })
   expect plan.route().size == 100_001 and plan.purchases().size == 10_000 and plan.total == 210_000
 }
-
-const most = Int.max_value()
 
 test "amounts and totals can be as large as an Int" {
   network = network_of([(0, 3, most)], [(0, 1, 0)])

@@ -1,15 +1,6 @@
-// The cheapest plans with 1, 2 and 3 stops cost 60, 44 and 36.
-fn falling_prices() -> Network {
-  var roads = Network(4)
-  for node, price in [5, 3, 1] {
-    roads.add_road(node, node + 1, 4)
-    roads.set_station(node, price)
-  }
+import ./search_helpers { along_falling_prices, falling_prices }
 
-  roads
-}
-
-const two_stops = Trip { origin: 0, destination: 3, tank: 12, start_level: 0, max_stops: 2 }
+const two_stops = Trip { ..along_falling_prices, max_stops: 2 }
 
 test "a forecast keeps the best plan, and rules out the start if the budget is too small" {
   roads = falling_prices()

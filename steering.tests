@@ -1,6 +1,7 @@
 import random
 import ./bounds { Bounds }
 import ./network { Network }
+import ./search_helpers { score }
 import ./trip { Trip }
 
 // Most roads join nearby nodes, and some lead only one way.
@@ -32,12 +33,6 @@ fn random_trip(edit rng: random.Rng, destination: Size) -> Trip {
     time_price: rng.below(3),
     end_level: rng.below(reserve + usable + 1),
   }
-}
-
-// The best plan's total and its number of stops.
-fn score(found: Found?) -> (Int, Int)? {
-  Found { plan, .. } = try found
-  (Int(plan.total), Int(plan.purchases().size))
 }
 
 // Networks this small never have enough labels to be searched from both ends otherwise.

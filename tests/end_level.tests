@@ -1,29 +1,6 @@
 // Worked examples of trips that have to end with some level.
-import fillup { Network, Plan, Road, TotalTooLarge, Trip, plan_trip }
-
-const most = Int.max_value()
-
-fn planned(network: Network, trip: Trip) -> Plan {
-  :planned(plan) = plan_trip(network, trip) else panic("there should be a plan")
-  plan
-}
-
-// Each purchase, as (node, amount).
-fn amounts(plan: Plan) -> List<(Int, Int)> {
-  plan.purchases().map(purchase => (Int(purchase.node), Int(purchase.amount)))
-}
-
-fn side_road() -> Network {
-  var network = Network(4)
-  network.add_road(0, 1, 20)
-  network.add_road(1, 2, 30)
-  network.add_road(1, 3, 2)
-  network.set_station(1, price: 190)
-  network.set_station(3, price: 140, fee: 100)
-  network
-}
-
-const past_side_road = Trip { origin: 0, destination: 2, tank: 50, start_level: 28, reserve: 5 }
+import fillup { Network, Road, TotalTooLarge, Trip, plan_trip }
+import ./examples { amounts, most, past_side_road, planned, side_road }
 
 test "the last stop buys just enough for the end level, or for the reserve if that's more" {
   usual = planned(side_road(), past_side_road)

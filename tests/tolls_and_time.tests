@@ -2,18 +2,7 @@
 import fillup {
   Bill, DurationTooLarge, Network, Plan, Purchase, Road, Step, TotalTooLarge, Trip, plan_trip,
 }
-
-const most = Int.max_value()
-
-fn planned(network: Network, trip: Trip) -> Plan {
-  :planned(plan) = plan_trip(network, trip) else panic("there should be a plan")
-  plan
-}
-
-// Each purchase, as (node, amount).
-fn amounts(plan: Plan) -> List<(Int, Int)> {
-  plan.purchases().map(purchase => (Int(purchase.node), Int(purchase.amount)))
-}
+import ./examples { amounts, most, past_side_road, planned, side_road }
 
 fn bypass(toll: Int) -> Network {
   var network = Network(3)
@@ -37,42 +26,25 @@ test "it buys fuel to avoid a toll, unless that saves nothing or no stop is allo
   expect tied.route() == [0, 2] and tied.total == 23
 }
 
-fn side_road(toll: Int) -> Network {
-  var network = Network(4)
-  network.add_road(0, 1, 20, time: 20)
-  network.add_road(1, 2, 30, time: 30)
-  network.add_road(1, 3, 2, toll, time: 15)
-  network.set_station(1, price: 190)
-  network.set_station(3, price: 140, fee: 100)
-  network
-}
-
-const past_side_road = Trip {
-  origin: 0,
-  destination: 2,
-  tank: 50,
-  start_level: 28,
-  reserve: 5,
-  max_stops: 2,
-}
+const with_two_stops = Trip { ..past_side_road, max_stops: 2 }
 
 test "a detour for cheap fuel has to be worth its time" {
-  detour = planned(side_road(toll: 0), Trip { ..past_side_road, time_price: 20 })
+  detour = planned(side_road(is_timed: true), Trip { ..with_two_stops, time_price: 20 })
   expect detour.route() == [0, 1, 3, 1, 2] and amounts(detour) == [(3, 31)] and detour.total == 6040
   expect detour.duration() == 80
   expect detour.bill() == Bill { fuel: 4340, stop_fees: 100, tolls: 0, time: 1600 }
 
-  direct = planned(side_road(toll: 0), Trip { ..past_side_road, time_price: 30 })
+  direct = planned(side_road(is_timed: true), Trip { ..with_two_stops, time_price: 30 })
   expect direct.route() == [0, 1, 2] and amounts(direct) == [(1, 27)] and direct.total == 6630
   expect direct.duration() == 50
 }
 
 test "a toll is paid each time that its road is driven" {
-  detour = planned(side_road(toll: 300), past_side_road)
+  detour = planned(side_road(toll: 300, is_timed: true), with_two_stops)
   expect amounts(detour) == [(3, 31)] and detour.total == 5040
   expect detour.bill().tolls == 600 and detour.duration() == 80
 
-  direct = planned(side_road(toll: 400), past_side_road)
+  direct = planned(side_road(toll: 400, is_timed: true), with_two_stops)
   expect amounts(direct) == [(1, 27)] and direct.total == 5130
   expect direct.bill().tolls == 0 and direct.duration() == 50
 }
