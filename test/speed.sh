@@ -2,25 +2,17 @@
 # Fails if a trip takes much more work or memory than it used to. The search's shortcuts don't
 # change its answers, so no proof or other test would notice the loss of one.
 #
-# stet counts the work, so a slow or busy machine gets the same numbers. A unit is roughly a
-# nanosecond, and each limit is up to a third above what was measured, which includes the grid.
+# Each limit is up to a third above what was measured.
 set -eu
-status=0
+. test/work.sh
+time_allowed=2m
 
-# Takes the limits, in millions of units and of bytes, then the answer, and then the call.
+# Takes the limits on work and memory, in millions, then the answer, and then the call.
 check() {
-  report=$(stet eval bench/grids.stet --cost --json --for 2m "$4" 2>&1) || true
-  work=$(echo "$report" | sed -n 's/.*"work":\([0-9][0-9]*\).*/\1/p')
-  bytes=$(echo "$report" | sed -n 's/.*"peak_bytes":\([0-9][0-9]*\).*/\1/p')
-  if [ -z "$work" ] || [ -z "$bytes" ] || ! echo "$report" | grep -qF "\\\"$3\\\""; then
-    echo "FAILED: $4 should give \"$3\": $report"
-    status=1
-    return
-  fi
-
-  verdict=ok
-  if [ "$work" -gt "${1}000000" ] || [ "$bytes" -gt "${2}000000" ]; then verdict=FAILED status=1; fi
-  echo "$verdict: work $((work / 1000000)) of $1, memory $((bytes / 1000000)) of $2: $4"
+  measure "$4"
+  expect_answer "$3"
+  expect_at_most work "$1"
+  expect_at_most memory "$2"
 }
 
 # The README's 90,000 nodes: no stop limit, a tight one, the smallest tank, and no purchase at all.
