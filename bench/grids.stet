@@ -1,7 +1,10 @@
-// The networks and trips that the benchmark times, and whose work test/speed.sh counts. A road uses
-// 50 to 149 units.
+// The networks and trips that main.stet times, and whose work the scripts in test/ count. A grid's
+// nodes are numbered row by row from its top left corner, and each road uses 50 to 149 units.
 import fillup { Network, Trip }
 import random
+
+// Scattered prices are up to this much above the lowest.
+const scattered_markups = 500
 
 // With `rising` prices, each station is a little dearer than the last. That's the hard case, since
 // every earlier station in range is then worth filling up at.
@@ -9,7 +12,7 @@ pub type Prices = scattered | rising | falling
 
 fn Prices.markup(self, edit rng: random.Rng, way_gone: Int, whole_way: Int) -> Int {
   match self {
-    :scattered => rng.below(500)
+    :scattered => rng.below(scattered_markups)
     :rising => way_gone
     :falling => whole_way - way_gone
   }
@@ -52,7 +55,6 @@ pub fn Grid.network(self) -> Network {
 pub data TollGrid {
   width: Size = 200,
   height: Size = 200,
-  prices: Prices = :scattered,
   free_stations: Size = 0,
   // An average road takes 10,000.
   least_stop_time: Size = 0,
@@ -75,7 +77,7 @@ pub fn TollGrid.network(self) -> Network {
   for count in 0..400 {
     var node = rng.below(@width * @height)
     while network.station(node) is not none { node = rng.below(@width * @height) }
-    markup = @prices.markup(edit rng, node % @width + node / @width, @width + @height)
+    markup = rng.below(scattered_markups)
     network.set_station(
       node,
       price: if count < @free_stations { 0 } else { 1500 + markup },
@@ -88,7 +90,7 @@ pub fn TollGrid.network(self) -> Network {
   network
 }
 
-// Some stations are free, but the one where `other_way` ends has this price, and is slow.
+// Some stations are free, but the one in the bottom left corner has this price, and is slow.
 pub fn dear_ending(price: Int = 2000) -> Network {
   var network = TollGrid { free_stations: 20 }.network()
   network.set_station(39_800, price, fee: 10_000, stop_time: 20_000, unit_time: 20)
@@ -112,33 +114,27 @@ pub fn tangle(node_count: Size) -> Network {
   network
 }
 
-// Plans a trip from one corner to the other, starting with half a tank, and describes the outcome.
-pub fn cross(
-  network: Network,
-  tank: Int,
-  max_stops: Int? = none,
-  time_price: Int = 0,
-  end_level: Int = 0,
-) -> Text {
-  describe(network, Trip {
-    origin: 0,
-    destination: network.node_count() - 1,
-    tank,
-    start_level: tank / 2,
-    max_stops,
-    time_price,
-    end_level,
-  })
+// The trip from the top left corner to the bottom right, starting with half a tank.
+pub fn crossing(network: Network, tank: Int) -> Trip {
+  Trip { origin: 0, destination: network.node_count() - 1, tank, start_level: tank / 2 }
 }
 
-// The trip between a square TollGrid's other two corners, starting full.
-pub fn other_way(tank: Int) -> Trip {
+// The same, with a price on time.
+pub fn timed_crossing(network: Network, tank: Int) -> Trip {
+  Trip { ..crossing(network, tank), time_price: going_rate }
+}
+
+// The trip from a square TollGrid's top right corner to its bottom left, starting full.
+pub fn from_top_right(tank: Int) -> Trip {
   Trip { origin: 199, destination: 39_800, tank, start_level: tank, time_price: going_rate }
 }
 
 // The trip from one end of a narrow TollGrid to the other, starting full.
-pub fn lengthwise(tank: Int) -> Trip { Trip { ..other_way(tank), origin: 0, destination: 39_999 } }
+pub fn lengthwise(tank: Int) -> Trip {
+  Trip { origin: 0, destination: 39_999, tank, start_level: tank, time_price: going_rate }
+}
 
+// Plans a trip, and describes the outcome.
 pub fn describe(network: Network, trip: Trip) -> Text {
   match fillup.plan_trip(network, trip) {
     :planned(plan) => "{plan.total} in {plan.purchases().size} stops"

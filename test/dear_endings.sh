@@ -9,8 +9,9 @@ time_allowed=5m
 
 # Takes the price at the destination, the tank and the starting level.
 check() {
+  network="dear_ending($1)"
   choices="end_level: each($2, $2 - 1_000), max_stops: each(none, 2, 3)"
-  measure "describe(dear_ending($1), Trip { ..other_way($2), start_level: $3, $choices })"
+  measure "Trip { ..from_top_right($2), start_level: $3, $choices }"
   expect_at_most work 4400
 }
 

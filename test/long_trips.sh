@@ -11,11 +11,11 @@ any_plan='.* stops'
 
 # Takes the tank and the limits.
 check() {
-  measure "cross($network, $1)"
+  measure "crossing(network, $1)"
   expect_answer "$any_plan"
   keep_as_baseline
 
-  measure "cross($network, $1, each($2))"
+  measure "Trip { ..crossing(network, $1), max_stops: each($2) }"
   expect_answer "$any_plan"
   expect_times work 3
 }

@@ -10,10 +10,10 @@ limits='10, 12, 14, 16, 20, 21, 22, 24, 26, 30, 35, 40, 50, 70, 100, 150'
 # Takes how the grid differs from the highway.
 check() {
   network="Grid { ..highway, $1 }.network()"
-  measure "cross($network, 1_500)"
+  measure 'crossing(network, 1_500)'
   keep_as_baseline
 
-  measure "cross($network, 1_500, each($limits))"
+  measure "Trip { ..crossing(network, 1_500), max_stops: each($limits) }"
   expect_times work 50
   expect_times memory 8
 }

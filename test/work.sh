@@ -4,11 +4,11 @@
 # nanosecond. Memory is the most bytes held at once. Both include making the network.
 status=0
 
-# Plans the trips of a call to bench/grids.stet, which has one for each choice of its `each`s. The
-# checks below are then about those trips. The script stops unless all of them get an answer within
-# its $time_allowed.
+# Plans a trip on the script's $network, or one for each choice if the trip uses `each`. Both are
+# written in bench/grids.stet's terms, and the trip may use the name `network`. The checks below are
+# then about those trips. The script stops unless all of them get an answer in its $time_allowed.
 measure() {
-  measured=$1
+  measured="network = $network; describe(network, $1)"
   report=$(stet eval bench/grids.stet --cost --json --for "$time_allowed" "$measured" 2>&1) || true
 
   # This has a line for each trip that got an answer, as WORK:MEMORY:ANSWER.
