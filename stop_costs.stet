@@ -35,7 +35,7 @@ pub fn StopCosts.of(network: Network, bounds: Bounds, trip: Trip) -> StopCosts? 
   units = max(likely_shortage(tradeoff, bounds, roads, trip), 1)
   tables = StopTables(network, bounds, roads, trip, units)
   markups = tables.markups()
-  spec whole = tables
+  spec whole = tables  // The next line moves a part out of them.
   costs = StopCosts { by_last_stop: tables.by_last_stop, markups, marked_up_units: units, tradeoff }
   prove every rival: Position {
     if rival.can_finish(network, trip) { costs.holds_for(rival, bounds, trip) }
