@@ -230,6 +230,7 @@ pub proof fn one_step_keeps_bounds(query: Query, rival: Position, step: Step) {
 
   match step {
     :drive(road) => {
+      // A road lowers the estimate by no more than its own fee.
       prove query.least_rest_of(rival.node, rival.level)
         <= query.fee_of(road) + query.least_rest_of(road.to, moved.level)
     }
